@@ -1,0 +1,27 @@
+// A star, the years in which it listens, and how long light takes to reach it.
+import ./cast { Name }
+
+pub type Year = Int where 0 <= it <= 100_000
+pub type LightYears = Int where 0 <= it <= 10_000
+
+// Someone listens here in every year from `dawn` to `dusk`, including both.
+pub data Star { name: Name, x: LightYears, y: LightYears, dawn: Year, dusk: Year } where dawn < dusk
+
+pub fn Star.is_listening(self, year: Int) -> Bool { @dawn <= year <= @dusk }
+
+fn squared_distance(a: Star, b: Star) -> Int {
+  (a.x - b.x) * (a.x - b.x) + (a.y - b.y) * (a.y - b.y)
+}
+
+// The years that a link between two stars takes. Its length is rounded up, so that nothing outruns
+// light, and it's never less than one.
+pub fn delay(a: Star, b: Star) -> Int {
+  claim 1 <= result <= 20_000
+  claim result * result >= squared_distance(a, b)
+  claim result == 1 or (result - 1) * (result - 1) < squared_distance(a, b)
+
+  squared = squared_distance(a, b)
+  if squared == 0 { 1 } else { (squared - 1).isqrt() + 1 }
+}
+
+pub proof fn delay_is_the_same_both_ways(a: Star, b: Star) { claim delay(a, b) == delay(b, a) }
