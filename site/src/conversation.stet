@@ -1,0 +1,70 @@
+// One star's greeting, and another's answer to it.
+import ./network { Network }
+import ./relay { Message, keeps_the_rules }
+import ./stars { Year }
+
+pub data Pair { greeter: Size, hearer: Size } where greeter != hearer
+
+pub type Conversation {
+  network: Network,
+  pub readonly pair: Pair,
+  pub readonly greeting: Message,
+  pub readonly answer: Message?,
+}
+  claim @pair.greeter < @network.stars.size and @pair.hearer < @network.stars.size
+  // A star says hello in the first year that it listens.
+  claim keeps_the_rules(@network, @greeting)
+  claim @greeting.sender == @pair.greeter and @greeting.sent == @network.stars[@pair.greeter].dawn
+  // There's an answer just if the greeting was heard, and it leaves in that year.
+  claim match @answer {
+    some(answer) => keeps_the_rules(@network, answer)
+      and answer.sender == @pair.hearer
+      and @greeting.year_at(@pair.hearer) == answer.sent
+    none => @greeting.year_at(@pair.hearer) is none
+  }
+
+pub fn Conversation.new(network: Network, pair: Pair) -> Conversation {
+  require pair.greeter < network.stars.size and pair.hearer < network.stars.size
+  claim result.pair == pair and result.network == network
+
+  // Nobody gets an answer from a star that hasn't heard them yet, or once they're gone themselves.
+  claim if result.answered() is some(answered) {
+    result.heard() is some(heard)
+      and network.stars[pair.greeter].dawn < heard < answered <= network.stars[pair.greeter].dusk
+  }
+
+  greeting = relay.send(network, pair.greeter, network.stars[pair.greeter].dawn)
+  heard = greeting.year_at(pair.hearer)
+    else return Conversation { network, pair, greeting, answer: none }
+  Conversation { network, pair, greeting, answer: relay.send(network, pair.hearer, heard) }
+}
+
+pub fn Conversation.heard(self) -> Year? { @greeting.year_at(@pair.hearer) }
+
+pub fn Conversation.answered(self) -> Year? {
+  if @answer is some(answer) { answer.year_at(@pair.greeter) } else { none }
+}
+
+pub fn Conversation.route_out(self) -> List<Size> {
+  relay.route_to(@network, @greeting, @pair.hearer)
+}
+
+// An answer spreads as a greeting does, so it may come home by another route.
+pub fn Conversation.route_home(self) -> List<Size> {
+  if @answer is some(answer) { relay.route_to(@network, answer, @pair.greeter) } else { [] }
+}
+
+// Every greeting that was heard, once for each star that heard it, in the order that they were
+// heard.
+pub fn who_heard_whom(network: Network) -> List<Conversation> {
+  var heard = List<Conversation>()
+  for greeter in 0..network.stars.size {
+    for hearer in 0..network.stars.size {
+      if greeter == hearer { continue }
+      conversation = Conversation(network, Pair { greeter, hearer })
+      if conversation.heard() is not none { heard.push(conversation) }
+    }
+  }
+
+  heard.sorted_by(conversation => conversation.heard() else 0)
+}
