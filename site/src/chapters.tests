@@ -1,0 +1,52 @@
+import ./network { Network }
+import ./puzzle { meets_all }
+
+// Counts the ways to meet the goals by adding `count` links from `choices` to the network.
+fn count_solutions(goals: [Goal], network: Network, choices: [Link], count: Int) -> Int {
+  if count == 0 {
+    return if meets_all(goals, network) { 1 } else { 0 }
+  }
+
+  var solutions = 0
+  for at, link in choices {
+    larger = network.with_links(network.links + [link])
+    solutions += count_solutions(goals, larger, choices[at + 1..], count - 1)
+  }
+
+  solutions
+}
+
+fn every_link(star_count: Size) -> List<Link> {
+  var links = List<Link>()
+  for b in 0..star_count {
+    for a in 0..b { links.push(Link { a, b }) }
+  }
+
+  links
+}
+
+test "each chapter's stars have their own names, and listen for whole centuries" {
+  sky = chapters[each(0..chapters.size)].puzzle.solution.stars
+  expect Set.of(sky.map(star => star.name)).size == sky.size
+  expect sky.all(star => star.dawn % 100 == 0 and star.dusk % 100 == 0)
+}
+
+test "the first two stars are a century apart" {
+  expect chapters[0].puzzle.solution.delay(0, 1) == 100
+}
+
+test "chapters 2 to 8 have one solution each, with no link to spare" {
+  puzzle = chapters[each(1..8)].puzzle
+  empty = puzzle.with_links([])
+  choices = every_link(empty.stars.size)
+  expect count_solutions(puzzle.goals, empty, choices, empty.budget) == 1
+  expect count_solutions(puzzle.goals, empty, choices, empty.budget - 1) == 0
+}
+
+test "from chapter 2 on, it's not enough to link each goal's stars directly" {
+  puzzle = chapters[each(1..chapters.size)].puzzle
+  direct = puzzle.goals
+    .filter(goal => goal.wish != :unheard)
+    .map(goal => Link.between(goal.pair.greeter, goal.pair.hearer))
+  expect not meets_all(puzzle.goals, puzzle.with_links(direct))
+}
