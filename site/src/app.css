@@ -1,0 +1,2 @@
+.app { display: grid; height: 100dvh; }
+main { display: grid; }

@@ -1,0 +1,93 @@
+.sky {
+  position: relative;
+  display: grid;
+  grid-template-rows: minmax(0, 1fr) auto;
+  min-height: 0;
+  overflow: hidden;
+}
+
+/* The chart is as large as fits in its frame, and keeps its shape. */
+.frame { position: relative; display: grid; place-items: center; container-type: size; }
+
+.chart {
+  position: relative;
+  width: min(100cqw, 100cqh * var(--aspect));
+  aspect-ratio: var(--aspect);
+  outline: none;
+  user-select: none;
+  -webkit-user-select: none;
+}
+
+svg { position: absolute; inset: 0; width: 100%; height: 100%; overflow: visible; }
+line { vector-effect: non-scaling-stroke; stroke-linecap: round; }
+.beam { stroke: #aab4ee; stroke-opacity: 0.55; stroke-width: 1.5; }
+
+.star, .length { position: absolute; translate: -50% -50%; padding: 0; cursor: pointer; }
+.star { width: 48px; height: 48px; border-radius: 50%; background: none; touch-action: none; }
+.star[aria-pressed="true"] { box-shadow: 0 0 0 1.5px currentColor; }
+
+.orb {
+  position: absolute;
+  inset: 16px;
+  border-radius: 50%;
+  background: radial-gradient(circle, #fff 30%, currentColor 75%);
+  box-shadow: 0 0 10px 2px currentColor, 0 0 44px 12px color-mix(in srgb, currentColor 38%, transparent);
+  transition: scale 0.3s, opacity 0.3s, box-shadow 0.3s;
+}
+
+/* Two thin rays cross each star. */
+.orb::before, .orb::after {
+  content: "";
+  position: absolute;
+  inset: calc(50% - 0.5px) -20px;
+  background: linear-gradient(90deg, transparent, currentColor, #fff, currentColor, transparent);
+}
+
+.orb::after { rotate: 90deg; }
+.star:hover .orb, .star[aria-pressed="true"] .orb { scale: 1.25; }
+
+.name, .years, .distance {
+  position: absolute;
+  left: 50%;
+  translate: -50% 0;
+  white-space: nowrap;
+  text-shadow: 0 0 3px #070917, 0 0 6px #070917, 0 0 9px #070917;
+}
+
+.name { top: 44px; font: 1.1rem/1.1 var(--font-heading); }
+.years { top: 63px; color: var(--muted-foreground); font-size: 0.75rem; line-height: 1.1; }
+
+.distance {
+  bottom: 48px;
+  padding: 0 7px;
+  border-radius: 1rem;
+  background: #1c2142e0;
+  color: var(--foreground);
+  font-size: 0.75rem;
+  line-height: 1.6;
+}
+
+.length {
+  width: auto;
+  min-width: 42px;
+  min-height: 24px;
+  border: 1px solid #4a5288;
+  border-radius: 1rem;
+  background: #0d1026;
+  color: #d5daf7;
+  font-size: 0.75rem;
+  line-height: 22px;
+  text-align: center;
+}
+
+.length:hover, .length:focus-visible {
+  border-color: var(--destructive);
+  color: var(--destructive);
+  text-decoration: line-through;
+}
+
+@media (max-width: 860px) {
+  .frame { container-type: inline-size; }
+  .chart { width: 100%; }
+  .name { font-size: 1rem; }
+}

@@ -1,0 +1,83 @@
+// The map. Lines are SVG, and the stars and the links' lengths are buttons that lie on top.
+import page { Window }
+import ../chart { Chart }
+import ../game { game }
+import ./backdrop { Backdrop }
+
+// This is where app.css changes to one column, on a screen that's taller than it's wide.
+const upright_screen = "(max-width: 640px)"
+
+var is_upright = Window.matches_media(upright_screen)
+
+task follow_the_screen {
+  loop {
+    await Window.wait_for(["resize"])
+    @is_upright = Window.matches_media(upright_screen)
+  }
+}
+
+pub view StarMap(game: game) {
+  live chart = Chart.of(game.stars, @is_upright)
+
+  <section class="sky" aria-label="Star map">
+    <Backdrop/>
+    <div class="frame">
+      <div class="chart" tabindex="-1" style.--aspect={@chart.width / @chart.height}>
+        <svg
+          viewBox="0 0 {@chart.width} {@chart.height}"
+          aria-hidden="true"
+          on.click={game.let_go()}
+        >
+          for link in game.network.links key (link.a, link.b) {
+            (start, end) = (@chart.points[link.a], @chart.points[link.b])
+            <line class="beam" x1={start.x} y1={start.y} x2={end.x} y2={end.y}/>
+          }
+        </svg>
+        for at in 0..game.stars.size { <StarButton game={game} chart={@chart} at={at}/> }
+        <Lengths game={game} chart={@chart}/>
+      </div>
+    </div>
+  </section>
+}
+
+view StarButton(game: game, chart: Chart, at: Size) {
+  live star = game.stars[at]
+
+  <button
+    class="star plain"
+    aria-label={@star.name.title}
+    aria-describedby="about-{@star.name.name}"
+    aria-pressed={game.chosen == at}
+    style.left="{chart.percent_across(chart.points[at])}%"
+    style.top="{chart.percent_down(chart.points[at])}%"
+    style.color={@star.name.color}
+    on.click={game.press_star(at)}
+  >
+    <span class="orb"></span>
+    <span class="name">{@star.name.title}</span>
+    <span id="about-{@star.name.name}">
+      <span class="years">"{@star.dawn}–{@star.dusk}"</span>
+      if game.chosen is some(chosen) and chosen != at {
+        <span class="distance">{game.network.delay(chosen, at).with_noun("year")}</span>
+      }
+    </span>
+  </button>
+}
+
+view Lengths(game: game, chart: Chart) {
+  live spots = chart.label_points(game.network.links)
+
+  for at, link in game.network.links key (link.a, link.b) {
+    years = game.network.delay(link.a, link.b)
+    ends = "{game.stars[link.a].name.title} and {game.stars[link.b].name.title}"
+    <button
+      class="length plain"
+      aria-label="Remove the link of {years} years between {ends}"
+      style.left="{chart.percent_across(@spots[at])}%"
+      style.top="{chart.percent_down(@spots[at])}%"
+      on.click={game.remove(link)}
+    >
+      "{years}"
+    </button>
+  }
+}
