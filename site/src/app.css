@@ -1,2 +1,5 @@
-.app { display: grid; height: 100dvh; }
-main { display: grid; }
+.app { display: grid; grid-template: auto minmax(0, 1fr) / minmax(0, 1fr); height: 100dvh; min-height: 620px; }
+
+@media (max-width: 860px) {
+  .app { height: auto; }
+}

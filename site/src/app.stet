@@ -1,13 +1,27 @@
+import calls { CallError }
 import widgets/toasts
-import ./game { game }
-import ./rules/chapters { chapters }
-import ./views/star_map { StarMap }
+import widgets/tooltips
+import ./place { Place }
+import ./views/masthead { Masthead }
+import ./views/stage { Stage }
 
-view Page() {
-  live play = game(chapters[0].puzzle)
+view Home(chapter: Text = "") at "/" {
+  live place = Place.from_address(chapter) else Place.chapter(1)
+  live contents = @place.contents()
 
   <div class="app">
-    <main><StarMap game={@play}/></main>
+    <title>"{@place.heading()} · A Century to Say Hello"</title>
+    <Masthead place={@place}/>
+    <Stage key={@place.id()} place={@place} chapter={@contents}/>
     <toasts.ToastList/>
+    <tooltips.Tooltips/>
   </div>
+}
+
+view Lost(error: CallError) at else {
+  <main class="flow narrow">
+    <title>"Nobody is listening here"</title>
+    <h1>"Nobody is listening here"</h1>
+    <p>{error.message} " " <a href="/">"Back to the stars"</a></p>
+  </main>
 }

@@ -4,7 +4,7 @@ import ../chart { Chart }
 import ../game { game }
 import ./backdrop { Backdrop }
 
-// This is where app.css changes to one column, on a screen that's taller than it's wide.
+// A phone has more room down than across.
 const upright_screen = "(max-width: 640px)"
 
 var is_upright = Window.matches_media(upright_screen)
