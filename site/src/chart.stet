@@ -43,6 +43,14 @@ pub fn Chart.percent_across(self, point: Point) -> F64 { 100.0 * point.x / @widt
 
 pub fn Chart.percent_down(self, point: Point) -> F64 { 100.0 * point.y / @height }
 
+// A link that's dragged to within this distance of a star snaps to it.
+const reach = 64.0
+
+pub fn Chart.star_near(self, point: Point) -> Size? {
+  nearest = try @points.min_by(star => star.distance_to(point))
+  if nearest.distance_to(point) <= reach { @points.find(nearest) } else { none }
+}
+
 // A label that's this far from everything else is easy to read and to press.
 const label_room = 62.0
 const label_fractions: List<F64> = [0.5, 0.42, 0.58, 0.34, 0.66, 0.26, 0.74]

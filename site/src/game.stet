@@ -17,6 +17,8 @@ pub helper game(puzzle: Puzzle) {
     if @chosen is some(first) { join(first, star) } else { @chosen = star }
   }
 
+  pub fn choose(star: Size) { @chosen = star }
+
   pub fn let_go() { @chosen = none }
 
   pub fn join(one: Size, other: Size) {

@@ -2,6 +2,7 @@
 import page { Window }
 import ../chart { Chart }
 import ../game { game }
+import ../gesture { gesture }
 import ./backdrop { Backdrop }
 
 // A phone has more room down than across.
@@ -18,11 +19,20 @@ task follow_the_screen {
 
 pub view StarMap(game: game) {
   live chart = Chart.of(game.stars, @is_upright)
+  live hand = gesture(game, @chart)
 
   <section class="sky" aria-label="Star map">
     <Backdrop/>
     <div class="frame">
-      <div class="chart" tabindex="-1" style.--aspect={@chart.width / @chart.height}>
+      <div
+        class="chart"
+        tabindex="-1"
+        style.--aspect={@chart.width / @chart.height}
+        on.pointermove={@hand.move(event)}
+        on.pointerup={@hand.release(event)}
+        on.pointercancel={@hand.cancel(event)}
+        on.pointerleave={@hand.leave()}
+      >
         <svg
           viewBox="0 0 {@chart.width} {@chart.height}"
           aria-hidden="true"
@@ -32,15 +42,20 @@ pub view StarMap(game: game) {
             (start, end) = (@chart.points[link.a], @chart.points[link.b])
             <line class="beam" x1={start.x} y1={start.y} x2={end.x} y2={end.y}/>
           }
+          if @hand.line is some((start, end)) {
+            <line class="draft" x1={start.x} y1={start.y} x2={end.x} y2={end.y}/>
+          }
         </svg>
-        for at in 0..game.stars.size { <StarButton game={game} chart={@chart} at={at}/> }
+        for at in 0..game.stars.size {
+          <StarButton game={game} chart={@chart} hand={@hand} at={at}/>
+        }
         <Lengths game={game} chart={@chart}/>
       </div>
     </div>
   </section>
 }
 
-view StarButton(game: game, chart: Chart, at: Size) {
+view StarButton(game: game, chart: Chart, hand: gesture, at: Size) {
   live star = game.stars[at]
 
   <button
@@ -51,7 +66,10 @@ view StarButton(game: game, chart: Chart, at: Size) {
     style.left="{chart.percent_across(chart.points[at])}%"
     style.top="{chart.percent_down(chart.points[at])}%"
     style.color={@star.name.color}
-    on.click={game.press_star(at)}
+    on.pointerdown={hand.press(at, event)}
+    // With this, the star follows a pointer that leaves it, and the moves bubble to the chart.
+    on.pointermove={}
+    on.click={hand.click(at, event)}
   >
     <span class="orb"></span>
     <span class="name">{@star.name.title}</span>

@@ -1,0 +1,65 @@
+import test_tabs { BrowserTab, css, open_blank_tab, open_tab }
+import ./player { lengths }
+
+with test_tabs
+
+fn start_dragging(tab: BrowserTab, star: Str) {
+  tab.point_at(star, 24.0, 24.0)
+  tab.pointer_down()
+  tab.point_at(css(".chart"), 400.0, 20.0)
+}
+
+fn is_idle(tab: BrowserTab) -> Bool { tab.count(css(".star[aria-pressed=true], .draft")) == 0 }
+
+test "dragging from one star to another links them, and the next press starts afresh" {
+  tab = open_tab("/")
+  tab.drag("Ember", "Quill")
+  expect lengths(tab) == ["181"] and is_idle(tab)
+  tab.click("Quill")
+  tab.click("Vesper")
+  expect lengths(tab) == ["181", "117"]
+}
+
+test "a drag that ends in empty space, or back where it began, draws nothing" {
+  tab = open_tab("/")
+  start_dragging(tab, "Ember")
+  expect tab.count(css(".draft")) == 1 and tab.count(css(".distance")) == 2
+  if each(false, true) { tab.point_at("Ember", 24.0, 24.0) }
+  tab.pointer_up()
+  expect lengths(tab).is_empty() and is_idle(tab)
+}
+
+test "a press that wobbles is still a press" {
+  tab = open_tab("/")
+  tab.click("Ember")
+  tab.point_at("Quill", 14.0, 24.0)
+  tab.pointer_down()
+  tab.point_at("Quill", 34.0, 24.0)
+  tab.pointer_up()
+  expect lengths(tab) == ["181"]
+}
+
+test "the keyboard can draw a link, even straight after a drag" {
+  tab = open_tab("/")
+  tab.drag("Ember", "Quill")
+  tab.press_in("Ember", "enter")
+  tab.press_in("Vesper", "space")
+  expect lengths(tab) == ["181", "100"]
+}
+
+test "a finger draws a link, unless the browser takes the touch away" {
+  tab = open_blank_tab()
+  tab.add_touch_screen()
+  tab.visit("/")
+  tab.finger_down("Ember", 24.0, 24.0)
+  tab.finger_move("Quill", 24.0, 24.0)
+  tab.cancel_touch()
+  expect lengths(tab).is_empty() and is_idle(tab)
+
+  tab.finger_down("Ember", 24.0, 24.0)
+  tab.finger_move("Vesper", 24.0, 24.0)
+  tab.finger_down("Quill", 24.0, 24.0, finger: 2)
+  tab.finger_up(finger: 2)
+  tab.finger_up()
+  expect lengths(tab) == ["100"] and is_idle(tab)
+}
