@@ -2,20 +2,16 @@ import calls { CallError }
 import widgets/toasts
 import widgets/tooltips
 import ./place { Place }
-import ./views/masthead { Masthead }
 import ./views/stage { Stage }
 
 view Home(chapter: Text = "") at "/" {
   live place = Place.from_address(chapter) else Place.chapter(1)
   live contents = @place.contents()
 
-  <div class="app">
-    <title>"{@place.heading()} · A Century to Say Hello"</title>
-    <Masthead place={@place}/>
-    <Stage key={@place.id()} place={@place} chapter={@contents}/>
-    <toasts.ToastList/>
-    <tooltips.Tooltips/>
-  </div>
+  <title>"{@place.heading()} · A Century to Say Hello"</title>
+  <Stage key={@place.id()} place={@place} chapter={@contents}/>
+  <toasts.ToastList/>
+  <tooltips.Tooltips/>
 }
 
 view Lost(error: CallError) at else {

@@ -44,3 +44,37 @@ test "a link over the limit is refused until another is removed" {
   link(tab, "Ember", "Quill")
   expect lengths(tab) == ["117", "181"]
 }
+
+test "the links that are left are counted, and the caption says what to do next" {
+  tab = open_tab("/")
+  expect tab.is_visible("2 links left") and tab.has_text(css(".caption"), "Drag from one star")
+  tab.click("Ember")
+  expect tab.is_visible("Ember is home to the Kilnfolk. Pick a star to link it to.")
+  tab.click("Vesper")
+  expect tab.is_visible("1 link left") and tab.count(css(".pips .spent")) == 1
+  link(tab, "Ember", "Quill")
+  expect tab.is_visible("0 links left") and tab.has_text(css(".caption"), "Every link is drawn.")
+}
+
+test "clearing the links can be undone and redone" {
+  tab = open_tab("/")
+  expect tab.is_disabled("Undo") and tab.is_disabled("Redo") and tab.is_disabled("Clear the links")
+  link(tab, "Ember", "Vesper")
+  link(tab, "Ember", "Quill")
+  tab.click("Clear the links")
+  expect lengths(tab).is_empty()
+  tab.click("Undo")
+  expect lengths(tab) == ["100", "181"]
+  tab.click("Redo")
+  expect lengths(tab).is_empty()
+}
+
+test "a link that was refused isn't a step to undo" {
+  tab = open_tab("/")
+  link(tab, "Ember", "Vesper")
+  link(tab, "Ember", "Vesper")
+  tab.press("ctrl+z")
+  expect lengths(tab).is_empty()
+  tab.press("ctrl+shift+z")
+  expect lengths(tab) == ["100"]
+}

@@ -63,3 +63,12 @@ test "a finger draws a link, unless the browser takes the touch away" {
   tab.finger_up()
   expect lengths(tab) == ["100"] and is_idle(tab)
 }
+
+test "Escape ends a drag, even if it's then dropped on a star" {
+  tab = open_tab("/")
+  start_dragging(tab, "Ember")
+  tab.press("escape")
+  tab.point_at("Quill", 24.0, 24.0)
+  tab.pointer_up()
+  expect lengths(tab).is_empty() and is_idle(tab)
+}

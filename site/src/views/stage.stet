@@ -1,24 +1,36 @@
-// One sky, and everything round it.
+// The whole page, for one sky.
+import widgets/shortcuts
+import ../commands { commands, obey }
 import ../game { game }
 import ../place { Place }
 import ../rules/chapters { Chapter }
 import ./goals { Goals }
+import ./masthead { Masthead }
 import ./star_map { StarMap }
+import ./toolbar { Toolbar }
 
 pub view Stage(place: Place, chapter: Chapter) {
   live play = game(chapter.puzzle)
+  var keys = shortcuts.Listener()
 
-  <main>
-    <aside>
-      <div class="briefing">
-        <p class="eyebrow">{place.heading()}</p>
-        <h1>{chapter.title}</h1>
-        <p class="story">{chapter.story}</p>
+  <div
+    class="stage"
+    on.keydown={if @keys.press(event, commands) is some(order) { obey(order, @play) }}
+  >
+    <Masthead place={place}/>
+    <main>
+      <aside>
+        <div class="briefing">
+          <p class="eyebrow">{place.heading()}</p>
+          <h1>{chapter.title}</h1>
+          <p class="story">{chapter.story}</p>
+        </div>
+        <Goals game={@play}/>
+      </aside>
+      <div class="board">
+        <StarMap game={@play}/>
+        <Toolbar game={@play}/>
       </div>
-      <Goals game={@play}/>
-    </aside>
-    <div class="board">
-      <StarMap game={@play}/>
-    </div>
-  </main>
+    </main>
+  </div>
 }

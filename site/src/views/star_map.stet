@@ -4,6 +4,7 @@ import ../chart { Chart }
 import ../game { game }
 import ../gesture { gesture }
 import ./backdrop { Backdrop }
+import ./caption { Caption }
 
 // A phone has more room down than across.
 const upright_screen = "(max-width: 640px)"
@@ -52,6 +53,7 @@ pub view StarMap(game: game) {
         <Lengths game={game} chart={@chart}/>
       </div>
     </div>
+    <Caption game={game}/>
   </section>
 }
 

@@ -1,0 +1,13 @@
+.caption {
+  position: relative;
+  min-height: 2.4rem;
+  margin: 0;
+  padding: 0 16px 12px;
+  color: #c9cde8;
+  font: 1.05rem/1.35 var(--font-heading);
+  text-align: center;
+}
+
+@media (max-width: 860px) {
+  .caption { min-height: 4.8rem; font-size: 1rem; }
+}

@@ -1,0 +1,45 @@
+// The controls between the map and the timeline.
+import icons { Icon }
+import ../game { game }
+
+pub view Toolbar(game: game) {
+  <div class="toolbar">
+    <LinksLeft game={game}/>
+    <div class="tools">
+      <Tool
+        label="Undo"
+        icon={icons.undo_2}
+        disabled={not game.can_undo}
+        on.click={game.undo_edit()}
+      />
+      <Tool
+        label="Redo"
+        icon={icons.redo_2}
+        disabled={not game.can_redo}
+        on.click={game.redo_edit()}
+      />
+      <Tool
+        label="Clear the links"
+        icon={icons.eraser}
+        disabled={not game.has_links}
+        on.click={game.clear()}
+      />
+    </div>
+  </div>
+}
+
+view LinksLeft(game: game) {
+  left = game.network.links_left()
+
+  <p class="budget">
+    <span class="pips" aria-hidden="true">
+      for at in 0..game.network.budget { <i class.spent={at >= left}></i> }
+    </span>
+    <span class="left">"{left.with_noun("link")} left"</span>
+  </p>
+}
+
+// A button that has only an icon.
+pub view Tool(label: Str, icon: icons.Drawing, ...button) {
+  <button class="ghost icon" aria-label={label} data-tip={label} ...><Icon name={icon}/></button>
+}
