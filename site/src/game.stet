@@ -1,8 +1,11 @@
 // The state of one sky while it's being played.
 import extra/undo
 import widgets/toasts
+import ./playback { playback }
+import ./rules/conversation { Conversation, who_heard_whom }
 import ./rules/network { Link, Network }
 import ./rules/puzzle { Puzzle }
+import ./signals
 
 pub helper game(puzzle: Puzzle) {
   pub var network = puzzle.with_links([])
@@ -17,12 +20,37 @@ pub helper game(puzzle: Puzzle) {
   pub live can_undo = @edits.can_undo()
   pub live can_redo = @edits.can_redo()
 
+  // The ages go on for a century after the last listener, and a larger sky is given longer.
+  pub live last_year: Int = (@stars.map(star => star.dusk).max() else 0) + 100
+  pub live years_a_second = F64(@last_year) / F64(5 + @stars.size)
+  pub live clock = playback(@last_year, @years_a_second)
+
+  pub live heard = who_heard_whom(@network)
+  pub live chatter = signals.chatter(@network, @heard)
+
+  // The conversations that stand out from the chatter.
+  pub live watched = @goals.map(goal => Conversation(@network, goal.pair))
+  pub live featured = signals.featured(@watched)
+
+  pub fn play_or_pause() {
+    let_go()
+    if @has_links { @clock.play_or_pause() }
+  }
+
+  pub fn skip_to_end() {
+    let_go()
+    if @has_links { @clock.skip_to_end() }
+  }
+
   // The first star that's pressed is chosen, and the second is linked to it.
   pub fn press_star(star: Size) {
     if @chosen is some(first) { join(first, star) } else { choose(star) }
   }
 
-  pub fn choose(star: Size) { @chosen = star }
+  pub fn choose(star: Size) {
+    @clock.reset()
+    @chosen = star
+  }
 
   pub fn let_go() { @chosen = none }
 
@@ -63,5 +91,8 @@ pub helper game(puzzle: Puzzle) {
     after_edit()
   }
 
-  fn after_edit() { let_go() }
+  fn after_edit() {
+    let_go()
+    @clock.reset()
+  }
 }

@@ -8,3 +8,13 @@ pub fn link(tab: BrowserTab, one: Str, other: Str) {
 
 // The length that's written on each link, in the order that they were drawn.
 pub fn lengths(tab: BrowserTab) -> List<Text> { tab.texts(css(".length")) }
+
+pub fn year(tab: BrowserTab) -> Int {
+  tab.texts(css(".year b")).join("").to_int() else panic("no year is shown")
+}
+
+// An attribute that's a number or a percentage.
+pub fn number_in(tab: BrowserTab, target: Str, name: Str) -> F64 {
+  text = tab.attribute(target, name) else panic("there's no such attribute")
+  text.replace("%", "").to_float() else panic("the attribute isn't a number")
+}

@@ -6,7 +6,7 @@ import ./stars { Year }
 pub data Pair { greeter: Size, hearer: Size } where greeter != hearer
 
 pub type Conversation {
-  network: Network,
+  pub readonly network: Network,
   pub readonly pair: Pair,
   pub readonly greeting: Message,
   pub readonly answer: Message?,

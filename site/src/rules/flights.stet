@@ -31,8 +31,8 @@ pub fn flights_of(network: Network, message: Message) -> List<Flight> {
 
 fn fate_of(network: Network, message: Message, from: Size, to: Size, arrives: Int) -> Fate {
   if arrives < network.stars[to].dawn { return :too_early }
-  if arrives > network.stars[to].dusk { return :too_late }
-  if message.hearings[to]?.from == from { :heard } else { :already_heard }
+  hearing = message.hearings[to] else return :too_late
+  if hearing.from == from { :heard } else { :already_heard }
 }
 
 // How far along its link the flight is in this year, from 0 to 1, if it's under way.

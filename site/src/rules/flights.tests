@@ -29,3 +29,10 @@ test "a flight is under way from when it leaves until it arrives" {
   flight = Flight { from: 0, to: 1, leaves: 100, arrives: 500, fate: :heard }
   expect [99.0, 100.0, 200.0, 500.0].map(year => flight.progress(year)) == [none, 0.0, 0.25, none]
 }
+
+test "a message that comes round to a star that had it isn't lost, even if they've gone" {
+  sky = [star_at(0, 0, dusk: 100), star_at(0, 300), star_at(400, 0, dawn: 500)]
+  network = network_of(sky, [(0, 1), (0, 2), (1, 2)])
+  expect flights_of(network, relay.send(network, 0, 0)).last()
+    == Flight { from: 2, to: 0, leaves: 800, arrives: 1200, fate: :already_heard }
+}

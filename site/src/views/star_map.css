@@ -47,6 +47,13 @@ line { vector-effect: non-scaling-stroke; stroke-linecap: round; }
 .orb::after { rotate: 90deg; }
 .star:hover .orb, .star[aria-pressed="true"] .orb { scale: 1.25; }
 
+/* With nobody listening, a star is a faint ring before its people, and a cinder after them. */
+.unborn .orb, .gone .orb { scale: 0.7; background: #070917; box-shadow: 0 0 0 2px currentColor; opacity: 0.6; }
+.gone .orb { background: #4d5170; box-shadow: none; }
+.unborn .orb::before, .unborn .orb::after, .gone .orb::before, .gone .orb::after { content: none; }
+.unborn .name { opacity: 0.65; }
+.gone .name { color: #8488a8; }
+
 .name, .years, .distance {
   position: absolute;
   left: 50%;

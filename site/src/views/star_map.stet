@@ -5,6 +5,7 @@ import ../game { game }
 import ../gesture { gesture }
 import ./backdrop { Backdrop }
 import ./caption { Caption }
+import ./traffic { Traffic }
 
 // A phone has more room down than across.
 const upright_screen = "(max-width: 640px)"
@@ -43,6 +44,7 @@ pub view StarMap(game: game) {
             (start, end) = (@chart.points[link.a], @chart.points[link.b])
             <line class="beam" x1={start.x} y1={start.y} x2={end.x} y2={end.y}/>
           }
+          if game.clock.year is some(year) { <Traffic game={game} chart={@chart} year={year}/> }
           if @hand.line is some((start, end)) {
             <line class="draft" x1={start.x} y1={start.y} x2={end.x} y2={end.y}/>
           }
@@ -60,8 +62,13 @@ pub view StarMap(game: game) {
 view StarButton(game: game, chart: Chart, hand: gesture, at: Size) {
   live star = game.stars[at]
 
+  // When the ages are over, every star is lit again, to show the whole story.
+  live year = if game.clock.is_at_end { none } else { game.clock.whole_year }
+
   <button
     class="star plain"
+    class.unborn={@year is some(year) and year < @star.dawn}
+    class.gone={@year is some(year) and year > @star.dusk}
     aria-label={@star.name.title}
     aria-describedby="about-{@star.name.name}"
     aria-pressed={game.chosen == at}

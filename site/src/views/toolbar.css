@@ -13,7 +13,22 @@
 .pips i { width: 3px; height: 18px; border-radius: 2px; rotate: 22deg; background: var(--primary); transition: background 0.3s; }
 .pips .spent { background: #3a4173; }
 .tools { display: flex; gap: 2px; }
+.transport { display: flex; gap: 4px; align-items: center; margin-left: auto; }
+.year { margin: 0 12px 0 0; color: var(--muted-foreground); font: 1rem var(--font-heading); white-space: nowrap; }
+
+.year b {
+  display: inline-block;
+  min-width: 4ch;
+  color: var(--foreground);
+  font-size: 1.5rem;
+  font-weight: 400;
+  font-variant-numeric: lining-nums tabular-nums;
+}
+
+.play { min-width: 9.5rem; }
 
 @media (max-width: 860px) {
   .toolbar { flex-wrap: wrap; justify-content: space-between; padding-inline: 12px; }
+  .transport { width: 100%; }
+  .play { flex: 1; }
 }

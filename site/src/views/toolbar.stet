@@ -25,6 +25,35 @@ pub view Toolbar(game: game) {
         on.click={game.clear()}
       />
     </div>
+    <Transport game={game}/>
+  </div>
+}
+
+view Transport(game: game) {
+  <div class="transport">
+    if game.clock.whole_year is some(year) { <p class="year">"Year " <b>"{year}"</b></p> }
+    <button
+      class="play"
+      class.primary={not game.clock.has_ended}
+      disabled={not game.has_links}
+      on.click={game.play_or_pause()}
+    >
+      if game.clock.is_running {
+        <Icon name={icons.pause}/> "Pause"
+      } else if game.clock.is_at_end {
+        <Icon name={icons.rotate_ccw}/> "Replay"
+      } else if game.clock.year is none {
+        <Icon name={icons.play}/> "Play the ages"
+      } else {
+        <Icon name={icons.play}/> "Go on"
+      }
+    </button>
+    <Tool
+      label="Skip to the end"
+      icon={icons.skip_forward}
+      disabled={not game.has_links or game.clock.is_at_end}
+      on.click={game.skip_to_end()}
+    />
   </div>
 }
 

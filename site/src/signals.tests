@@ -1,0 +1,36 @@
+import ./rules/conversation { Pair, who_heard_whom }
+import ./rules/network { network_of }
+import ./rules/stars { star_at }
+
+fn hops(signals: [Signal]) -> List<Text> {
+  signals.map(it => "{it.speaker}: {it.flight.from} to {it.flight.to} {it.flight.fate.name}")
+}
+
+// Star 0 has two neighbors. Star 1 is gone soon after it could hear, and star 2 comes late.
+fn corner() -> Network {
+  sky = [star_at(0, 0, dusk: 650), star_at(300, 0, dusk: 300), star_at(0, 400, dawn: 500)]
+  network_of(sky, [(0, 1), (0, 2)])
+}
+
+test "a conversation that succeeds is shown by its routes" {
+  signals = signals_of(Conversation(corner(), Pair { greeter: 0, hearer: 1 }))
+  expect hops(signals) == ["0: 0 to 1 heard", "1: 1 to 0 heard"]
+  expect signals.map(signal => signal.is_answer) == [false, true]
+}
+
+test "a greeting that's never heard is shown everywhere that it went" {
+  expect hops(signals_of(Conversation(corner(), Pair { greeter: 0, hearer: 2 })))
+    == ["0: 0 to 1 heard", "0: 0 to 2 too_early"]
+}
+
+test "the chatter has every greeting, and only the answers that get home" {
+  signals = chatter(corner(), who_heard_whom(corner()))
+  expect hops(signals.filter(signal => not signal.is_answer)) == [
+    "0: 0 to 1 heard",
+    "0: 0 to 2 too_early",
+    "1: 0 to 2 heard",
+    "1: 1 to 0 heard",
+    "2: 2 to 0 too_late",
+  ]
+  expect hops(signals.filter(signal => signal.is_answer)) == ["1: 1 to 0 heard"]
+}
