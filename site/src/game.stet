@@ -2,7 +2,7 @@
 import extra/undo
 import widgets/toasts
 import ./playback { playback }
-import ./rules/conversation { Conversation, who_heard_whom }
+import ./rules/conversation { who_heard_whom }
 import ./rules/network { Link, Network }
 import ./rules/puzzle { Puzzle }
 import ./signals
@@ -27,20 +27,19 @@ pub helper game(puzzle: Puzzle) {
 
   pub live heard = who_heard_whom(@network)
   pub live chatter = signals.chatter(@network, @heard)
-
-  // The conversations that stand out from the chatter.
-  pub live watched = @goals.map(goal => Conversation(@network, goal.pair))
-  pub live featured = signals.featured(@watched)
+  pub live featured = signals.featured(@network, @goals)
 
   pub fn play_or_pause() {
     let_go()
     if @has_links { @clock.play_or_pause() }
   }
 
-  pub fn skip_to_end() {
+  pub fn seek(year: Int) {
     let_go()
-    if @has_links { @clock.skip_to_end() }
+    if @has_links { @clock.seek(year) }
   }
+
+  pub fn skip_to_end() { seek(@last_year) }
 
   // The first star that's pressed is chosen, and the second is linked to it.
   pub fn press_star(star: Size) {

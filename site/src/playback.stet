@@ -39,8 +39,6 @@ pub helper playback(last_year: Int, years_a_second: F64, on.end) {
     move_to(F64(year))
   }
 
-  pub fn skip_to_end() { seek(last_year) }
-
   pub fn reset() { (@year, @is_running, @has_ended) = (none, false, false) }
 
   fn move_to(year: F64) {

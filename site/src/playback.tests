@@ -15,8 +15,10 @@ test "the years go by until the ages end, and then they can be replayed" {
   tab = playing()
   wait(2s)
   expect 145 <= year(tab) <= 150
+  tab.set_frame_rate(10)
   wait(7s)
   expect year(tab) == 600
+  tab.set_frame_rate(60)
   tab.click("Replay")
   wait(1s)
   expect 70 <= year(tab) <= 75
@@ -55,6 +57,7 @@ test "changing a link, or starting to, stops the ages" {
   tab = playing()
   wait(1s)
   tab.click(each("Quill", "Undo", "Remove the link of 100 years between Ember and Vesper"))
+  tab.set_frame_rate(4)
   wait(10s)
   expect tab.count(css(".year, .comet, .trail")) == 0 and tab.is_visible("Play the ages")
 }

@@ -2,28 +2,35 @@
 import ./rules/conversation { Conversation }
 import ./rules/flights { Flight, flights_of }
 import ./rules/network { Network }
+import ./rules/puzzle { Goal }
 import ./rules/relay { Message, send }
 
 pub data Signal { flight: Flight, speaker: Size, is_answer: Bool }
 
-// Conversations can share a greeting, whose flights are still drawn only once.
-pub fn featured(conversations: [Conversation]) -> List<Signal> {
+// What these goals turn on. Goals can share a greeting, whose flights are still drawn only once.
+pub fn featured(network: Network, goals: [Goal]) -> List<Signal> {
   var signals = List<Signal>()
-  for signal in conversations.flat_map(signals_of) {
-    if not signals.has(signal) { signals.push(signal) }
+  for goal in goals {
+    conversation = Conversation(network, goal.pair)
+    back = if goal.wish == :answered { answer_of(conversation) } else { [] }
+    for signal in greeting_of(conversation) + back {
+      if not signals.has(signal) { signals.push(signal) }
+    }
   }
 
   signals
 }
 
-// What became of a conversation. A message that got there is shown by its route alone, and one that
-// didn't by everywhere that it tried.
-fn signals_of(conversation: Conversation) -> List<Signal> {
-  out = telling(conversation.network, conversation.greeting, conversation.route_out(), false)
-  answer = conversation.answer else return out
-  out + telling(conversation.network, answer, conversation.route_home(), true)
+fn greeting_of(conversation: Conversation) -> List<Signal> {
+  telling(conversation.network, conversation.greeting, conversation.route_out(), false)
 }
 
+fn answer_of(conversation: Conversation) -> List<Signal> {
+  answer = conversation.answer else return []
+  telling(conversation.network, answer, conversation.route_home(), true)
+}
+
+// A message that got there is shown by its route alone, and one that didn't by all that it tried.
 fn telling(network: Network, message: Message, route: [Size], is_answer: Bool) -> List<Signal> {
   all_signals(network, message, is_answer).filter(signal => {
     flight = signal.flight
@@ -43,7 +50,7 @@ pub fn chatter(network: Network, heard: [Conversation]) -> List<Signal> {
   }
 
   answered = heard.filter(conversation => conversation.answered() is not none)
-  signals + answered.flat_map(signals_of).filter(signal => signal.is_answer)
+  signals + answered.flat_map(answer_of)
 }
 
 fn all_signals(network: Network, message: Message, is_answer: Bool) -> List<Signal> {

@@ -13,13 +13,18 @@ fn corner() -> Network {
 }
 
 test "a conversation that succeeds is shown by its routes" {
-  signals = signals_of(Conversation(corner(), Pair { greeter: 0, hearer: 1 }))
+  signals = featured(corner(), [Goal { wish: :answered, pair: Pair { greeter: 0, hearer: 1 } }])
   expect hops(signals) == ["0: 0 to 1 heard", "1: 1 to 0 heard"]
   expect signals.map(signal => signal.is_answer) == [false, true]
 }
 
+test "an answer isn't featured if the goal is only to be heard" {
+  expect hops(featured(corner(), [Goal { wish: :heard, pair: Pair { greeter: 0, hearer: 1 } }]))
+    == ["0: 0 to 1 heard"]
+}
+
 test "a greeting that's never heard is shown everywhere that it went" {
-  expect hops(signals_of(Conversation(corner(), Pair { greeter: 0, hearer: 2 })))
+  expect hops(featured(corner(), [Goal { wish: :heard, pair: Pair { greeter: 0, hearer: 2 } }]))
     == ["0: 0 to 1 heard", "0: 0 to 2 too_early"]
 }
 

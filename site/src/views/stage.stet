@@ -7,6 +7,7 @@ import ../rules/chapters { Chapter }
 import ./goals { Goals }
 import ./masthead { Masthead }
 import ./star_map { StarMap }
+import ./timeline { Timeline }
 import ./toolbar { Toolbar }
 
 pub view Stage(place: Place, chapter: Chapter) {
@@ -30,6 +31,7 @@ pub view Stage(place: Place, chapter: Chapter) {
       <div class="board">
         <StarMap game={@play}/>
         <Toolbar game={@play}/>
+        <Timeline game={@play}/>
       </div>
     </main>
   </div>

@@ -1,0 +1,48 @@
+import test_tabs { BrowserTab, css, open_tab }
+import ../player { link, number_in, year }
+
+with test_tabs
+
+// The third chapter has 2800 years, and its rows are Lantern, Halcyon, Tern and Nacre. This reads a
+// line back as its first year and row, and its last year and row.
+fn line_of(tab: BrowserTab, selector: Str) -> List<Int> {
+  years = ["x1", "x2"].map(name => 28.0 * number_in(tab, css(selector), name))
+  rows = ["y1", "y2"].map(name => number_in(tab, css(selector), name) / 25.0 - 0.5)
+  [years[0], rows[0], years[1], rows[1]].map(number => number.round().to_int_clamped())
+}
+
+test "each star's bar covers the years that it listens" {
+  tab = open_tab("/?chapter=3")
+  expect tab.texts(css(".names span")) == ["Lantern", "Halcyon", "Tern", "Nacre"]
+  expect tab.texts(css(".plot text")) == ["0", "500", "1000", "1500", "2000", "2500"]
+  expect line_of(tab, ".span[stroke='#f5e27a']") == [0, 0, 2200, 0]
+  expect line_of(tab, ".span[stroke='#f3a9ec']") == [900, 3, 1500, 3]
+}
+
+test "choosing a star shows where its greeting would land by a direct link" {
+  tab = open_tab("/?chapter=3")
+  tab.click("Halcyon")
+  expect line_of(tab, ".reach:last-of-type") == [300, 1, 646, 3]
+  expect tab.count(css(".landing")) == 3 and tab.count(css(".landing.lost")) == 1
+}
+
+test "dragging the year draws a detour as far as it has got" {
+  tab = open_tab("/?chapter=3")
+  expect tab.is_disabled("Year")
+  link(tab, "Lantern", "Halcyon")
+  link(tab, "Halcyon", "Nacre")
+  tab.type("Year", "800")
+  expect year(tab) == 800 and line_of(tab, ".journey") == [0, 0, 800, 1]
+  expect line_of(tab, ".now")[0] == 800 and tab.count(css(".landing")) == 0
+  tab.type("Year", "1200")
+  expect line_of(tab, "g:last-of-type > .journey") == [823, 1, 1169, 3]
+  expect tab.count(css(".landing")) == 2 and tab.count(css(".lost")) == 0
+}
+
+test "a greeting that's too early lands short of the bar" {
+  tab = open_tab("/?chapter=3")
+  link(tab, "Lantern", "Nacre")
+  tab.click("Skip to the end")
+  expect line_of(tab, ".journey") == [0, 0, 777, 3]
+  expect tab.count(css(".landing.lost")) == 1 and tab.count(css(".cross")) == 1
+}
