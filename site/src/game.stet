@@ -4,7 +4,7 @@ import widgets/toasts
 import ./playback { playback }
 import ./rules/conversation { who_heard_whom }
 import ./rules/network { Link, Network }
-import ./rules/puzzle { Puzzle }
+import ./rules/puzzle { Puzzle, meets_all }
 import ./signals
 
 pub helper game(puzzle: Puzzle) {
@@ -14,8 +14,12 @@ pub helper game(puzzle: Puzzle) {
   // The star that the next link will start from.
   pub var chosen: Size? = none
 
+  // The links as they were when the ages last ended.
+  pub var last_try: Network? = none
+
   pub live stars = puzzle.solution.stars
   pub live goals = puzzle.goals
+  pub live is_solved = meets_all(@goals, @network)
   pub live has_links = not @network.links.is_empty()
   pub live can_undo = @edits.can_undo()
   pub live can_redo = @edits.can_redo()
@@ -23,7 +27,7 @@ pub helper game(puzzle: Puzzle) {
   // The ages go on for a century after the last listener, and a larger sky is given longer.
   pub live last_year: Int = (@stars.map(star => star.dusk).max() else 0) + 100
   pub live years_a_second = F64(@last_year) / F64(5 + @stars.size)
-  pub live clock = playback(@last_year, @years_a_second)
+  pub live clock = playback(@last_year, @years_a_second, on.end: @last_try = @network)
 
   pub live heard = who_heard_whom(@network)
   pub live chatter = signals.chatter(@network, @heard)

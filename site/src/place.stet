@@ -26,3 +26,7 @@ pub fn Place.contents(self) -> Chapter {
     :chapter(number) => chapters[number - 1]
   }
 }
+
+pub fn Place.next_chapter(self) -> Int? {
+  if self is :chapter(number) and number < chapters.size { number + 1 } else { none }
+}

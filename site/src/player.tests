@@ -18,3 +18,9 @@ pub fn number_in(tab: BrowserTab, target: Str, name: Str) -> F64 {
   text = tab.attribute(target, name) else panic("there's no such attribute")
   text.replace("%", "").to_float() else panic("the attribute isn't a number")
 }
+
+pub fn solve_first_chapter(tab: BrowserTab) {
+  link(tab, "Ember", "Vesper")
+  link(tab, "Vesper", "Quill")
+  tab.click("Skip to the end")
+}

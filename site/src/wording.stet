@@ -1,13 +1,77 @@
-// What the page says about goals.
-import ./rules/puzzle { Goal }
+// What the page says about goals, and about what became of each message.
+import ./rules/conversation { Conversation }
+import ./rules/flights { Flight, flights_of }
+import ./rules/network { Network }
+import ./rules/puzzle { Goal, Wish }
+import ./rules/relay { Message }
 import ./rules/stars { Star }
 
-// A goal is said as one star, these words, and another star.
-pub fn goal_parts(goal: Goal, stars: [Star]) -> (Star, Text, Star) {
-  (greeter, hearer) = (stars[goal.pair.greeter], stars[goal.pair.hearer])
-  match goal.wish {
-    :heard => (greeter, "is heard by", hearer)
-    :answered => (greeter, "gets an answer from", hearer)
-    :unheard => (greeter, "is never heard by", hearer)
+// A goal is said as the greeter, these words, and the hearer.
+pub table wish_words(wish: Wish) -> Str {
+  :heard    => "is heard by"
+  :answered => "gets an answer from"
+  :unheard  => "is never heard by"
+}
+
+// How a goal turned out. `year` is when that was settled, if it was before the ages ended.
+pub data Outcome { is_met: Bool, year: Int?, reason: Text }
+
+pub fn outcome_of(goal: Goal, network: Network) -> Outcome {
+  conversation = Conversation(network, goal.pair)
+  is_met = goal.is_met(network)
+  heard = conversation.heard() else {
+    miss = why_not_heard(network, conversation.greeting, goal.pair.hearer)
+    return Outcome { is_met, year: none, reason: "The greeting {miss}." }
   }
+
+  if goal.wish != :answered {
+    return Outcome { is_met, year: Int(heard), reason: hearing_words(conversation) }
+  }
+
+  year = conversation.answered().map(answered => Int(answered))
+  Outcome { is_met, year, reason: "Heard in {heard}. {answer_words(conversation)}" }
+}
+
+pub fn hearing_words(conversation: Conversation) -> Text {
+  year = conversation.heard() else return "Never heard."
+  "Heard in {year}{by_way_of(conversation.route_out(), conversation.network.stars)}."
+}
+
+pub fn answer_words(conversation: Conversation) -> Text {
+  answer = conversation.answer else return "Never answered."
+  if conversation.answered() is some(year) {
+    "The answer came in {year}{by_way_of(conversation.route_home(), conversation.network.stars)}."
+  } else {
+    "The answer {why_not_heard(conversation.network, answer, conversation.pair.greeter)}."
+  }
+}
+
+fn by_way_of(route: [Size], stars: [Star]) -> Text {
+  relays = route[1..route.size - 1].map(at => stars[at].name.title)
+  last = relays.last() else return ""
+  others = relays[..relays.size - 1].join(", ")
+  if others.is_empty() { ", by way of {last}" } else { ", by way of {others} and {last}" }
+}
+
+// Gives the nearest miss at the star itself, or else the last place where the message was lost.
+fn why_not_heard(network: Network, message: Message, star: Size) -> Text {
+  stars = network.stars
+  lost = flights_of(network, message).filter(flight => message.year_at(flight.to) is none)
+  misses = lost.filter(flight => flight.to == star)
+  if misses.min_by(flight => years_out(flight, stars)) is some(miss) {
+    return "reached {stars[star].name.title} in {miss.arrives}, {lateness(miss, stars)}"
+  }
+
+  never_got = "never got to {stars[star].name.title}"
+  last = lost.max_by(flight => flight.arrives) else return never_got
+  "{never_got}. It was lost at {stars[last.to].name.title} in {last.arrives}, {lateness(last, stars)}"
+}
+
+fn years_out(flight: Flight, stars: [Star]) -> Int {
+  max(stars[flight.to].dawn - flight.arrives, flight.arrives - stars[flight.to].dusk)
+}
+
+// For a flight that found nobody listening, this is something like "12 years too early".
+pub fn lateness(flight: Flight, stars: [Star]) -> Text {
+  "{years_out(flight, stars).with_noun("year")} too {if flight.fate == :too_early { "early" } else { "late" }}"
 }

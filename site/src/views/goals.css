@@ -13,3 +13,8 @@ ul { display: grid; gap: 6px; margin: 8px 0 0; padding: 0; list-style: none; }
 }
 
 .goal :global(svg) { color: var(--muted-foreground); }
+.goal small { grid-column: 2; color: var(--muted-foreground); font-size: 0.8rem; line-height: 1.35; }
+.met :global(svg) { color: var(--success); }
+.missed :global(svg) { color: var(--destructive); }
+.missed { border-color: #7a3c55; }
+.missed small { color: #e9c9d0; }

@@ -1,8 +1,8 @@
-// The goals of the sky that's open.
+// The goals of the sky that's open, and how each has turned out.
 import icons { Icon }
 import ../game { game }
 import ../rules/puzzle { Goal }
-import ../wording
+import ../wording { outcome_of, wish_words }
 import ./star_name { StarName }
 
 pub view Goals(game: game) {
@@ -15,10 +15,30 @@ pub view Goals(game: game) {
 }
 
 view GoalRow(game: game, goal: Goal) {
-  (greeter, words, hearer) = wording.goal_parts(goal, game.stars)
+  live outcome = outcome_of(goal, game.network)
+  live is_known = (@outcome.year else game.last_year) <= game.clock.known_until
 
-  <li class="goal">
-    <Icon name={icons.circle_dashed}/>
-    <span class="wish"><StarName star={greeter}/> " {words} " <StarName star={hearer}/></span>
+  <li
+    class="goal"
+    class.met={@is_known and @outcome.is_met}
+    class.missed={@is_known and not @outcome.is_met}
+  >
+    if not @is_known {
+      <Icon name={icons.circle_dashed}/>
+    } else if @outcome.is_met {
+      <Icon name={icons.circle_check}/> <span class="sr-only">"Met: "</span>
+    } else {
+      <Icon name={icons.circle_x}/> <span class="sr-only">"Missed: "</span>
+    }
+    <span class="wish">
+      <StarName star={game.stars[goal.pair.greeter]}/>
+      " {wish_words(goal.wish)} "
+      <StarName star={game.stars[goal.pair.hearer]}/>
+    </span>
+    if @is_known {
+      <small>{@outcome.reason}</small>
+    } else if game.clock.year is none and game.last_try is some(network) {
+      <small>"Last try: {outcome_of(goal, network).reason}"</small>
+    }
   </li>
 }

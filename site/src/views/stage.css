@@ -12,13 +12,10 @@ aside {
   scrollbar-width: thin;
 }
 
-h1 { margin: 4px 0 0; font-size: 1.75rem; line-height: 1.15; }
-.story { margin: 10px 0 0; color: #c9cde8; font: 1.05rem/1.45 var(--font-heading); }
 .board { display: grid; grid-template-rows: minmax(0, 1fr) auto auto; min-height: 0; }
 
 @media (max-width: 860px) {
   .stage { height: auto; }
   main { display: flex; flex-direction: column; }
   aside { gap: 14px; padding: 16px; border: 0; overflow: visible; }
-  h1 { font-size: 1.45rem; }
 }

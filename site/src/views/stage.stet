@@ -4,6 +4,7 @@ import ../commands { commands, obey }
 import ../game { game }
 import ../place { Place }
 import ../rules/chapters { Chapter }
+import ./briefing { Briefing }
 import ./goals { Goals }
 import ./masthead { Masthead }
 import ./star_map { StarMap }
@@ -21,11 +22,7 @@ pub view Stage(place: Place, chapter: Chapter) {
     <Masthead place={place}/>
     <main>
       <aside>
-        <div class="briefing">
-          <p class="eyebrow">{place.heading()}</p>
-          <h1>{chapter.title}</h1>
-          <p class="story">{chapter.story}</p>
-        </div>
+        <Briefing game={@play} place={place} chapter={chapter}/>
         <Goals game={@play}/>
       </aside>
       <div class="board">

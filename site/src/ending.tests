@@ -1,0 +1,53 @@
+import test_tabs { css, open_tab }
+import ./player { lengths, link, solve_first_chapter }
+
+with test_tabs
+
+test "a goal is ticked in the very year that it's met" {
+  tab = open_tab("/")
+  link(tab, "Ember", "Vesper")
+  tab.type("Year", "199")
+  expect tab.count(css(".goal small")) == 0
+  tab.type("Year", "200")
+  expect tab.texts(css(".goal.met small")) == ["Heard in 100. The answer came in 200."]
+  expect tab.count(css(".goal.missed, .verdict")) == 0
+}
+
+test "meeting every goal leads on to the next chapter" {
+  tab = open_tab("/")
+  solve_first_chapter(tab)
+  expect tab.texts(css(".goal.met small"))
+    == ["Heard in 100. The answer came in 200.", "Heard in 217, by way of Vesper."]
+  expect tab.is_visible("Just in time.")
+  tab.click("Next chapter")
+  expect tab.texts(css("h1")) == ["Pass It On"] and tab.count(css(".verdict")) == 0
+}
+
+test "a miss is explained, and the explanation stays while the links are mended" {
+  tab = open_tab("/")
+  link(tab, "Ember", "Quill")
+  link(tab, "Quill", "Vesper")
+  tab.click("Skip to the end")
+  miss = "Heard in 298. The answer reached Ember in 596, 296 years too late."
+  expect tab.is_visible("1 of 2 goals met.") and tab.texts(css(".goal.missed small")) == [miss]
+  tab.click("Try again")
+  expect lengths(tab) == ["181", "117"]
+  tab.click("Clear the links")
+  expect tab.texts(css(".goal small")) == ["Last try: {miss}", "Last try: Heard in 181."]
+  expect tab.count(css(".goal.met, .goal.missed, .verdict")) == 0
+}
+
+test "a secret is missed as soon as it's heard, and kept only once the ages end" {
+  tab = open_tab("/?chapter=6")
+  link(tab, "Nacre", "Sable")
+  tab.type("Year", "2028")
+  expect tab.texts(css(".goal.missed .wish")) == ["Nacre is never heard by Sable"]
+  tab.click("Undo")
+  link(tab, "Nacre", "Quill")
+  link(tab, "Quill", "Sable")
+  tab.type("Year", "3899")
+  expect tab.count(css(".goal.met")) == 0
+  tab.type("Year", "3900")
+  expect tab.texts(css(".goal.met small"))
+    == ["The greeting reached Sable in 2158, 58 years too late."]
+}

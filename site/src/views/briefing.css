@@ -1,0 +1,30 @@
+h1 { margin: 4px 0 0; font-size: 1.75rem; line-height: 1.15; }
+.story { margin: 10px 0 0; color: #c9cde8; font: 1.05rem/1.45 var(--font-heading); }
+
+.verdict {
+  display: flex;
+  flex-wrap: wrap;
+  gap: 8px 12px;
+  align-items: center;
+  justify-content: space-between;
+  margin-top: 14px;
+  padding: 12px 14px;
+  border: 1px solid #3a4173;
+  border-radius: var(--radius);
+  animation: dawn 0.6s ease-out;
+}
+
+.verdict p { margin: 0; font: italic 1.3rem/1.2 var(--font-heading); }
+
+.won {
+  border-color: #f2c87980;
+  background: radial-gradient(90% 160% at 0 0, #f2c87930, transparent);
+  box-shadow: 0 0 28px #f2c8791f;
+  color: var(--primary-hover);
+}
+
+@keyframes dawn { from { opacity: 0; } }
+
+@media (max-width: 860px) {
+  h1 { font-size: 1.45rem; }
+}

@@ -1,0 +1,43 @@
+import ./rules/chapters { chapters }
+import ./rules/network { links_of }
+
+fn first_outcome(chapter: Int, links: [(Int, Int)]) -> Outcome {
+  puzzle = chapters[chapter - 1].puzzle
+  outcome_of(puzzle.goals[0], puzzle.with_links(links_of(links)))
+}
+
+// In chapter 4, Vesper wants an answer from Marrow. The stars are Vesper, Quill, Ember, Tern and
+// Marrow.
+test "a greeting that isn't heard says where it went wrong" {
+  expect first_outcome(4, [(0, 4)]).reason
+    == "The greeting reached Marrow in 690, 110 years too early."
+  expect first_outcome(4, [(0, 1), (1, 4)]).reason
+    == "The greeting reached Marrow in 1116, 116 years too late."
+  expect first_outcome(4, [(0, 3), (3, 4)]).reason
+    == "The greeting never got to Marrow. It was lost at Tern in 231, 69 years too early."
+  expect first_outcome(4, [(0, 2)])
+    == Outcome { is_met: false, year: none, reason: "The greeting never got to Marrow." }
+}
+
+test "of two misses, the nearer is given" {
+  expect first_outcome(4, [(0, 1), (1, 4), (0, 4)]).reason.contains("110 years too early")
+}
+
+test "a greeting that's heard doesn't meet a goal that needs an answer" {
+  expect first_outcome(4, [(0, 2), (2, 4)]) == Outcome {
+    is_met: false,
+    year: none,
+    reason: "Heard in 833. The answer never got to Vesper. It was lost at Ember in 1329, 829 years too late.",
+  }
+
+  expect first_outcome(4, [(0, 2), (2, 4), (0, 4)])
+    == Outcome { is_met: true, year: 1523, reason: "Heard in 833. The answer came in 1523." }
+}
+
+test "a route names its relays in order" {
+  expect first_outcome(5, [(0, 1), (1, 2), (2, 3), (3, 4)]) == Outcome {
+    is_met: true,
+    year: 1205,
+    reason: "Heard in 1205, by way of Ember, Nacre and Lantern.",
+  }
+}
