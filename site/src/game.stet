@@ -2,9 +2,9 @@
 import extra/undo
 import widgets/toasts
 import ./playback { playback }
-import ./rules/conversation { who_heard_whom }
+import ./rules/conversation { Pair, who_heard_whom }
 import ./rules/network { Link, Network }
-import ./rules/puzzle { Puzzle, meets_all }
+import ./rules/puzzle { Goal, Puzzle, meets_all }
 import ./signals
 
 pub helper game(puzzle: Puzzle) {
@@ -13,6 +13,9 @@ pub helper game(puzzle: Puzzle) {
 
   // The star that the next link will start from.
   pub var chosen: Size? = none
+
+  // A conversation that the player has picked out, to be shown in place of the goals.
+  pub var followed: Pair? = none
 
   // The links as they were when the ages last ended.
   pub var last_try: Network? = none
@@ -31,7 +34,23 @@ pub helper game(puzzle: Puzzle) {
 
   pub live heard = who_heard_whom(@network)
   pub live chatter = signals.chatter(@network, @heard)
-  pub live featured = signals.featured(@network, @goals)
+
+  pub live watched: List<Goal> = if @followed is some(pair) {
+    [Goal { wish: :answered, pair }]
+  } else {
+    @goals
+  }
+
+  pub live featured = signals.featured(@network, @watched)
+
+  pub fn follow(pair: Pair) {
+    @followed = if @followed == pair { none } else { pair }
+  }
+
+  pub fn back_to_drawing() {
+    (@chosen, @followed) = (none, none)
+    @clock.reset()
+  }
 
   pub fn play_or_pause() {
     let_go()
@@ -51,7 +70,7 @@ pub helper game(puzzle: Puzzle) {
   }
 
   pub fn choose(star: Size) {
-    @clock.reset()
+    back_to_drawing()
     @chosen = star
   }
 
@@ -94,8 +113,5 @@ pub helper game(puzzle: Puzzle) {
     after_edit()
   }
 
-  fn after_edit() {
-    let_go()
-    @clock.reset()
-  }
+  fn after_edit() { back_to_drawing() }
 }

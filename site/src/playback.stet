@@ -15,6 +15,8 @@ pub helper playback(last_year: Int, years_a_second: F64, on.end) {
   pub live known_until: Int = if @has_ended { last_year } else { @whole_year else -1 }
   pub live whole_year = @year.map(year => year.floor().to_int_clamped(0, last_year))
 
+  pub fn knows_of(year: Int?) -> Bool { year is some(then) and then <= @known_until }
+
   task tick {
     run while @is_running
 

@@ -28,7 +28,7 @@ view Verdict(game: game, place: Place) {
       }
     } else {
       <p>"{met} of {game.goals.size.with_noun("goal")} met."</p>
-      <button on.click={game.clock.reset()}>"Try again"</button>
+      <button on.click={game.back_to_drawing()}>"Try again"</button>
     }
   </div>
 }

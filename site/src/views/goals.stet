@@ -16,7 +16,7 @@ pub view Goals(game: game) {
 
 view GoalRow(game: game, goal: Goal) {
   live outcome = outcome_of(goal, game.network)
-  live is_known = (@outcome.year else game.last_year) <= game.clock.known_until
+  live is_known = game.clock.knows_of(@outcome.year else game.last_year)
 
   <li
     class="goal"

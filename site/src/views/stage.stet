@@ -6,6 +6,7 @@ import ../place { Place }
 import ../rules/chapters { Chapter }
 import ./briefing { Briefing }
 import ./goals { Goals }
+import ./ledger { Ledger }
 import ./masthead { Masthead }
 import ./star_map { StarMap }
 import ./timeline { Timeline }
@@ -24,6 +25,7 @@ pub view Stage(place: Place, chapter: Chapter) {
       <aside>
         <Briefing game={@play} place={place} chapter={chapter}/>
         <Goals game={@play}/>
+        if @play.clock.year is not none { <Ledger game={@play}/> }
       </aside>
       <div class="board">
         <StarMap game={@play}/>

@@ -1,0 +1,66 @@
+import test_tabs { BrowserTab, css, open_tab }
+import ../player { link, solve_first_chapter }
+
+with test_tabs
+
+fn entries(tab: BrowserTab) -> List<Text> {
+  (years, pairs, replies) =
+    (tab.texts(css(".when")), tab.texts(css(".who")), tab.texts(css(".reply")))
+  List.filled_by(years.size, at => "{years[at]} {pairs[at]}, {replies[at]}")
+}
+
+// Ember listens from 0 to 300, Vesper from 0 to 400, and Quill from 100 to 500. Vesper is 100 years
+// from Ember and 117 from Quill.
+test "the ages end with who heard whom, and who got an answer" {
+  tab = open_tab("/")
+  solve_first_chapter(tab)
+  expect entries(tab) == [
+    "100 Vesper heard Ember, answered 200",
+    "100 Ember heard Vesper, answered 200",
+    "117 Quill heard Vesper, answered 234",
+    "217 Quill heard Ember, no answer",
+    "217 Vesper heard Quill, answered 334",
+  ]
+  expect tab.is_visible("5 heard, 4 answered")
+}
+
+test "the list gives nothing away before its year" {
+  tab = open_tab("/")
+  link(tab, "Ember", "Vesper")
+  link(tab, "Vesper", "Quill")
+  tab.type("Year", "99")
+  expect entries(tab).is_empty() and tab.is_visible("Nobody, so far.")
+  tab.type("Year", "200")
+  expect entries(tab) == [
+    "100 Vesper heard Ember, answered 200",
+    "100 Ember heard Vesper, answered 200",
+    "117 Quill heard Vesper, waiting",
+  ]
+  expect tab.is_visible("3 heard, 2 answered")
+}
+
+test "the list says so if nobody heard anybody" {
+  tab = open_tab("/?chapter=4")
+  link(tab, "Tern", "Quill")
+  tab.click("Skip to the end")
+  expect tab.is_visible("Nobody heard anybody.") and tab.is_visible("0 heard, 0 answered")
+}
+
+test "pressing an entry shows what was said, and picks out that conversation until a link changes" {
+  tab = open_tab("/")
+  solve_first_chapter(tab)
+  expect tab.count(css(".journey")) == 3
+  tab.click(css(".who", text: "Quill heard Ember"))
+  expect tab.texts(css(".letters > *")) == [
+    "Is anyone else awake?",
+    "Heard in 217, by way of Vesper.",
+    "Received, filed, and read aloud twice.",
+    "The answer reached Ember in 434, 134 years too late.",
+  ]
+  expect tab.count(css(".journey")) == 4 and tab.count(css(".cross")) == 1
+
+  tab.click("Undo")
+  tab.click("Redo")
+  tab.click("Skip to the end")
+  expect tab.count(css(".letters")) == 0 and tab.count(css(".journey")) == 3
+}
