@@ -51,3 +51,14 @@ test "a secret is missed as soon as it's heard, and kept only once the ages end"
   expect tab.texts(css(".goal.met small"))
     == ["The greeting reached Sable in 2158, 58 years too late."]
 }
+
+test "pressing a goal shows it by itself, and pressing it again shows them all" {
+  tab = open_tab("/")
+  link(tab, "Ember", "Vesper")
+  link(tab, "Ember", "Quill")
+  tab.click("Skip to the end")
+  tab.click(css(".wish", text: "Ember is heard by Quill"))
+  expect tab.count(css(".trail")) == 1 and tab.count(css(".journey")) == 1
+  tab.click(css(".wish", text: "Ember is heard by Quill"))
+  expect tab.count(css(".trail")) == 3 and tab.count(css(".journey")) == 3
+}

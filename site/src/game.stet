@@ -1,8 +1,9 @@
 // The state of one sky while it's being played.
 import extra/undo
 import widgets/toasts
+import ./narration { narrate }
 import ./playback { playback }
-import ./rules/conversation { Pair, who_heard_whom }
+import ./rules/conversation { who_heard_whom }
 import ./rules/network { Link, Network }
 import ./rules/puzzle { Goal, Puzzle, meets_all }
 import ./signals
@@ -14,8 +15,8 @@ pub helper game(puzzle: Puzzle) {
   // The star that the next link will start from.
   pub var chosen: Size? = none
 
-  // A conversation that the player has picked out, to be shown in place of the goals.
-  pub var followed: Pair? = none
+  // A goal or a conversation that the player has picked out, to be shown by itself.
+  pub var followed: Goal? = none
 
   // The links as they were when the ages last ended.
   pub var last_try: Network? = none
@@ -35,16 +36,13 @@ pub helper game(puzzle: Puzzle) {
   pub live heard = who_heard_whom(@network)
   pub live chatter = signals.chatter(@network, @heard)
 
-  pub live watched: List<Goal> = if @followed is some(pair) {
-    [Goal { wish: :answered, pair }]
-  } else {
-    @goals
-  }
-
+  pub live watched: List<Goal> = if @followed is some(goal) { [goal] } else { @goals }
   pub live featured = signals.featured(@network, @watched)
+  live story = narrate(@stars, @watched, @featured)
+  pub live latest_line = @story.last_where(line => line.year <= (@clock.whole_year else -1))
 
-  pub fn follow(pair: Pair) {
-    @followed = if @followed == pair { none } else { pair }
+  pub fn follow(goal: Goal) {
+    @followed = if @followed == goal { none } else { goal }
   }
 
   pub fn back_to_drawing() {

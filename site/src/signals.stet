@@ -3,7 +3,7 @@ import ./rules/conversation { Conversation }
 import ./rules/flights { Flight, flights_of }
 import ./rules/network { Network }
 import ./rules/puzzle { Goal }
-import ./rules/relay { Message, send }
+import ./rules/relay { Message, route_to, send }
 
 pub data Signal { flight: Flight, speaker: Size, is_answer: Bool }
 
@@ -22,24 +22,23 @@ pub fn featured(network: Network, goals: [Goal]) -> List<Signal> {
 }
 
 fn greeting_of(conversation: Conversation) -> List<Signal> {
-  telling(conversation.network, conversation.greeting, conversation.route_out(), false)
+  telling(conversation.network, conversation.greeting, conversation.pair.hearer, false)
 }
 
 fn answer_of(conversation: Conversation) -> List<Signal> {
   answer = conversation.answer else return []
-  telling(conversation.network, answer, conversation.route_home(), true)
+  telling(conversation.network, answer, conversation.pair.greeter, true)
 }
 
-// A message that got there is shown by its route alone, and one that didn't by all that it tried.
-fn telling(network: Network, message: Message, route: [Size], is_answer: Bool) -> List<Signal> {
-  all_signals(network, message, is_answer).filter(signal => {
-    flight = signal.flight
-    if route.is_empty() {
-      flight.fate != :already_heard
-    } else {
-      flight.fate == :heard and route.has(flight.to)
-    }
-  })
+// The flights that tell what became of a message at one star. That's its route if it was heard, or
+// else the routes of its misses. If it never came near, it's everywhere that it went.
+fn telling(network: Network, message: Message, star: Size, is_answer: Bool) -> List<Signal> {
+  all = all_signals(network, message, is_answer).filter(it => it.flight.fate != :already_heard)
+  is_heard = message.year_at(star) is not none
+  last_legs = all.filter(it => it.flight.to == star and (it.flight.fate == :heard) == is_heard)
+  if last_legs.is_empty() { return all }
+  relays = last_legs.flat_map(it => route_to(network, message, it.flight.from))
+  all.filter(it => it.flight.fate == :heard and relays.has(it.flight.to)) + last_legs
 }
 
 // The talk in the background, which is every greeting, and each answer that gets home.

@@ -23,8 +23,14 @@ test "an answer isn't featured if the goal is only to be heard" {
     == ["0: 0 to 1 heard"]
 }
 
-test "a greeting that's never heard is shown everywhere that it went" {
-  expect hops(featured(corner(), [Goal { wish: :heard, pair: Pair { greeter: 0, hearer: 2 } }]))
+test "a greeting that misses is shown by its way there" {
+  goal = Goal { wish: :heard, pair: Pair { greeter: 0, hearer: 2 } }
+  expect hops(featured(corner(), [goal])) == ["0: 0 to 2 too_early"]
+}
+
+test "a greeting that never comes near is shown everywhere that it went" {
+  network = Network(corner().stars + [star_at(900, 900)], 2).with_links(corner().links)
+  expect hops(featured(network, [Goal { wish: :heard, pair: Pair { greeter: 0, hearer: 3 } }]))
     == ["0: 0 to 1 heard", "0: 0 to 2 too_early"]
 }
 

@@ -8,6 +8,9 @@
   text-align: center;
 }
 
+q { font-style: italic; }
+.loss { color: var(--destructive); }
+
 @media (max-width: 860px) {
   .caption { min-height: 4.8rem; font-size: 1rem; }
 }

@@ -1,8 +1,17 @@
-// The line at the foot of the map, which says what to do next.
+// The line at the foot of the map, which tells the story or says what to do next.
 import ../game { game }
 
 pub view Caption(game: game) {
-  <p class="caption" role="status">{prompt(game)}</p>
+  <p class="caption" role="status">
+    if game.clock.year is none {
+      {prompt(game)}
+    } else if game.clock.is_at_end {
+      "The ages are over. Drag along the timeline to look back, or change a link."
+    } else if game.latest_line is some(line) {
+      <span class.loss={line.is_loss}>{line.text}</span>
+      if line.quote is some(words) { " " <q style.color={line.voice.color}>{words}</q> }
+    }
+  </p>
 }
 
 fn prompt(game: game) -> Text {

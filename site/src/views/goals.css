@@ -1,12 +1,16 @@
 ul { display: grid; gap: 6px; margin: 8px 0 0; padding: 0; list-style: none; }
+li { margin: 0; }
 
 .goal {
   display: grid;
   grid-template-columns: auto 1fr;
   gap: 1px 10px;
   align-items: center;
-  margin: 0;
+  width: 100%;
   padding: 8px 12px;
+  color: inherit;
+  text-align: left;
+  opacity: 1;
   border: 1px solid var(--border);
   border-radius: var(--radius);
   background: var(--muted);
@@ -18,3 +22,6 @@ ul { display: grid; gap: 6px; margin: 8px 0 0; padding: 0; list-style: none; }
 .missed :global(svg) { color: var(--destructive); }
 .missed { border-color: #7a3c55; }
 .missed small { color: #e9c9d0; }
+.goal:disabled { cursor: default; }
+.goal:enabled:hover, .goal[aria-pressed="true"] { background: var(--accent); }
+.goal[aria-pressed="true"] { border-color: var(--muted-foreground); }

@@ -9,7 +9,7 @@ pub view Goals(game: game) {
   <section class="goals" aria-labelledby="goals-heading">
     <h2 id="goals-heading" class="eyebrow">"Goals"</h2>
     <ul>
-      for at, goal in game.goals key at { <GoalRow game={game} goal={goal}/> }
+      for at, goal in game.goals key at { <li><GoalRow game={game} goal={goal}/></li> }
     </ul>
   </section>
 }
@@ -18,8 +18,11 @@ view GoalRow(game: game, goal: Goal) {
   live outcome = outcome_of(goal, game.network)
   live is_known = game.clock.knows_of(@outcome.year else game.last_year)
 
-  <li
-    class="goal"
+  <button
+    class="goal plain"
+    disabled={game.clock.year is none}
+    aria-pressed={game.followed == goal}
+    on.click={game.follow(goal)}
     class.met={@is_known and @outcome.is_met}
     class.missed={@is_known and not @outcome.is_met}
   >
@@ -40,5 +43,5 @@ view GoalRow(game: game, goal: Goal) {
     } else if game.clock.year is none and game.last_try is some(network) {
       <small>"Last try: {outcome_of(goal, network).reason}"</small>
     }
-  </li>
+  </button>
 }

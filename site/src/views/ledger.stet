@@ -1,6 +1,7 @@
 // The list of who heard whom, which grows as the ages play.
 import ../game { game }
 import ../rules/conversation { Conversation }
+import ../rules/puzzle { Goal }
 import ../wording { answer_words, hearing_words }
 import ./star_name { StarName }
 
@@ -29,11 +30,12 @@ pub view Ledger(game: game) {
 view Entry(game: game, conversation: Conversation) {
   live greeter = game.stars[conversation.pair.greeter]
   live hearer = game.stars[conversation.pair.hearer]
-  live is_followed = game.followed == conversation.pair
+  live both_ways = Goal { wish: :answered, pair: conversation.pair }
+  live is_followed = game.followed == @both_ways
   live is_answered = game.clock.knows_of(conversation.answered())
 
   <li class="entry">
-    <button class="plain" aria-pressed={@is_followed} on.click={game.follow(conversation.pair)}>
+    <button class="plain" aria-pressed={@is_followed} on.click={game.follow(@both_ways)}>
       if conversation.heard() is some(year) { <span class="when">"{year}"</span> }
       <span class="who"><StarName star={@hearer}/> " heard " <StarName star={@greeter}/></span>
       <span class="reply" class.answered={@is_answered}>
