@@ -2,10 +2,14 @@ import calls { CallError }
 import widgets/toasts
 import widgets/tooltips
 import ./place { Place }
+import ./progress
 import ./views/stage { Stage }
 
 view Home(chapter: Text = "") at "/" {
-  live place = Place.from_address(chapter) else Place.chapter(1)
+  // This doesn't follow the progress, or solving a chapter would whisk it away.
+  var resumed = progress.chapter_to_resume()
+
+  live place = Place.from_address(chapter) else @resumed
   live contents = @place.contents()
 
   <title>"{@place.heading()} · A Century to Say Hello"</title>

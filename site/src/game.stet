@@ -2,14 +2,16 @@
 import extra/undo
 import widgets/toasts
 import ./narration { narrate }
+import ./place { Place }
 import ./playback { playback }
+import ./progress
 import ./rules/conversation { who_heard_whom }
 import ./rules/network { Link, Network }
 import ./rules/puzzle { Goal, Puzzle, meets_all }
 import ./signals
 
-pub helper game(puzzle: Puzzle) {
-  pub var network = puzzle.with_links([])
+pub helper game(place: Place, puzzle: Puzzle) {
+  pub var network = puzzle.with_links(progress.links_at(place))
   var edits = undo.History<Network>.new()
 
   // The star that the next link will start from.
@@ -31,7 +33,7 @@ pub helper game(puzzle: Puzzle) {
   // The ages go on for a century after the last listener, and a larger sky is given longer.
   pub live last_year: Int = (@stars.map(star => star.dusk).max() else 0) + 100
   pub live years_a_second = F64(@last_year) / F64(5 + @stars.size)
-  pub live clock = playback(@last_year, @years_a_second, on.end: @last_try = @network)
+  pub live clock = playback(@last_year, @years_a_second, on.end: finish())
 
   pub live heard = who_heard_whom(@network)
   pub live chatter = signals.chatter(@network, @heard)
@@ -40,6 +42,23 @@ pub helper game(puzzle: Puzzle) {
   pub live featured = signals.featured(@network, @watched)
   live story = narrate(@stars, @watched, @featured)
   pub live latest_line = @story.last_where(line => line.year <= (@clock.whole_year else -1))
+
+  // If another tab changes this sky, its links are taken up here, and aren't ours to undo.
+  live saved = puzzle.with_links(progress.links_at(place))
+
+  task follow_other_tabs {
+    restart on @saved
+
+    if @saved == @network { return }
+    @network = @saved
+    @edits.clear()
+    back_to_drawing()
+  }
+
+  fn finish() {
+    @last_try = @network
+    if @is_solved { progress.mark_solved(place) }
+  }
 
   pub fn follow(goal: Goal) {
     @followed = if @followed == goal { none } else { goal }
@@ -111,5 +130,8 @@ pub helper game(puzzle: Puzzle) {
     after_edit()
   }
 
-  fn after_edit() { back_to_drawing() }
+  fn after_edit() {
+    back_to_drawing()
+    progress.save_links(place, @network.links)
+  }
 }

@@ -1,8 +1,10 @@
 // The stars of one sky, and the links that the player has drawn between them.
+import json { Json }
 import ./stars { Star }
 
 // A link works both ways. Its ends are positions in the list of stars, with the lower one first.
 pub data Link { a: Size, b: Size } where a < b
+pub Link is Json
 
 pub fn Link.between(one: Size, other: Size) -> Link {
   require one != other

@@ -1,5 +1,6 @@
 // The bar along the top, with a link to each chapter.
 import ../place { Place }
+import ../progress
 import ../rules/chapters { chapters }
 
 pub view Masthead(place: Place) {
@@ -8,10 +9,12 @@ pub view Masthead(place: Place) {
     <nav aria-label="Chapters">
       for at, chapter in chapters key at {
         number = at + 1
+        is_solved = progress.is_solved(:chapter(number))
         <a
           class="stop"
+          class.solved={is_solved}
           href="/?chapter={number}"
-          aria-label="Chapter {number}: {chapter.title}"
+          aria-label="Chapter {number}: {chapter.title}{if is_solved { ", solved" } else { "" }}"
           aria-current={if place == :chapter(number) { "page" }}
           data-tip={chapter.title}
         >

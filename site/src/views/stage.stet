@@ -13,7 +13,7 @@ import ./timeline { Timeline }
 import ./toolbar { Toolbar }
 
 pub view Stage(place: Place, chapter: Chapter) {
-  live play = game(chapter.puzzle)
+  live play = game(place, chapter.puzzle)
   var keys = shortcuts.Listener()
 
   <div
