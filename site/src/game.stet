@@ -20,6 +20,8 @@ pub helper game(place: Place, puzzle: Puzzle) {
   // A goal or a conversation that the player has picked out, to be shown by itself.
   pub var followed: Goal? = none
 
+  pub var hint: Link? = none
+
   // The links as they were when the ages last ended.
   pub var last_try: Network? = none
 
@@ -62,6 +64,16 @@ pub helper game(place: Place, puzzle: Puzzle) {
 
   pub fn follow(goal: Goal) {
     @followed = if @followed == goal { none } else { goal }
+  }
+
+  pub fn give_hint() {
+    if @is_solved {
+      toasts.show("These links will do. Play the ages!", kind: :success)
+      return
+    }
+
+    back_to_drawing()
+    @hint = puzzle.solution.links.first_where(link => not @network.links.has(link))
   }
 
   pub fn back_to_drawing() {
@@ -132,6 +144,7 @@ pub helper game(place: Place, puzzle: Puzzle) {
 
   fn after_edit() {
     back_to_drawing()
+    if @hint is some(link) and @network.links.has(link) { @hint = none }
     progress.save_links(place, @network.links)
   }
 }

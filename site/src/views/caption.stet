@@ -18,6 +18,9 @@ fn prompt(game: game) -> Text {
   if game.chosen is some(chosen) {
     star = game.stars[chosen]
     "{star.name.title} is home to {star.name.people}. Pick a star to link it to."
+  } else if game.hint is some(link) {
+    advice = if game.network.links_left() == 0 { " Remove another link to make room." } else { "" }
+    "One solution links {game.stars[link.a].name.title} and {game.stars[link.b].name.title}.{advice}"
   } else if not game.has_links {
     "Drag from one star to another to link them, or press one and then the other."
   } else if game.network.links_left() > 0 {

@@ -7,6 +7,7 @@ header {
 }
 
 .title { margin: 0 auto 0 0; font: italic 1.3rem/1.2 var(--font-heading); white-space: nowrap; }
+.buttons { display: flex; }
 nav { display: flex; align-items: center; gap: 10px; }
 
 .stop {

@@ -3,7 +3,7 @@ import ../place { Place }
 import ../progress
 import ../rules/chapters { chapters }
 
-pub view Masthead(place: Place) {
+pub view Masthead(place: Place, children: view()) {
   <header>
     <p class="title">"A Century to Say Hello"</p>
     <nav aria-label="Chapters">
@@ -22,5 +22,6 @@ pub view Masthead(place: Place) {
         </a>
       }
     </nav>
+    <div class="buttons">children()</div>
   </header>
 }

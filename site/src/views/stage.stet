@@ -1,31 +1,45 @@
 // The whole page, for one sky.
+import icons
 import widgets/shortcuts
-import ../commands { commands, obey }
+import ../commands { Order, commands }
 import ../game { game }
 import ../place { Place }
 import ../rules/chapters { Chapter }
 import ./briefing { Briefing }
 import ./goals { Goals }
+import ./help { Help, Rules }
 import ./ledger { Ledger }
 import ./masthead { Masthead }
 import ./star_map { StarMap }
 import ./timeline { Timeline }
-import ./toolbar { Toolbar }
+import ./toolbar { Tool, Toolbar }
 
 pub view Stage(place: Place, chapter: Chapter) {
   live play = game(place, chapter.puzzle)
   var keys = shortcuts.Listener()
+  var shows_help = false
 
-  <div
-    class="stage"
-    on.keydown={if @keys.press(event, commands) is some(order) { obey(order, @play) }}
-  >
-    <Masthead place={place}/>
+  fn obey(order: Order) {
+    match order {
+      :play => @play.play_or_pause()
+      :skip => @play.skip_to_end()
+      :undo => @play.undo_edit()
+      :redo => @play.redo_edit()
+      :let_go => @play.let_go()
+      :hint => @play.give_hint()
+      :help => @shows_help = true
+    }
+  }
+
+  <div class="stage" on.keydown={if @keys.press(event, commands) is some(order) { obey(order) }}>
+    <Masthead place={place}>
+      <Tool label="How to play" icon={icons.circle_question_mark} on.click={@shows_help = true}/>
+    </Masthead>
     <main>
       <aside>
         <Briefing game={@play} place={place} chapter={chapter}/>
         <Goals game={@play}/>
-        if @play.clock.year is not none { <Ledger game={@play}/> }
+        if @play.clock.year is none { <Rules/> } else { <Ledger game={@play}/> }
       </aside>
       <div class="board">
         <StarMap game={@play}/>
@@ -33,5 +47,6 @@ pub view Stage(place: Place, chapter: Chapter) {
         <Timeline game={@play}/>
       </div>
     </main>
+    if @shows_help { <Help on.close={@shows_help = false}/> }
   </div>
 }

@@ -21,6 +21,7 @@
 svg { position: absolute; inset: 0; width: 100%; height: 100%; overflow: visible; }
 line { vector-effect: non-scaling-stroke; stroke-linecap: round; }
 .beam { stroke: #aab4ee; stroke-opacity: 0.55; stroke-width: 1.5; }
+.hint { stroke: var(--primary); stroke-opacity: 0.25; stroke-width: 9; }
 .draft { stroke: var(--primary); stroke-width: 1.5; stroke-dasharray: 2 6; }
 
 .star, .length { position: absolute; translate: -50% -50%; padding: 0; cursor: pointer; }

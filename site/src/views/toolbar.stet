@@ -24,6 +24,7 @@ pub view Toolbar(game: game) {
         disabled={not game.has_links}
         on.click={game.clear()}
       />
+      <Tool label="Hint" icon={icons.lightbulb} on.click={game.give_hint()}/>
     </div>
     <Transport game={game}/>
   </div>

@@ -1,0 +1,34 @@
+import test_tabs { css, open_tab, role }
+import ../player { lengths, link }
+
+with test_tabs
+
+test "the help opens from its button or its key, and keeps the game's keys while it's open" {
+  tab = open_tab("/")
+  link(tab, "Ember", "Vesper")
+  if each(true, false) { tab.click("How to play") } else { tab.press("?") }
+  expect tab.has_text(role(:dialog), "Play or pause the ages")
+  tab.press("ctrl+z")
+  tab.click("Back to the stars")
+  expect tab.count(role(:dialog)) == 0 and lengths(tab) == ["100"]
+}
+
+test "a hint shows one link that's missing, until it's drawn" {
+  tab = open_tab("/?chapter=3")
+  tab.click("Hint")
+  tab.click("Hint")
+  expect tab.is_visible("One solution links Lantern and Halcyon.") and tab.count(css(".hint")) == 1
+  link(tab, "Lantern", "Halcyon")
+  expect tab.count(css(".hint")) == 0
+  link(tab, "Tern", "Nacre")
+  tab.click("Hint")
+  expect tab.is_visible("One solution links Halcyon and Nacre. Remove another link to make room.")
+}
+
+test "there's no hint for links that already work, even if they aren't the ones that it knows" {
+  tab = open_tab("/")
+  link(tab, "Ember", "Vesper")
+  link(tab, "Ember", "Quill")
+  tab.click("Hint")
+  expect tab.is_visible("These links will do. Play the ages!") and tab.count(css(".hint")) == 0
+}
