@@ -10,6 +10,11 @@ data Progress { links: Map<Text, List<Link>> = Map(), solved: List<Text> = [] }
 Progress is Json
 
 live saved = storage.slot("progress", Progress {})
+live muted = storage.slot("muted", false)
+
+pub live is_muted = @muted.value
+
+pub fn set_muted(to: Bool) { @muted.set(to) }
 
 pub fn links_at(place: Place) -> List<Link> { @saved.value.links.get(place.id()) else [] }
 

@@ -10,6 +10,7 @@ import ./goals { Goals }
 import ./help { Help, Rules }
 import ./ledger { Ledger }
 import ./masthead { Masthead }
+import ./sound { Sound }
 import ./star_map { StarMap }
 import ./timeline { Timeline }
 import ./toolbar { Tool, Toolbar }
@@ -33,6 +34,7 @@ pub view Stage(place: Place, chapter: Chapter) {
 
   <div class="stage" on.keydown={if @keys.press(event, commands) is some(order) { obey(order) }}>
     <Masthead place={place}>
+      <Sound game={@play}/>
       <Tool label="How to play" icon={icons.circle_question_mark} on.click={@shows_help = true}/>
     </Masthead>
     <main>
