@@ -5,11 +5,11 @@ import ./place { Place }
 import ./progress
 import ./views/stage { Stage }
 
-view Home(chapter: Text = "") at "/" {
+view Home(chapter: Text = "", sky: Text = "") at "/" {
   // This doesn't follow the progress, or solving a chapter would whisk it away.
   var resumed = progress.chapter_to_resume()
 
-  live place = Place.from_address(chapter) else @resumed
+  live place = Place.from_address(chapter, sky) else @resumed
   live contents = @place.contents()
 
   <title>"{@place.heading()} · A Century to Say Hello"</title>

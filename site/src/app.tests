@@ -1,4 +1,4 @@
-import test_tabs { css, open_tab }
+import test_tabs { BrowserTab, css, open_tab }
 import ./player { lengths, link }
 
 with test_tabs
@@ -16,7 +16,9 @@ test "each chapter has an address, with its own stars and goals" {
 }
 
 test "a chapter that doesn't exist opens the first" {
-  tab = open_tab(each("/?chapter=0", "/?chapter=11", "/?chapter=two"))
+  tab = open_tab(
+    each("/?chapter=0", "/?chapter=11", "/?chapter=two", "/?sky=-1", "/?sky=99999999999999999999")
+  )
   expect tab.is_visible("Chapter 1 of 10")
 }
 
@@ -24,4 +26,38 @@ test "an unknown address has a way back" {
   tab = open_tab("/nowhere")
   tab.click("Back to the stars")
   expect tab.is_visible("Chapter 1 of 10")
+}
+
+test "a new sky has an address of its own, which gives a friend the same one" {
+  tab = open_tab("/")
+  tab.click("New sky")
+  expect tab.texts(css("h1")) == ["An Uncharted Sky"]
+  friend = open_tab(tab.address(), browser: "friend")
+  expect friend.texts(css(".wish, .years")) == tab.texts(css(".wish, .years"))
+  tab.click("New sky")
+  expect friend.texts(css(".wish, .years")) != tab.texts(css(".wish, .years"))
+}
+
+// Draws each link that a hint gives, until there are none left to draw.
+fn follow_the_hints(tab: BrowserTab) {
+  while not tab.is_visible("0 links left") {
+    tab.click("Hint")
+    words = tab.texts(css(".caption"))[0].replace(".", "").words().list().map(word => "{word}")
+    tab.press_in(words[3], "enter")
+    tab.press_in(words[5], "enter")
+  }
+}
+
+test "every chapter can be won in turn, and then an uncharted sky" {
+  set_time_limit(120s)
+  tab = open_tab("/")
+  for number in 1..=11 {
+    follow_the_hints(tab)
+    tab.click("Skip to the end")
+    expect tab.is_visible("Just in time.") and tab.count(css(".goal.missed")) == 0
+    expect tab.count(css(".stop.solved")) == min(number, 10)
+    tab.click(css(".verdict .primary"))
+  }
+
+  expect tab.texts(css("h1")) == ["An Uncharted Sky"]
 }

@@ -3,7 +3,7 @@ import ./cast { Name }
 import ./conversation { Pair }
 import ./network { Link }
 import ./puzzle { Goal, Puzzle, Wish }
-import ./stars { Star }
+import ./stars { Star, position }
 
 pub data Chapter { title: Text, story: Text, puzzle: Puzzle }
 
@@ -15,10 +15,6 @@ fn puzzle_of(stars: [Star], goals: [(Name, Wish, Name)], solution: [(Name, Name)
 
   links = solution.map(((one, other)) => Link.between(position(stars, one), position(stars, other)))
   Puzzle.of(stars, wanted, links) else panic("a chapter's solution doesn't meet its goals")
-}
-
-fn position(stars: [Star], name: Name) -> Size {
-  stars.find_where(star => star.name == name) else panic("a chapter names a star that it lacks")
 }
 
 pub const chapters: List<Chapter> = [

@@ -45,8 +45,6 @@ test "chapters 2 to 8 have one solution each, with no link to spare" {
 
 test "from chapter 2 on, it's not enough to link each goal's stars directly" {
   puzzle = chapters[each(1..chapters.size)].puzzle
-  direct = puzzle.goals
-    .filter(goal => goal.wish != :unheard)
-    .map(goal => Link.between(goal.pair.greeter, goal.pair.hearer))
+  direct = puzzle.goals.filter(goal => goal.wish != :unheard).map(goal => goal.pair.direct_link())
   expect not meets_all(puzzle.goals, puzzle.with_links(direct))
 }

@@ -1,9 +1,11 @@
 // One star's greeting, and another's answer to it.
-import ./network { Network }
+import ./network { Link, Network }
 import ./relay { Message, keeps_the_rules }
 import ./stars { Year }
 
 pub data Pair { greeter: Size, hearer: Size } where greeter != hearer
+
+pub fn Pair.direct_link(self) -> Link { Link.between(@greeter, @hearer) }
 
 pub type Conversation {
   pub readonly network: Network,

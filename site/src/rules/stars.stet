@@ -9,6 +9,10 @@ pub data Star { name: Name, x: LightYears, y: LightYears, dawn: Year, dusk: Year
 
 pub fn Star.is_listening(self, year: Int) -> Bool { @dawn <= year <= @dusk }
 
+pub fn position(stars: [Star], name: Name) -> Size {
+  stars.find_where(star => star.name == name) else panic("this sky has no such star")
+}
+
 fn squared_distance(a: Star, b: Star) -> Int {
   (a.x - b.x) * (a.x - b.x) + (a.y - b.y) * (a.y - b.y)
 }

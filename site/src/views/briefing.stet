@@ -3,6 +3,7 @@ import icons { Icon }
 import ../game { game }
 import ../place { Place }
 import ../rules/chapters { Chapter }
+import ./explore { Explore }
 
 pub view Briefing(game: game, place: Place, chapter: Chapter) {
   <div class="briefing">
@@ -25,6 +26,8 @@ view Verdict(game: game, place: Place) {
         <a class="button primary" href="/?chapter={number}">
           "Next chapter" <Icon name={icons.arrow_right}/>
         </a>
+      } else {
+        <Explore class="primary"/>
       }
     } else {
       <p>"{met} of {game.goals.size.with_noun("goal")} met."</p>

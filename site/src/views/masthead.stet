@@ -2,6 +2,7 @@
 import ../place { Place }
 import ../progress
 import ../rules/chapters { chapters }
+import ./explore { Explore }
 
 pub view Masthead(place: Place, children: view()) {
   <header>
@@ -22,6 +23,6 @@ pub view Masthead(place: Place, children: view()) {
         </a>
       }
     </nav>
-    <div class="buttons">children()</div>
+    <div class="buttons"><Explore class="ghost"/> children()</div>
   </header>
 }
