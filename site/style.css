@@ -32,3 +32,6 @@ h1, h2 { font-weight: 500; letter-spacing: 0; }
   letter-spacing: 0.14em;
   text-transform: uppercase;
 }
+
+/* Toasts keep to the left, clear of the map and its controls. */
+.toasts { --toasts-inset: auto auto 1rem 1rem; }

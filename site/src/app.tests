@@ -61,3 +61,14 @@ test "every chapter can be won in turn, and then an uncharted sky" {
 
   expect tab.texts(css("h1")) == ["An Uncharted Sky"]
 }
+
+test "on a phone, nothing is cut off, and the stars stay put as the ages play" {
+  tab = open_tab("/?chapter=10")
+  tab.resize(360, 740)
+  link(tab, "Ember", "Halcyon")
+  before = tab.bounding_box("Ember").y - tab.bounding_box(css("h1")).y
+  tab.click("Skip to the end")
+  expect tab.bounding_box("Ember").y - tab.bounding_box(css("h1")).y == before
+  expect not tab.overflows_horizontally(css("html"))
+  expect tab.bounding_boxes(css(".years")).all(box => box.x >= 0.0 and box.x + box.width <= 360.0)
+}

@@ -28,6 +28,8 @@ pub helper game(place: Place, puzzle: Puzzle) {
   pub live stars = puzzle.solution.stars
   pub live goals = puzzle.goals
   pub live is_solved = meets_all(@goals, @network)
+  live goals_met = @goals.count(goal => goal.is_met(@network))
+  pub live score = "{@goals_met} of {@goals.size.with_noun("goal")} met"
   pub live has_links = not @network.links.is_empty()
   pub live can_undo = @edits.can_undo()
   pub live can_redo = @edits.can_redo()

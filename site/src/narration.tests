@@ -21,5 +21,5 @@ test "the caption tells the story of the goals, a year at a time" {
   tab.type("Year", "1523")
   expect tab.texts(css(".caption")) == ["Vesper hears Marrow's answer. We felt that in our bones."]
   tab.click("Skip to the end")
-  expect tab.has_text(css(".caption"), "The ages are over.")
+  expect tab.has_text(css(".caption"), "The ages are over, with 1 of 1 goal met.")
 }

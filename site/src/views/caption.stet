@@ -6,7 +6,7 @@ pub view Caption(game: game) {
     if game.clock.year is none {
       {prompt(game)}
     } else if game.clock.is_at_end {
-      "The ages are over. Drag along the timeline to look back, or change a link."
+      "The ages are over, with {game.score}. Drag along the timeline to look back."
     } else if game.latest_line is some(line) {
       <span class.loss={line.is_loss}>{line.text}</span>
       if line.quote is some(words) { " " <q style.color={line.voice.color}>{words}</q> }

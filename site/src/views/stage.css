@@ -12,10 +12,22 @@ aside {
   scrollbar-width: thin;
 }
 
+h1 { margin: 4px 0 0; font-size: 1.75rem; line-height: 1.15; }
+.story { margin: 10px 0 0; color: #c9cde8; font: 1.05rem/1.45 var(--font-heading); }
+.told .story { display: none; }
+.standing { display: grid; gap: 20px; }
+.record { display: flex; flex: 1; flex-direction: column; }
 .board { display: grid; grid-template-rows: minmax(0, 1fr) auto auto; min-height: 0; }
 
+/* In one column, whatever grows or shrinks goes below the map, so that no star moves under a finger. */
 @media (max-width: 860px) {
   .stage { height: auto; }
   main { display: flex; flex-direction: column; }
-  aside { gap: 14px; padding: 16px; border: 0; overflow: visible; }
+  aside, .board { display: contents; }
+  .briefing, .standing, .record { padding: 16px; background: var(--card); }
+  .standing { order: 1; }
+  .ages { order: 2; }
+  .record { order: 3; }
+  h1 { font-size: 1.45rem; }
+  .told .story { display: block; }
 }

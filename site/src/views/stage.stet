@@ -5,7 +5,6 @@ import ../commands { Order, commands }
 import ../game { game }
 import ../place { Place }
 import ../rules/chapters { Chapter }
-import ./briefing { Briefing }
 import ./goals { Goals }
 import ./help { Help, Rules }
 import ./ledger { Ledger }
@@ -14,6 +13,7 @@ import ./sound { Sound }
 import ./star_map { StarMap }
 import ./timeline { Timeline }
 import ./toolbar { Tool, Toolbar }
+import ./verdict { Verdict }
 
 pub view Stage(place: Place, chapter: Chapter) {
   live play = game(place, chapter.puzzle)
@@ -39,14 +39,23 @@ pub view Stage(place: Place, chapter: Chapter) {
     </Masthead>
     <main>
       <aside>
-        <Briefing game={@play} place={place} chapter={chapter}/>
-        <Goals game={@play}/>
-        if @play.clock.year is none { <Rules/> } else { <Ledger game={@play}/> }
+        <div class="briefing" class.told={@play.clock.has_ended}>
+          <p class="eyebrow">{place.heading()}</p>
+          <h1>{chapter.title}</h1>
+          <p class="story">{chapter.story}</p>
+        </div>
+        <div class="standing">
+          if @play.clock.has_ended { <Verdict game={@play} place={place}/> }
+          <Goals game={@play}/>
+        </div>
+        <div class="record">
+          if @play.clock.year is none { <Rules/> } else { <Ledger game={@play}/> }
+        </div>
       </aside>
       <div class="board">
         <StarMap game={@play}/>
         <Toolbar game={@play}/>
-        <Timeline game={@play}/>
+        <div class="ages"><Timeline game={@play}/></div>
       </div>
     </main>
     if @shows_help { <Help on.close={@shows_help = false}/> }

@@ -7,7 +7,7 @@
 }
 
 /* The chart is as large as fits in its frame, and keeps its shape. */
-.frame { position: relative; display: grid; place-items: center; container-type: size; }
+.frame { position: relative; display: grid; place-items: center; margin-block: 14px 6px; container-type: size; }
 
 .chart {
   position: relative;
@@ -30,7 +30,7 @@ line { vector-effect: non-scaling-stroke; stroke-linecap: round; }
 
 .orb {
   position: absolute;
-  inset: 16px;
+  inset: 14px;
   border-radius: 50%;
   background: radial-gradient(circle, #fff 30%, currentColor 75%);
   box-shadow: 0 0 10px 2px currentColor, 0 0 44px 12px color-mix(in srgb, currentColor 38%, transparent);
@@ -41,7 +41,7 @@ line { vector-effect: non-scaling-stroke; stroke-linecap: round; }
 .orb::before, .orb::after {
   content: "";
   position: absolute;
-  inset: calc(50% - 0.5px) -20px;
+  inset: calc(50% - 0.5px) -18px;
   background: linear-gradient(90deg, transparent, currentColor, #fff, currentColor, transparent);
 }
 
@@ -55,6 +55,22 @@ line { vector-effect: non-scaling-stroke; stroke-linecap: round; }
 .unborn .name { opacity: 0.65; }
 .gone .name { color: #8488a8; }
 
+/* Until the first link is drawn, the stars call out to nobody. */
+.lonely .star::before {
+  content: "";
+  position: absolute;
+  inset: -60px;
+  border: 1px solid currentColor;
+  border-radius: 50%;
+  opacity: 0;
+  pointer-events: none;
+  animation: call 4.5s ease-out infinite;
+}
+
+.lonely .star:nth-of-type(3n + 2)::before { animation-delay: 1.5s; }
+.lonely .star:nth-of-type(3n)::before { animation-delay: 3s; }
+@keyframes call { from { scale: 0.12; opacity: 0.7; } }
+
 .name, .years, .distance {
   position: absolute;
   left: 50%;
@@ -65,6 +81,7 @@ line { vector-effect: non-scaling-stroke; stroke-linecap: round; }
 
 .name { top: 44px; font: 1.1rem/1.1 var(--font-heading); }
 .years { top: 63px; color: var(--muted-foreground); font-size: 0.75rem; line-height: 1.1; }
+.years::before { content: "listens "; }
 
 .distance {
   bottom: 48px;
@@ -89,6 +106,9 @@ line { vector-effect: non-scaling-stroke; stroke-linecap: round; }
   text-align: center;
 }
 
+/* The messages show through as they pass. */
+.playing .length { opacity: 0.4; }
+
 .length:hover, .length:focus-visible {
   border-color: var(--destructive);
   color: var(--destructive);
@@ -99,4 +119,12 @@ line { vector-effect: non-scaling-stroke; stroke-linecap: round; }
   .frame { container-type: inline-size; }
   .chart { width: 100%; }
   .name { font-size: 1rem; }
+}
+
+@media (max-width: 640px) {
+  .years::before { content: none; }
+}
+
+@media (prefers-reduced-motion: reduce) {
+  .lonely .star::before { content: none; }
 }

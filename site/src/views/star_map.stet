@@ -28,6 +28,8 @@ pub view StarMap(game: game) {
     <div class="frame">
       <div
         class="chart"
+        class.lonely={not game.has_links}
+        class.playing={game.clock.year is not none and not game.clock.is_at_end}
         tabindex="-1"
         style.--aspect={@chart.width / @chart.height}
         on.pointermove={@hand.move(event)}

@@ -1,13 +1,9 @@
-h1 { margin: 4px 0 0; font-size: 1.75rem; line-height: 1.15; }
-.story { margin: 10px 0 0; color: #c9cde8; font: 1.05rem/1.45 var(--font-heading); }
-
 .verdict {
   display: flex;
   flex-wrap: wrap;
   gap: 8px 12px;
   align-items: center;
   justify-content: space-between;
-  margin-top: 14px;
   padding: 12px 14px;
   border: 1px solid #3a4173;
   border-radius: var(--radius);
@@ -24,7 +20,3 @@ h1 { margin: 4px 0 0; font-size: 1.75rem; line-height: 1.15; }
 }
 
 @keyframes dawn { from { opacity: 0; } }
-
-@media (max-width: 860px) {
-  h1 { font-size: 1.45rem; }
-}
