@@ -28,7 +28,7 @@ test "a miss is explained, and the explanation stays while the links are mended"
   link(tab, "Ember", "Quill")
   link(tab, "Quill", "Vesper")
   tab.click("Skip to the end")
-  miss = "Heard in 298. The answer reached Ember in 596, 296 years too late."
+  miss = "Heard in 298. The answer reached Ember 296 years too late, in 596."
   expect tab.is_visible("1 of 2 goals met.") and tab.texts(css(".goal.missed small")) == [miss]
   tab.click("Try again")
   expect lengths(tab) == ["181", "117"]
@@ -49,7 +49,7 @@ test "a secret is missed as soon as it's heard, and kept only once the ages end"
   expect tab.count(css(".goal.met")) == 0
   tab.type("Year", "3900")
   expect tab.texts(css(".goal.met small"))
-    == ["The greeting reached Sable in 2158, 58 years too late."]
+    == ["The greeting reached Sable 58 years too late, in 2158."]
 }
 
 test "pressing a goal shows it by itself, and pressing it again shows them all" {

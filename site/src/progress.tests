@@ -12,7 +12,7 @@ test "each chapter keeps its links, as they were after the last undo" {
   link(tab, "Lantern", "Nacre")
   tab.reload()
   expect lengths(tab) == ["777"]
-  tab.click("Chapter 1: A Century to Say Hello")
+  tab.click("Chapter 1: First Light")
   expect lengths(tab) == ["181"]
 }
 
@@ -22,7 +22,7 @@ test "a solved chapter is marked, and the next visit starts after it" {
   expect tab.is_visible("Chapter 1 of 10") and tab.texts(css(".stop.solved")) == ["1"]
   tab.reload()
   expect tab.is_visible("Chapter 2 of 10")
-  expect tab.is_visible("Chapter 1: A Century to Say Hello, solved")
+  expect tab.is_visible("Chapter 1: First Light, solved")
 }
 
 test "a chapter isn't solved by a miss, or by links that were never played" {

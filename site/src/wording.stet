@@ -59,12 +59,12 @@ fn why_not_heard(network: Network, message: Message, star: Size) -> Text {
   lost = flights_of(network, message).filter(flight => message.year_at(flight.to) is none)
   misses = lost.filter(flight => flight.to == star)
   if misses.min_by(flight => years_out(flight, stars)) is some(miss) {
-    return "reached {stars[star].name.title} in {miss.arrives}, {lateness(miss, stars)}"
+    return "reached {stars[star].name.title} {lateness(miss, stars)}, in {miss.arrives}"
   }
 
   never_got = "never got to {stars[star].name.title}"
   last = lost.max_by(flight => flight.arrives) else return never_got
-  "{never_got}. It was lost at {stars[last.to].name.title} in {last.arrives}, {lateness(last, stars)}"
+  "{never_got}. It was lost at {stars[last.to].name.title} {lateness(last, stars)}, in {last.arrives}"
 }
 
 fn years_out(flight: Flight, stars: [Star]) -> Int {

@@ -10,11 +10,11 @@ fn first_outcome(chapter: Int, links: [(Int, Int)]) -> Outcome {
 // Marrow.
 test "a greeting that isn't heard says where it went wrong" {
   expect first_outcome(4, [(0, 4)]).reason
-    == "The greeting reached Marrow in 690, 110 years too early."
+    == "The greeting reached Marrow 110 years too early, in 690."
   expect first_outcome(4, [(0, 1), (1, 4)]).reason
-    == "The greeting reached Marrow in 1116, 116 years too late."
+    == "The greeting reached Marrow 116 years too late, in 1116."
   expect first_outcome(4, [(0, 3), (3, 4)]).reason
-    == "The greeting never got to Marrow. It was lost at Tern in 231, 69 years too early."
+    == "The greeting never got to Marrow. It was lost at Tern 69 years too early, in 231."
   expect first_outcome(4, [(0, 2)])
     == Outcome { is_met: false, year: none, reason: "The greeting never got to Marrow." }
 }
@@ -27,7 +27,7 @@ test "a greeting that's heard doesn't meet a goal that needs an answer" {
   expect first_outcome(4, [(0, 2), (2, 4)]) == Outcome {
     is_met: false,
     year: none,
-    reason: "Heard in 833. The answer never got to Vesper. It was lost at Ember in 1329, 829 years too late.",
+    reason: "Heard in 833. The answer never got to Vesper. It was lost at Ember 829 years too late, in 1329.",
   }
 
   expect first_outcome(4, [(0, 2), (2, 4), (0, 4)])

@@ -19,7 +19,7 @@ fn puzzle_of(stars: [Star], goals: [(Name, Wish, Name)], solution: [(Name, Name)
 
 pub const chapters: List<Chapter> = [
   Chapter {
-    title: "A Century to Say Hello",
+    title: "First Light",
     story: "Ember and Vesper are a hundred light-years apart, and each wonders whether it is "
       + "alone. Link them, find a link for Quill, and let the ages play.",
     puzzle: puzzle_of(

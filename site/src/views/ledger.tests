@@ -55,7 +55,7 @@ test "pressing an entry shows what was said, and picks out that conversation unt
     "Is anyone else awake?",
     "Heard in 217, by way of Vesper.",
     "Received, filed, and read aloud twice.",
-    "The answer reached Ember in 434, 134 years too late.",
+    "The answer reached Ember 134 years too late, in 434.",
   ]
   expect tab.count(css(".journey")) == 4 and tab.count(css(".cross")) == 1
 
