@@ -72,3 +72,14 @@ test "on a phone, nothing is cut off, and the stars stay put as the ages play" {
   expect not tab.overflows_horizontally(css("html"))
   expect tab.bounding_boxes(css(".years")).all(box => box.x >= 0.0 and box.x + box.width <= 360.0)
 }
+
+test "the controls and the stars fit a window of any width" {
+  tab = open_tab("/?chapter=10")
+  link(tab, "Ember", "Halcyon")
+  tab.press("e")
+  for width in [320, 641, 901, 1000, 1280] {
+    tab.resize(width, 700)
+    boxes = tab.bounding_boxes(css("header button, header a, .toolbar button, .years"))
+    expect boxes.all(box => box.x >= 0.0 and box.x + box.width <= F64(width))
+  }
+}

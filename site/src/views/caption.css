@@ -11,6 +11,6 @@
 q { font-style: italic; }
 .loss { color: var(--destructive); }
 
-@media (max-width: 860px) {
+@media (max-width: 900px) {
   .caption { min-height: 4.8rem; font-size: 1rem; }
 }

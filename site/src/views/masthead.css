@@ -37,7 +37,7 @@ nav { display: flex; align-items: center; gap: 10px; }
 .stop[aria-current] { color: var(--foreground); border-color: var(--foreground); box-shadow: 0 0 0 2px var(--background), 0 0 0 3px #eeedf780; }
 .stop.solved { background: var(--primary); border-color: var(--primary); color: var(--primary-foreground); font-weight: 600; }
 
-@media (max-width: 860px) {
+@media (max-width: 900px) {
   header { flex-wrap: wrap; padding: 8px 12px 10px; column-gap: 4px; }
   .title { font-size: 1.1rem; }
   nav { order: 1; width: 100%; gap: 0; justify-content: space-between; }

@@ -17,10 +17,10 @@ h1 { margin: 4px 0 0; font-size: 1.75rem; line-height: 1.15; }
 .told .story { display: none; }
 .standing { display: grid; gap: 20px; }
 .record { display: flex; flex: 1; flex-direction: column; }
-.board { display: grid; grid-template-rows: minmax(0, 1fr) auto auto; min-height: 0; }
+.board { display: grid; grid-template: minmax(0, 1fr) auto auto / minmax(0, 1fr); min-height: 0; }
 
 /* In one column, whatever grows or shrinks goes below the map, so that no star moves under a finger. */
-@media (max-width: 860px) {
+@media (max-width: 900px) {
   .stage { height: auto; }
   main { display: flex; flex-direction: column; }
   aside, .board { display: contents; }

@@ -81,7 +81,10 @@ line { vector-effect: non-scaling-stroke; stroke-linecap: round; }
 
 .name { top: 44px; font: 1.1rem/1.1 var(--font-heading); }
 .years { top: 63px; color: var(--muted-foreground); font-size: 0.75rem; line-height: 1.1; }
-.years::before { content: "listens "; }
+
+@container (min-width: 860px) and (min-height: 400px) {
+  .years::before { content: "listens "; }
+}
 
 .distance {
   bottom: 48px;
@@ -115,14 +118,10 @@ line { vector-effect: non-scaling-stroke; stroke-linecap: round; }
   text-decoration: line-through;
 }
 
-@media (max-width: 860px) {
+@media (max-width: 900px) {
   .frame { container-type: inline-size; }
   .chart { width: 100%; }
   .name { font-size: 1rem; }
-}
-
-@media (max-width: 640px) {
-  .years::before { content: none; }
 }
 
 @media (prefers-reduced-motion: reduce) {

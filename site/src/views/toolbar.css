@@ -27,7 +27,11 @@
 
 .play { min-width: 9.5rem; }
 
-@media (max-width: 860px) {
+@media (900px < width < 1000px) {
+  .pips { display: none; }
+}
+
+@media (max-width: 900px) {
   .toolbar { flex-wrap: wrap; justify-content: space-between; padding-inline: 12px; }
   .transport { width: 100%; }
   .play { flex: 1; }
