@@ -3,8 +3,7 @@
 @palette { color: #f2c879; gray: cool }
 
 /* It's always night here. Each view's own styles are in the .css file beside it. */
-:root {
-  color-scheme: dark;
+:root.dark {
   --background: #090b1a;
   --card: #10132a;
   --popover: #161a36;

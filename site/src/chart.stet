@@ -58,17 +58,14 @@ const label_fractions: List<F64> = [0.5, 0.42, 0.58, 0.34, 0.66, 0.26, 0.74]
 // Where each link's length is written. That's its middle, unless something else is in the way.
 pub fn Chart.label_points(self, links: [Link]) -> List<Point> {
   names = @points.map(point => Point { x: point.x, y: point.y + 42.0 })
-  var labels = List<Point>()
+  var taken = @points + names
   for link in links {
-    taken = @points + names + labels
     (start, end) = (@points[link.a], @points[link.b])
     spots = label_fractions.map(fraction => start.toward(end, fraction))
-    labels.push(
-      spots.min_by(spot => -room_at(spot, taken)) else panic("there's no fraction to try")
-    )
+    taken.push(spots.min_by(spot => -room_at(spot, taken)) else panic("there's no fraction to try"))
   }
 
-  labels
+  taken[taken.size - links.size..]
 }
 
 fn room_at(spot: Point, taken: [Point]) -> F64 {

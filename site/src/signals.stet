@@ -3,7 +3,7 @@ import ./rules/conversation { Conversation }
 import ./rules/flights { Flight, flights_of }
 import ./rules/network { Network }
 import ./rules/puzzle { Goal }
-import ./rules/relay { Message, route_to, send }
+import ./rules/relay { Message, keeps_the_rules, route_to, send }
 
 pub data Signal { flight: Flight, speaker: Size, is_answer: Bool }
 
@@ -33,6 +33,8 @@ fn answer_of(conversation: Conversation) -> List<Signal> {
 // The flights that tell what became of a message at one star. That's its route if it was heard, or
 // else the routes of its misses. If it never came near, it's everywhere that it went.
 fn telling(network: Network, message: Message, star: Size, is_answer: Bool) -> List<Signal> {
+  proved require keeps_the_rules(network, message)
+
   all = all_signals(network, message, is_answer).filter(it => it.flight.fate != :already_heard)
   is_heard = message.year_at(star) is not none
   last_legs = all.filter(it => it.flight.to == star and (it.flight.fate == :heard) == is_heard)

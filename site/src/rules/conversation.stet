@@ -59,6 +59,11 @@ pub fn Conversation.route_home(self) -> List<Size> {
 // Every greeting that was heard, once for each star that heard it, in the order that they were
 // heard.
 pub fn who_heard_whom(network: Network) -> List<Conversation> {
+  claim every it in result { it.network == network and it.heard() is not none }
+  claim every at in 1..result.size {
+    (result[at - 1].heard() else 0) <= (result[at].heard() else 0)
+  }
+
   var heard = List<Conversation>()
   for greeter in 0..network.stars.size {
     for hearer in 0..network.stars.size {

@@ -39,7 +39,7 @@ pub view StarMap(game: game) {
       >
         <svg
           viewBox="0 0 {@chart.width} {@chart.height}"
-          aria-hidden="true"
+          role="presentation"
           on.click={game.let_go()}
         >
           for link in game.network.links key (link.a, link.b) {
