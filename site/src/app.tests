@@ -83,3 +83,11 @@ test "the controls and the stars fit a window of any width" {
     expect boxes.all(box => box.x >= 0.0 and box.x + box.width <= F64(width))
   }
 }
+
+test "pressing things at random never breaks the page" {
+  set_time_limit(120s)
+  tab = open_tab("/?chapter=5")
+  tab.set_frame_rate(4)
+  link(tab, "Tern", "Ember")
+  tab.run_random_steps(60)
+}

@@ -15,7 +15,7 @@ pub fn narrate(stars: [Star], goals: [Goal], signals: [Signal]) -> List<Line> {
     if goals.any(goal => goal.pair.greeter == at) { lines.push(hello_from(star)) }
   }
 
-  for signal in signals { lines.push(arrival_of(signal, stars, goals)) }
+  for signal in signals { lines.push(arrival_of(signal, stars, goals, signals)) }
   lines.sorted_by(line => line.year)
 }
 
@@ -28,7 +28,7 @@ fn hello_from(star: Star) -> Line {
   }
 }
 
-fn arrival_of(signal: Signal, stars: [Star], goals: [Goal]) -> Line {
+fn arrival_of(signal: Signal, stars: [Star], goals: [Goal], all: [Signal]) -> Line {
   flight = signal.flight
   (year, voice, there) = (flight.arrives, stars[signal.speaker].name, stars[flight.to].name.title)
   message = "{voice.title}'s {if signal.is_answer { "answer" } else { "greeting" }}"
@@ -43,7 +43,17 @@ fn arrival_of(signal: Signal, stars: [Star], goals: [Goal]) -> Line {
 
   ends = if signal.is_answer { (flight.to, signal.speaker) } else { (signal.speaker, flight.to) }
   if not goals.any(goal => (goal.pair.greeter, goal.pair.hearer) == ends) {
-    return Line { year, text: "{there} passes on {message}.", voice }
+    goes_on = all.any(next => {
+      next.speaker == signal.speaker
+        and next.flight.from == flight.to
+        and next.flight.leaves == year
+    })
+
+    return Line {
+      year,
+      text: "{there} {if goes_on { "passes on" } else { "overhears" }} {message}.",
+      voice,
+    }
   }
 
   Line {

@@ -23,3 +23,10 @@ test "the caption tells the story of the goals, a year at a time" {
   tab.click("Skip to the end")
   expect tab.has_text(css(".caption"), "The ages are over, with 1 of 1 goal met.")
 }
+
+test "a star at a dead end isn't said to pass anything on" {
+  tab = open_tab("/?chapter=4")
+  link(tab, "Vesper", "Ember")
+  tab.type("Year", "337")
+  expect tab.texts(css(".caption")) == ["Ember overhears Vesper's greeting."]
+}

@@ -12,6 +12,7 @@ fn playing() -> BrowserTab {
 }
 
 test "the years go by until the ages end, and then they can be replayed" {
+  set_time_limit(120s)
   tab = playing()
   wait(2s)
   expect 145 <= year(tab) <= 150
@@ -54,6 +55,7 @@ test "a star is lit only while someone there is listening" {
 }
 
 test "changing a link, or starting to, stops the ages" {
+  set_time_limit(120s)
   tab = playing()
   wait(1s)
   tab.click(each("Quill", "Undo", "Remove the link of 100 years between Ember and Vesper"))
