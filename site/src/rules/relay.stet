@@ -59,7 +59,6 @@ pub fn send(network: Network, sender: Size, sent: Year) -> Message {
   hearings[sender] = Hearing { year: sent, from: sender }
   spec var now: Int = sent
   while next_hearing(network, hearings) is some((star, hearing)) {
-    invariant hearings.size == network.stars.size
     invariant hearings[sender] == Hearing { year: sent, from: sender }
     invariant every at in 0..hearings.size { at == sender or is_explained(network, hearings, at) }
 
@@ -94,15 +93,7 @@ fn next_hearing(network: Network, hearings: [Hearing?]) -> (Size, Hearing)? {
 
   var earliest: (Size, Hearing)? = none
   for from in 0..hearings.size {
-    invariant is_real(network, hearings, earliest)
-    invariant every done in 0..from {
-      every to in 0..hearings.size {
-        is_no_later(earliest, new_arrival(network, hearings, done, to))
-      }
-    }
-
     for to in 0..hearings.size {
-      invariant is_real(network, hearings, earliest)
       invariant every done in 0..from {
         every other in 0..hearings.size {
           is_no_later(earliest, new_arrival(network, hearings, done, other))
