@@ -1,0 +1,69 @@
+import test_tabs { BrowserTab, css, open_tab }
+import ../chart { Point }
+import ../player { link, number_in }
+
+with test_tabs
+
+fn middle_of(tab: BrowserTab, target: Str) -> Point {
+  box = tab.bounding_box(target)
+  Point { x: box.x + box.width / 2.0, y: box.y + box.height / 2.0 }
+}
+
+// Where a point of the drawing is on the screen, given the attributes that hold it.
+fn drawn_at(tab: BrowserTab, selector: Str, x: Str, y: Str) -> Point {
+  chart = tab.bounding_box(css(".chart"))
+  scale = chart.width / 1000.0
+  Point {
+    x: chart.x + scale * number_in(tab, css(selector), x),
+    y: chart.y + scale * number_in(tab, css(selector), y),
+  }
+}
+
+fn linked_in_a_row() -> BrowserTab {
+  tab = open_tab("/")
+  link(tab, "Ember", "Vesper")
+  link(tab, "Vesper", "Quill")
+  tab
+}
+
+test "a link runs from star to star, with its length at its middle" {
+  tab = linked_in_a_row()
+  (vesper, quill) = (middle_of(tab, "Vesper"), middle_of(tab, "Quill"))
+  expect drawn_at(tab, ".beam + .beam", "x1", "y1").distance_to(vesper) < 1.0
+  expect drawn_at(tab, ".beam + .beam", "x2", "y2").distance_to(quill) < 1.0
+  expect middle_of(tab, css(".length", text: "117")).distance_to(vesper.toward(quill, 0.5)) < 1.0
+}
+
+test "a star is lit in the first and last years that it listens" {
+  tab = linked_in_a_row()
+  for (year, dark) in [(99, 1), (100, 0), (300, 0), (301, 1)] {
+    tab.type("Year", "{year}")
+    expect tab.count(css(".star.unborn, .star.gone")) == dark
+  }
+}
+
+test "a message keeps its speaker's color when it's relayed, and only an answer is dotted" {
+  tab = linked_in_a_row()
+  tab.type("Year", "150")
+  (ember, vesper, quill) =
+    (middle_of(tab, "Ember"), middle_of(tab, "Vesper"), middle_of(tab, "Quill"))
+
+  // A message keeps a few pixels to one side of its link.
+  (greeting, answer) = ("g:not(.answer):has(> .comet)", "g.answer:has(> .comet)")
+  expect drawn_at(tab, "{greeting} .comet", "cx", "cy")
+      .distance_to(vesper.toward(quill, 50.0 / 117.0))
+    < 5.0
+  expect drawn_at(tab, "{answer} .comet", "cx", "cy").distance_to(vesper.toward(ember, 0.5)) < 5.0
+  expect tab.attribute(css(greeting), "style") == "color: rgb(255, 184, 107);"
+  expect tab.attribute(css(answer), "style") == "color: rgb(185, 164, 255);"
+  expect tab.count(css(".answer .journey")) == 1 and tab.count(css(".journey")) == 3
+}
+
+test "messages that no goal is about are drawn small" {
+  tab = linked_in_a_row()
+
+  // Vesper's greeting is on its way to both of the others, and Ember's is the only one for a goal.
+  tab.type("Year", "50")
+  expect tab.count(css(".murmur")) == 2 and tab.count(css(".murmur[fill='#b9a4ff']")) == 2
+  expect tab.count(css(".comet")) == 1
+}
