@@ -44,7 +44,7 @@ Every sky can be solved with the links that it allows. That's checked each time 
 
 ## What's only tested
 
-- The small helpers that the claims share with the code: the distance between two stars, whether a year is in a span, and whether two stars are linked. Generated skies are also compared with a model that steps through the years one at a time, and uses none of them.
+- The small helpers that the claims share with the code: the distance between two stars, whether a year is in a span, and whether two stars are linked. The rules are also compared, on small random networks, with a model that steps through the years one at a time, and uses none of them.
 - That the list leaves nobody out, whether a goal counts as met, and whether a lost message was early or late.
 - That chapters 2 to 8 have one solution each, and that making up a sky comes to an end. A made-up sky may have several solutions, or one with fewer links.
 - All that the page says and draws, and dragging, undo, playback and saving.
