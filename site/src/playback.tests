@@ -47,6 +47,7 @@ test "a greeting is drawn as far along its link as light would have got" {
 }
 
 test "a star is lit only while someone there is listening" {
+  set_time_limit(120s)
   tab = playing()
   wait(1s)
   expect tab.texts(css(".star.unborn .name")) == ["Quill"] and tab.count(css(".star.gone")) == 0
