@@ -1,6 +1,6 @@
 // The stars of one sky, and the links that the player has drawn between them.
 import json { Json }
-import ./stars { Star }
+import ./stars { Star, is_delay_between }
 
 // A link works both ways. Its ends are positions in the list of stars, with the lower one first.
 pub data Link { a: Size, b: Size } where a < b
@@ -8,6 +8,7 @@ pub Link is Json
 
 pub fn Link.between(one: Size, other: Size) -> Link {
   require one != other
+  claim (result.a, result.b) == (one, other) or (result.a, result.b) == (other, one)
 
   Link { a: min(one, other), b: max(one, other) }
 }
@@ -31,13 +32,28 @@ pub fn Network.new(take stars: List<Star>, budget: Size) -> Network {
   Network { stars, budget, links: [] }
 }
 
-pub fn Network.links_left(self) -> Size { @budget - @links.size }
+pub fn Network.links_left(self) -> Size {
+  claim @links.size + result == @budget
+
+  @budget - @links.size
+}
 
 pub fn Network.joins(self, one: Size, other: Size) -> Bool {
+  // Two stars are joined just if a link has them as its ends, either way round.
+  claim result == any link in @links {
+    (link.a == one and link.b == other) or (link.a == other and link.b == one)
+  }
+
   one != other and @links.has(Link.between(one, other))
 }
 
-pub fn Network.delay(self, from: Size, to: Size) -> Int { stars.delay(@stars[from], @stars[to]) }
+pub fn Network.delay(self, from: Size, to: Size) -> Int {
+  require from < @stars.size and to < @stars.size
+  claim never panics
+  claim is_delay_between(@stars[from], @stars[to], result)
+
+  stars.delay(@stars[from], @stars[to])
+}
 
 // Returns false, and changes nothing, if the link is there already or can't be drawn.
 pub fn Network.add(edit self, link: Link) -> Bool {

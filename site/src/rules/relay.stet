@@ -136,7 +136,11 @@ fn new_arrival(network: Network, hearings: [Hearing?], from: Size, to: Size) -> 
   if network.stars[to].is_listening(year) { year } else { none }
 }
 
-pub fn Message.year_at(self, star: Size) -> Year? { @hearings[star]?.year }
+pub fn Message.year_at(self, star: Size) -> Year? {
+  claim if @hearings[star] is some(hearing) { result == hearing.year } else { result is none }
+
+  @hearings[star]?.year
+}
 
 // Each step of the route is along a link, and the delays of those links add up to `years`.
 pub spec fn takes_exactly(network: Network, route: [Size], years: Int) -> Bool {
