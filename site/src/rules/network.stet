@@ -67,16 +67,46 @@ pub fn Network.add(edit self, link: Link) -> Bool {
 }
 
 pub fn Network.remove(edit self, link: Link) {
+  // That link goes, and the others stay as they were, with none added.
   claim not @links.has(link)
-  claim every other in old @links { other == link or @links.has(other) }
+  claim @links == (old @links).filter(other => other != link)
   claim @stars == old @stars and @budget == old @budget
 
   if @links.find(link) is some(at) { _ = @links.remove(at) }
 }
 
+// The links that join two of this many stars, in their order, and without repeats.
+spec fn drawable(links: [Link], star_count: Size) -> [Link] {
+  last = links.last() else return []
+  earlier = drawable(links[..links.size - 1], star_count)
+  if last.b < star_count and not earlier.has(last) { earlier + [last] } else { earlier }
+}
+
 // The same sky with these links in place of its own, leaving out any that can't be drawn.
 pub fn Network.with_links(self, links: [Link]) -> Network {
+  claim result.stars == @stars and result.budget == @budget
+
+  // It has the first links that can be drawn, as many as the sky allows.
+  spec wanted = drawable(links, @stars.size)
+  claim result.links == wanted[..min(wanted.size, @budget)]
+
+  // No link is made up, and none of this sky's is lost while there's room for it.
+  claim every link in result.links { links.has(link) }
+  claim every link in links {
+    link.b >= @stars.size or result.links.has(link) or result.links.size == @budget
+  }
+
   var network = Network(@stars, @budget)
   for link in links { _ = network.add(link) }
   network
+}
+
+// Whatever the player has drawn comes back exactly, when its saved links are put on the same sky.
+pub proof fn saved_links_come_back(drawn: Network, sky: Network) {
+  require sky.stars == drawn.stars and sky.budget == drawn.budget
+  claim sky.with_links(drawn.links) == drawn
+
+  prove every count in 0..=drawn.links.size {
+    drawable(drawn.links[..count], drawn.stars.size) == drawn.links[..count]
+  }
 }
