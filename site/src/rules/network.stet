@@ -55,6 +55,13 @@ pub fn Network.delay(self, from: Size, to: Size) -> Int {
   stars.delay(@stars[from], @stars[to])
 }
 
+// The two have the same stars and the same links, which may have been drawn in another order.
+pub spec fn Network.is_drawn_like(self, other: Network) -> Bool {
+  @stars == other.stars
+    and (every link in @links { other.links.has(link) })
+    and (every link in other.links { @links.has(link) })
+}
+
 // Returns false, and changes nothing, if the link is there already or can't be drawn.
 pub fn Network.add(edit self, link: Link) -> Bool {
   claim result == old (link.b < @stars.size and not @links.has(link) and @links.size < @budget)

@@ -2,6 +2,8 @@
 import ./network { Network }
 import ./stars { Year }
 
+part lemmas/relay
+
 // When a star took a message in, and which neighbor it came from. The sender is its own neighbor.
 pub data Hearing { year: Year, from: Size }
 
@@ -43,10 +45,39 @@ pub spec fn keeps_the_rules(network: Network, message: Message) -> Bool {
     })
 }
 
+// The rules leave nothing open. Any two accounts of a message that keep them agree on who heard it
+// and when, even if the links were drawn in another order.
+pub proof fn rules_settle_every_year(
+  network: Network,
+  message: Message,
+  redrawn: Network,
+  retold: Message,
+) {
+  require are_accounts_of_one_message(network, message, redrawn, retold)
+  claim every star in 0..network.stars.size { message.year_at(star) == retold.year_at(star) }
+
+  agree_before(network, message, redrawn, retold, 100_001)
+}
+
+pub spec fn are_accounts_of_one_message(
+  network: Network,
+  message: Message,
+  redrawn: Network,
+  retold: Message,
+) -> Bool {
+  network.is_drawn_like(redrawn)
+    and keeps_the_rules(network, message)
+    and keeps_the_rules(redrawn, retold)
+    and message.sender == retold.sender
+    and message.sent == retold.sent
+}
+
 // Follows a message until nobody else will hear it. Arrivals are taken in the order of their years,
 // so the first that a star is given is the first that it could hear.
 pub fn send(network: Network, sender: Size, sent: Year) -> Message {
   require sender < network.stars.size
+  claim never panics
+  claim terminates
   claim result.sender == sender and result.sent == sent
   claim keeps_the_rules(network, result)
 
@@ -59,6 +90,7 @@ pub fn send(network: Network, sender: Size, sent: Year) -> Message {
   hearings[sender] = Hearing { year: sent, from: sender }
   spec var now: Int = sent
   while next_hearing(network, hearings) is some((star, hearing)) {
+    decreases hearings.count(found => found is none)
     invariant hearings[sender] == Hearing { year: sent, from: sender }
     invariant every at in 0..hearings.size { at == sender or is_explained(network, hearings, at) }
 
@@ -137,6 +169,8 @@ fn new_arrival(network: Network, hearings: [Hearing?], from: Size, to: Size) -> 
 }
 
 pub fn Message.year_at(self, star: Size) -> Year? {
+  require star < @hearings.size
+  claim never panics
   claim if @hearings[star] is some(hearing) { result == hearing.year } else { result is none }
 
   @hearings[star]?.year
