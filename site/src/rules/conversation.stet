@@ -7,6 +7,10 @@ pub data Pair { greeter: Size, hearer: Size } where greeter != hearer
 
 pub fn Pair.direct_link(self) -> Link { Link.between(@greeter, @hearer) }
 
+pub fn Pair.is_in(self, network: Network) -> Bool {
+  @greeter < network.stars.size and @hearer < network.stars.size
+}
+
 pub type Conversation {
   pub readonly network: Network,
   pub readonly pair: Pair,
@@ -26,7 +30,9 @@ pub type Conversation {
   }
 
 pub fn Conversation.new(network: Network, pair: Pair) -> Conversation {
-  require pair.greeter < network.stars.size and pair.hearer < network.stars.size
+  require pair.is_in(network)
+  claim never panics
+  claim terminates
   claim result.pair == pair and result.network == network
 
   // Nobody gets an answer from a star that hasn't heard them yet, or once they're gone themselves.
@@ -41,10 +47,30 @@ pub fn Conversation.new(network: Network, pair: Pair) -> Conversation {
   Conversation { network, pair, greeting, answer: relay.send(network, pair.hearer, heard) }
 }
 
-pub fn Conversation.heard(self) -> Year? { @greeting.year_at(@pair.hearer) }
+pub fn Conversation.heard(self) -> Year? {
+  claim result == @greeting.hearings[@pair.hearer]?.year
+
+  @greeting.year_at(@pair.hearer)
+}
 
 pub fn Conversation.answered(self) -> Year? {
+  claim match @answer {
+    some(answer) => result == answer.hearings[@pair.greeter]?.year
+    none => result is none
+  }
+
   if @answer is some(answer) { answer.year_at(@pair.greeter) } else { none }
+}
+
+// There's only one way that a conversation can go, whatever the order of the links.
+pub proof fn rules_settle_a_conversation(one: Conversation, other: Conversation) {
+  require one.network.is_drawn_like(other.network) and one.pair == other.pair
+  claim one.heard() == other.heard() and one.answered() == other.answered()
+
+  relay.rules_settle_every_year(one.network, one.greeting, other.network, other.greeting)
+  if one.answer is some(answer) and other.answer is some(retold) {
+    relay.rules_settle_every_year(one.network, answer, other.network, retold)
+  }
 }
 
 pub fn Conversation.route_out(self) -> List<Size> {
