@@ -90,9 +90,30 @@ pub fn who_heard_whom(network: Network) -> List<Conversation> {
     (result[at - 1].heard() else 0) <= (result[at].heard() else 0)
   }
 
+  // Nobody who heard a greeting is left out, and no line comes twice.
+  claim every greeter in 0..network.stars.size {
+    has_lines_for(network, result, greeter, network.stars.size)
+  }
+
+  claim has_each_pair_once(result)
+
   var heard = List<Conversation>()
   for greeter in 0..network.stars.size {
+    invariant has_each_pair_once(heard)
+    invariant every it in heard { it.network == network and it.pair.greeter < greeter }
+    invariant every done in 0..greeter { has_lines_for(network, heard, done, network.stars.size) }
+
     for hearer in 0..network.stars.size {
+      invariant has_each_pair_once(heard)
+      invariant every it in heard {
+        it.network == network
+          and (it.pair.greeter < greeter
+            or (it.pair.greeter == greeter and it.pair.hearer < hearer))
+      }
+
+      invariant every done in 0..greeter { has_lines_for(network, heard, done, network.stars.size) }
+      invariant has_lines_for(network, heard, greeter, hearer)
+
       if greeter == hearer { continue }
       conversation = Conversation(network, Pair { greeter, hearer })
       if conversation.heard() is not none { heard.push(conversation) }
@@ -100,4 +121,20 @@ pub fn who_heard_whom(network: Network) -> List<Conversation> {
   }
 
   heard.sorted_by(conversation => conversation.heard() else 0)
+}
+
+// The list has a line for each of the first `count` stars that hears this one's greeting.
+spec fn has_lines_for(network: Network, list: [Conversation], greeter: Size, count: Size) -> Bool {
+  greeting = relay.send(network, greeter, network.stars[greeter].dawn)
+  every hearer in 0..count {
+    hearer == greeter
+      or greeting.year_at(hearer) is none
+      or any it in list { it.pair.greeter == greeter and it.pair.hearer == hearer }
+  }
+}
+
+spec fn has_each_pair_once(list: [Conversation]) -> Bool {
+  every later in 0..list.size {
+    every earlier in 0..later { list[earlier].pair != list[later].pair }
+  }
 }
