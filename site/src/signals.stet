@@ -55,5 +55,7 @@ pub fn chatter(network: Network, heard: [Conversation]) -> List<Signal> {
 }
 
 fn all_signals(network: Network, message: Message, is_answer: Bool) -> List<Signal> {
+  proved require keeps_the_rules(network, message)
+
   flights_of(network, message).map(flight => Signal { flight, speaker: message.sender, is_answer })
 }

@@ -3,7 +3,7 @@ import ./rules/conversation { Conversation }
 import ./rules/flights { Flight, flights_of }
 import ./rules/network { Network }
 import ./rules/puzzle { Goal, Wish }
-import ./rules/relay { Message }
+import ./rules/relay { Message, keeps_the_rules }
 import ./rules/stars { Star }
 
 // A goal is said as the greeter, these words, and the hearer.
@@ -55,6 +55,8 @@ fn by_way_of(route: [Size], stars: [Star]) -> Text {
 
 // Gives the nearest miss at the star itself, or else the last place where the message was lost.
 fn why_not_heard(network: Network, message: Message, star: Size) -> Text {
+  proved require keeps_the_rules(network, message)
+
   stars = network.stars
   lost = flights_of(network, message).filter(flight => message.year_at(flight.to) is none)
   misses = lost.filter(flight => flight.to == star)

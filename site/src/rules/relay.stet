@@ -45,6 +45,17 @@ pub spec fn keeps_the_rules(network: Network, message: Message) -> Bool {
     })
 }
 
+// Each hearing leads back to the sending, through earlier and earlier years.
+pub proof fn is_heard_only_once_sent(network: Network, message: Message, star: Size) {
+  require keeps_the_rules(network, message) and star < network.stars.size
+  decreases message.year_at(star) else 0
+  claim if message.year_at(star) is some(year) { year >= message.sent }
+
+  if star != message.sender and message.hearings[star] is some(hearing) {
+    is_heard_only_once_sent(network, message, hearing.from)
+  }
+}
+
 // The rules leave nothing open. Any two accounts of a message that keep them agree on who heard it
 // and when, even if the links were drawn in another order.
 pub proof fn rules_settle_every_year(
