@@ -38,6 +38,24 @@ test "a new sky has an address of its own, which gives a friend the same one" {
   expect friend.texts(css(".wish, .years")) != tab.texts(css(".wish, .years"))
 }
 
+// These are the skies of rules/uncharted.tests, as the page's own JavaScript makes them.
+test "an address gives the sky that it always has, even one too large for a JavaScript number" {
+  tab = open_tab("/?sky=7")
+  expect tab.is_visible("Sky 7") and tab.is_visible("5 links left")
+  expect tab.texts(css(".star .name")) == ["Halcyon", "Vesper", "Quill", "Tern", "Lantern"]
+  expect tab.texts(css(".years")) == ["0–200", "300–2400", "600–1900", "1300–1700", "1800–2300"]
+  expect tab.texts(css(".wish")) == [
+    "Halcyon is heard by Lantern",
+    "Halcyon is heard by Tern",
+    "Vesper gets an answer from Tern",
+  ]
+
+  tab.visit("/?sky=9223372036854775807")
+  expect tab.is_visible("Sky 9223372036854775807") and tab.is_visible("4 links left")
+  expect tab.texts(css(".star .name")) == ["Ember", "Marrow", "Nacre", "Quill", "Halcyon"]
+  expect tab.texts(css(".years")) == ["0–200", "100–2400", "400–2400", "500–1200", "700–2000"]
+}
+
 // Draws each link that a hint gives, until there are none left to draw.
 fn follow_the_hints(tab: BrowserTab) {
   while not tab.is_visible("0 links left") {

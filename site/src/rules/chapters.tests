@@ -48,3 +48,19 @@ test "from chapter 2 on, it's not enough to link each goal's stars directly" {
   direct = puzzle.goals.filter(goal => goal.wish != :unheard).map(goal => goal.pair.direct_link())
   expect not meets_all(puzzle.goals, puzzle.with_links(direct))
 }
+
+// Saved links name a chapter by its number, and its stars by their positions.
+test "the chapters and their stars keep the order that saved links rely on" {
+  expect chapters.map(it => it.puzzle.solution.stars.map(star => star.name.title).join(" ")) == [
+    "Ember Vesper Quill",
+    "Halcyon Quill Tern Marrow",
+    "Lantern Halcyon Tern Nacre",
+    "Vesper Quill Ember Tern Marrow",
+    "Tern Ember Nacre Lantern Halcyon",
+    "Lantern Marrow Sable Quill Nacre",
+    "Ember Vesper Tern Lantern Marrow Halcyon",
+    "Quill Vesper Sable Marrow Tern Lantern",
+    "Lantern Halcyon Marrow Tern Ember Nacre Vesper",
+    "Ember Halcyon Vesper Marrow Tern Lantern Quill Nacre",
+  ]
+}

@@ -1,5 +1,8 @@
 // Makes up a sky from a number. It draws the links first, fits the listeners to them, and takes its
 // goals from what then happens.
+//
+// A number has to go on making the same sky, since it's in shared addresses and names saved links.
+// Nearly any change here would alter it, and so would a new name in cast.stet.
 import random { Rng }
 import ./cast { Name }
 import ./conversation { Conversation, who_heard_whom }
