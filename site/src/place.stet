@@ -11,11 +11,32 @@ pub fn Place.from_address(chapter: Str, sky: Str) -> Place? {
   if 1 <= number <= chapters.size { :chapter(number) } else { none }
 }
 
+// An address opens the sky with its own number, and never a chapter that there isn't.
+pub proof fn addresses_open_their_own_skies(number: Int, chapter: Str, sky: Str) {
+  claim if number >= 0 {
+    Place.from_address(chapter, "{number}") == Place.uncharted(number)
+  }
+
+  claim if 1 <= number <= chapters.size {
+    Place.from_address("{number}", "") == Place.chapter(number)
+  }
+
+  claim if Place.from_address(chapter, sky) is some(:chapter(opened)) {
+    1 <= opened <= chapters.size
+  }
+}
+
+// Links are saved under this, so it can't change without losing them.
 pub fn Place.id(self) -> Text {
   match self {
     :chapter(number) => "chapter-{number}"
     :uncharted(number) => "sky-{number}"
   }
+}
+
+// No two skies share their saved links.
+pub proof fn each_place_has_its_own_id(one: Place, other: Place) {
+  claim (one.id() == other.id()) == (one == other)
 }
 
 pub fn Place.heading(self) -> Text {

@@ -16,6 +16,50 @@ test "each chapter keeps its links, as they were after the last undo" {
   expect lengths(tab) == ["181"]
 }
 
+test "each made-up sky keeps its own links, apart from the chapter with the same number" {
+  tab = open_tab("/?sky=7")
+  link(tab, "Halcyon", "Vesper")
+  for address in ["/?sky=70", "/?chapter=7", "/?sky=8"] {
+    tab.visit(address)
+    expect lengths(tab).is_empty()
+  }
+
+  names = tab.texts(css(".star .name"))
+  link(tab, names[1], names[2])
+  drawn = lengths(tab)
+  tab.visit("/?sky=7")
+  expect lengths(tab) == ["389"]
+  tab.visit("/?sky=8")
+  expect drawn.size == 1 and lengths(tab) == drawn
+}
+
+test "what the first version saved is still understood" {
+  tab = open_blank_tab()
+  links = `{"chapter-3":[{"a":0,"b":3}],"sky-7":[{"a":1,"b":2},{"a":0,"b":1}]}`
+  tab.store(
+    :local,
+    "progress",
+    `{"links":` + links + `,"solved":["chapter-1","sky-2","chapter-3"]}`,
+  )
+  tab.visit("/")
+  expect tab.is_visible("Chapter 2 of 10") and tab.texts(css(".stop.solved")) == ["1", "3"]
+  tab.visit("/?chapter=3")
+  expect lengths(tab) == ["777"]
+  tab.visit("/?sky=7")
+  expect lengths(tab) == ["327", "389"]
+}
+
+test "the game starts afresh if what was saved can't be read" {
+  tab = open_blank_tab()
+  link_list = each(`[{"a":1,"b":1}]`, `[{"a":-1,"b":1}]`, `[{"a":0,`)
+  tab.store(:local, "progress", `{"links":{"chapter-1":` + link_list + `}}`)
+  tab.visit("/")
+  expect tab.is_visible("2 links left")
+  link(tab, "Ember", "Vesper")
+  tab.reload()
+  expect lengths(tab) == ["100"]
+}
+
 test "a solved chapter is marked, and the next visit starts after it" {
   tab = open_tab("/")
   solve_first_chapter(tab)
