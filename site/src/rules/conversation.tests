@@ -1,6 +1,9 @@
+import random { Rng }
+import ./chapters { chapters }
 import ./network { network_of }
 import ./relay { SmallSky, year_by_year }
 import ./stars { star_at }
+import ./uncharted { uncharted }
 
 const first_two = Pair { greeter: 0, hearer: 1 }
 
@@ -23,25 +26,65 @@ test "with no links, nobody hears anybody" {
   expect who_heard_whom(network_of([star_at(0, 0), star_at(300, 0)], [])).is_empty()
 }
 
-test "who heard whom is what it would be year by year" (sky: SmallSky) {
-  network = sky.network()
-  var expected = List<(Int, Int, Int, Int?)>()
+// A line of the list, in plain numbers.
+pub data Exchange { heard: Int, greeter: Int, hearer: Int, answered: Int? }
+
+pub fn exchanges_year_by_year(network: Network) -> List<Exchange> {
+  var exchanges = List<Exchange>()
   for greeter, star in network.stars {
     for hearer, found in year_by_year(network, greeter, star.dawn) {
-      if hearer != greeter and found is some(year) {
-        expected.push((year, greeter, hearer, year_by_year(network, hearer, year)[greeter]))
+      if hearer != greeter and found is some(heard) {
+        answered = year_by_year(network, hearer, heard)[greeter]
+        exchanges.push(Exchange { heard, greeter, hearer, answered })
       }
     }
   }
 
-  listed = who_heard_whom(network).map(it => {
-    (
-      Int(it.heard() else 0),
-      Int(it.pair.greeter),
-      Int(it.pair.hearer),
-      it.answered().map(year => Int(year)),
-    )
-  })
+  exchanges.sorted_by(it => it.heard)
+}
 
-  expect listed == expected.sorted_by(row => row.0)
+fn exchanges_listed(network: Network) -> List<Exchange> {
+  who_heard_whom(network).map(it => Exchange {
+    heard: it.heard() else 0,
+    greeter: it.pair.greeter,
+    hearer: it.pair.hearer,
+    answered: it.answered().map(year => Int(year)),
+  })
+}
+
+test "who heard whom is what it would be year by year" (sky: SmallSky) {
+  expect exchanges_listed(sky.network()) == exchanges_year_by_year(sky.network())
+}
+
+// Stands for a player who has kept some of the solution's links, and drawn the rest at random.
+pub fn attempt_at(solution: Network, edit rng: Rng) -> Network {
+  var links = rng.sample(solution.links, rng.below(solution.links.size))
+  for _ in 0..solution.budget {
+    ends = rng.sample(List.filled_by(solution.stars.size, at => at), 2)
+    links.push(Link.between(ends[0], ends[1]))
+  }
+
+  solution.with_links(links)
+}
+
+test "each chapter's solution is heard as it would be year by year" {
+  solution = chapters[each(0..chapters.size)].puzzle.solution
+  expect exchanges_listed(solution) == exchanges_year_by_year(solution)
+}
+
+test "attempts at a chapter and a made-up sky are heard as they would be year by year" (seed: Int) {
+  var rng = random.new(seed)
+  for puzzle in [chapters[rng.below(chapters.size)].puzzle, uncharted(rng.below(1_000_000))] {
+    network = attempt_at(puzzle.solution, edit rng)
+    expect exchanges_listed(network) == exchanges_year_by_year(network)
+  }
+}
+
+test "in a row of twenty stars that outlast every message, everyone hears and answers everyone" {
+  sky = List.filled_by(20, at => star_at(10 * at, 0))
+  listed = exchanges_listed(network_of(sky, List.filled_by(19, at => (at, at + 1))))
+  expect Set.of(listed.map(it => (it.greeter, it.hearer))).size == 380 and listed.size == 380
+  expect listed.all(
+    it => it.heard == 10 * (it.greeter - it.hearer).abs() and it.answered == 2 * it.heard
+  )
 }

@@ -52,7 +52,7 @@ pub fn SmallSky.network(self) -> Network {
 pub fn year_by_year(network: Network, sender: Int, sent: Int) -> List<Int?> {
   var heard = List<Int?>.filled(network.stars.size, none)
   var signals: List<(Int, Int)> = [(sender, sent)]
-  for year in sent..60 {
+  for year in sent..=(network.stars.map(star => star.dusk).max() else 0) {
     for (at, due) in copy signals {
       star = network.stars[at]
       if due != year or heard[at] is not none or year < star.dawn or year > star.dusk { continue }
@@ -61,7 +61,7 @@ pub fn year_by_year(network: Network, sender: Int, sent: Int) -> List<Int?> {
         if link.a != at and link.b != at { continue }
         other = network.stars[link.a + link.b - at]
         length = F64((star.x - other.x).pow(2) + (star.y - other.y).pow(2)).sqrt().ceil()
-        signals.push((link.a + link.b - at, year + length.to_int_clamped(1, 99)))
+        signals.push((link.a + link.b - at, year + length.to_int_clamped(1, 20_000)))
       }
     }
   }
