@@ -1,5 +1,7 @@
 // What the page tests have in common.
-import test_tabs { BrowserTab, css }
+import json
+import test_tabs { BrowserTab, css, open_blank_tab }
+import ./rules/network { Link }
 
 pub fn link(tab: BrowserTab, one: Str, other: Str) {
   tab.click(one)
@@ -23,4 +25,12 @@ pub fn solve_first_chapter(tab: BrowserTab) {
   link(tab, "Ember", "Vesper")
   link(tab, "Vesper", "Quill")
   tab.click("Skip to the end")
+}
+
+// Opens a chapter with these links already drawn, as on a later visit.
+pub fn open_with_links(chapter: Int, links: List<Link>) -> BrowserTab {
+  tab = open_blank_tab()
+  tab.store(:local, "progress", `{"links":{"chapter-` + "{chapter}" + `":` + json.encode(links) + `}}`)
+  tab.visit("/?chapter={chapter}")
+  tab
 }

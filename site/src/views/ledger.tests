@@ -1,5 +1,8 @@
 import test_tabs { BrowserTab, css, open_tab }
-import ../player { link, solve_first_chapter }
+import ../player { link, open_with_links, solve_first_chapter }
+import ../rules/chapters { chapters }
+import ../rules/conversation { exchanges_year_by_year }
+import ../rules/network { links_of }
 
 with test_tabs
 
@@ -37,6 +40,63 @@ test "the list gives nothing away before its year" {
     "117 Quill heard Vesper, waiting",
   ]
   expect tab.is_visible("3 heard, 2 answered")
+}
+
+test "an opened line tells of an answer only from the year that it gets home" {
+  tab = open_with_links(1, links_of([(0, 1), (1, 2)]))
+  tab.type("Year", "117")
+  tab.click(css(".who", text: "Quill heard Vesper"))
+  expect tab.texts(css(".letters p")) == ["Heard in 117."]
+  tab.type("Year", "233")
+  expect tab.texts(css(".letters p")) == ["Heard in 117."]
+  tab.type("Year", "234")
+  expect tab.texts(css(".letters p")) == ["Heard in 117.", "The answer came in 234."]
+  tab.type("Year", "233")
+  expect tab.texts(css(".letters p")) == ["Heard in 117."]
+}
+
+test "an opened line tells of a lost answer only once the ages have ended" {
+  tab = open_with_links(1, links_of([(0, 1), (1, 2)]))
+  heard = "Heard in 217, by way of Vesper."
+  tab.type("Year", "217")
+  tab.click(css(".who", text: "Quill heard Ember"))
+  for year in [217, 433, 599] {
+    tab.type("Year", "{year}")
+    expect tab.texts(css(".letters p")) == [heard]
+  }
+
+  // It's no secret after that, even when looking back.
+  for year in [600, 217] {
+    tab.type("Year", "{year}")
+    expect tab.texts(css(".letters p"))
+      == [heard, "The answer reached Ember 134 years too late, in 434."]
+  }
+}
+
+test "the last chapter's list shows what the model has had, just before and after each event" {
+  set_time_limit(120s)
+  network = chapters[9].puzzle.solution
+  names = network.stars.map(star => star.name.title)
+  exchanges = exchanges_year_by_year(network)
+  expect exchanges.count(it => names[it.hearer] == "Nacre") >= 2
+
+  tab = open_with_links(10, network.links)
+  events = exchanges.map(it => it.heard) + exchanges.filter_map(it => it.answered)
+  for year in events.flat_map(event => [event - 1, event]).sorted() + [3300] {
+    tab.type("Year", "{year}")
+    expected = exchanges.filter(it => it.heard <= year).map(it => {
+      reply = match it.answered {
+        some(answered) if answered <= year => "answered {answered}"
+        else => if year == 3300 { "no answer" } else { "waiting" }
+      }
+
+      "{it.heard} {names[it.hearer]} heard {names[it.greeter]}, {reply}"
+    })
+
+    expect entries(tab) == expected
+    answers = expected.count(line => line.contains("answered"))
+    expect tab.texts(css(".tally")) == ["{expected.size} heard, {answers} answered"]
+  }
 }
 
 test "the list says so if nobody heard anybody" {
