@@ -1,5 +1,6 @@
 import test_tabs { css, open_tab }
-import ./player { lengths, link, solve_first_chapter }
+import ./player { lengths, link, open_with_links, solve_first_chapter }
+import ./rules/network { links_of }
 
 with test_tabs
 
@@ -61,4 +62,31 @@ test "pressing a goal shows it by itself, and pressing it again shows them all" 
   expect tab.count(css(".trail")) == 1 and tab.count(css(".journey")) == 1
   tab.click(css(".wish", text: "Ember is heard by Quill"))
   expect tab.count(css(".trail")) == 3 and tab.count(css(".journey")) == 3
+}
+
+// Chapter 6's stars are Lantern, Marrow, Sable, Quill and Nacre.
+test "a sky isn't won if a secret is heard, though every other goal is met" {
+  tab = open_with_links(6, links_of([(1, 2), (2, 3), (0, 1), (2, 4)]))
+  tab.click("Skip to the end")
+  expect tab.texts(css(".goal.missed .wish")) == ["Nacre is never heard by Sable"]
+  expect tab.texts(css(".verdict p")) == ["2 of 3 goals met."]
+  expect tab.count(css(".stop.solved")) == 0
+}
+
+test "picking out a goal changes neither the score nor the verdict" {
+  tab = open_with_links(1, links_of([(0, 1)]))
+  tab.type("Year", "200")
+  tab.click(css(".wish", text: each("Ember gets an answer from Vesper", "Ember is heard by Quill")))
+  tab.click("Skip to the end")
+  expect tab.texts(css(".verdict p")) == ["1 of 2 goals met."]
+  expect tab.count(css(".stop.solved")) == 0
+}
+
+test "links that meet every goal solve the sky only when the ages end" {
+  tab = open_with_links(1, links_of([(0, 1), (1, 2)]))
+  tab.type("Year", "599")
+  expect tab.count(css(".goal.met")) == 2 and tab.count(css(".verdict, .stop.solved")) == 0
+  tab.type("Year", "600")
+  expect tab.texts(css(".verdict p")) == ["Just in time."]
+    and tab.texts(css(".stop.solved")) == ["1"]
 }

@@ -1,5 +1,6 @@
 import test_tabs { css, open_blank_tab, open_tab }
-import ./player { lengths, link, solve_first_chapter }
+import ./player { lengths, link, open_with_links, solve_first_chapter }
+import ./rules/network { links_of }
 
 with test_tabs
 
@@ -14,6 +15,21 @@ test "each chapter keeps its links, as they were after the last undo" {
   expect lengths(tab) == ["777"]
   tab.click("Chapter 1: First Light")
   expect lengths(tab) == ["181"]
+}
+
+test "removing, clearing and redoing are saved too" {
+  tab = open_with_links(1, links_of([(0, 1), (1, 2)]))
+  other = open_tab("/")
+  for (button, left) in [
+    ("Remove the link of 100 years between Ember and Vesper", "117"),
+    ("Clear the links", ""),
+    ("Undo", "117"),
+    ("Redo", ""),
+  ] {
+    tab.click(button)
+    other.reload()
+    expect lengths(other).join(" ") == left
+  }
 }
 
 test "each made-up sky keeps its own links, apart from the chapter with the same number" {
@@ -69,6 +85,15 @@ test "a solved chapter is marked, and the next visit starts after it" {
   expect tab.is_visible("Chapter 1: First Light, solved")
 }
 
+test "a visit starts at the first chapter that isn't solved, or else at the last" {
+  count = each(8, 9, 10)
+  tab = open_blank_tab()
+  solved = List.filled_by(count, at => "\"chapter-{at + 1}\"").join(",")
+  tab.store(:local, "progress", `{"solved":[` + solved + `]}`)
+  tab.visit("/")
+  expect tab.is_visible(if count == 8 { "Chapter 9 of 10" } else { "Chapter 10 of 10" })
+}
+
 test "a chapter isn't solved by a miss, or by links that were never played" {
   tab = open_tab("/")
   link(tab, "Ember", "Vesper")
@@ -102,6 +127,14 @@ test "two tabs on one chapter show the same links, and neither can undo the othe
   link(other, "Vesper", "Quill")
   expect lengths(one) == ["100", "117"] and lengths(other) == ["100", "117"]
   expect one.is_disabled("Undo")
+}
+
+test "a link from another tab stops the ages here, so that it can't win a sky unplayed" {
+  (one, other) = (open_with_links(1, links_of([(0, 1)])), open_tab("/"))
+  one.click("Skip to the end")
+  expect one.count(css(".verdict")) == 1
+  link(other, "Vesper", "Quill")
+  expect lengths(one) == ["100", "117"] and one.count(css(".verdict, .year, .stop.solved")) == 0
 }
 
 test "the game goes on when nothing can be saved" {
