@@ -31,7 +31,7 @@ fn hello_from(star: Star) -> Line {
 fn arrival_of(signal: Signal, stars: [Star], goals: [Goal], all: [Signal]) -> Line {
   flight = signal.flight
   (year, voice, there) = (flight.arrives, stars[signal.speaker].name, stars[flight.to].name.title)
-  message = "{voice.title}'s {if signal.is_answer { "answer" } else { "greeting" }}"
+  message = "{voice.title}'s {if signal.is_answer() { "answer" } else { "greeting" }}"
   if flight.fate != :heard {
     return Line {
       year,
@@ -41,10 +41,16 @@ fn arrival_of(signal: Signal, stars: [Star], goals: [Goal], all: [Signal]) -> Li
     }
   }
 
-  ends = if signal.is_answer { (flight.to, signal.speaker) } else { (signal.speaker, flight.to) }
-  if not goals.any(goal => (goal.pair.greeter, goal.pair.hearer) == ends) {
+  // An answer is only for the star that it answers, even if a relay has greeted its speaker too.
+  is_awaited = if signal.is_answer() {
+    flight.to == signal.greeter
+  } else {
+    goals.any(goal => goal.pair.greeter == signal.speaker and goal.pair.hearer == flight.to)
+  }
+
+  if not is_awaited {
     goes_on = all.any(next => {
-      next.speaker == signal.speaker
+      (next.speaker, next.greeter) == (signal.speaker, signal.greeter)
         and next.flight.from == flight.to
         and next.flight.leaves == year
     })
@@ -59,7 +65,7 @@ fn arrival_of(signal: Signal, stars: [Star], goals: [Goal], all: [Signal]) -> Li
   Line {
     year,
     text: "{there} hears {message}.",
-    quote: if signal.is_answer { voice.answer } else { voice.hello },
+    quote: if signal.is_answer() { voice.answer } else { voice.hello },
     voice,
   }
 }

@@ -1,9 +1,12 @@
+import random
 import test_tabs { css, open_tab }
 import ./player { link }
+import ./rules/chapters { chapters }
+import ./rules/conversation { attempt_at, exchanges_year_by_year, who_heard_whom }
+import ./rules/uncharted { uncharted }
+import ./signals { featured }
 
-with test_tabs
-
-test "the caption tells the story of the goals, a year at a time" {
+test "the caption tells the story of the goals, a year at a time" with test_tabs {
   tab = open_tab("/?chapter=4")
   link(tab, "Vesper", "Ember")
   link(tab, "Ember", "Marrow")
@@ -24,9 +27,43 @@ test "the caption tells the story of the goals, a year at a time" {
   expect tab.has_text(css(".caption"), "The ages are over, with 1 of 1 goal met.")
 }
 
-test "a star at a dead end isn't said to pass anything on" {
+test "a star at a dead end isn't said to pass anything on" with test_tabs {
   tab = open_tab("/?chapter=4")
   link(tab, "Vesper", "Ember")
   tab.type("Year", "337")
   expect tab.texts(css(".caption")) == ["Ember overhears Vesper's greeting."]
+}
+
+test "a star is said to hear a greeting or its answer just when it does" (seed: Int) {
+  var rng = random.new(seed)
+  for puzzle in [chapters[rng.below(chapters.size)].puzzle, uncharted(rng.below(1_000_000))] {
+    network = attempt_at(puzzle.solution, edit rng)
+
+    // With a goal for every pair, each relay is also waiting for an answer of its own.
+    goals = who_heard_whom(network).map(it => Goal { wish: :answered, pair: it.pair })
+    var truths = List<(Int, Text)>()
+    for it in exchanges_year_by_year(network) {
+      (greeter, hearer) =
+        (network.stars[it.greeter].name.title, network.stars[it.hearer].name.title)
+      truths.push((it.heard, "{hearer} hears {greeter}'s greeting."))
+      if it.answered is some(year) { truths.push((year, "{greeter} hears {hearer}'s answer.")) }
+    }
+
+    story = narrate(network.stars, goals, featured(network, goals))
+    told = story.filter(line => line.text.contains(" hears ")).map(line => (line.year, line.text))
+    expect told.sorted() == truths.sorted()
+    expect story.map(line => line.year) == story.map(line => line.year).sorted()
+  }
+}
+
+// Nacre's own greeting gets to Halcyon too early. The answer that it relays is to Quill's.
+test "a star that relays someone else's answer isn't said to have got its own" with test_tabs {
+  tab = open_tab("/?sky=911")
+  link(tab, "Quill", "Nacre")
+  link(tab, "Nacre", "Halcyon")
+  tab.type("Year", "924")
+  expect tab.texts(css(".caption")) == ["Nacre passes on Halcyon's answer."]
+  tab.type("Year", "1408")
+  expect tab.texts(css(".caption"))
+    == ["Quill hears Halcyon's answer. You came in with the morning tide."]
 }

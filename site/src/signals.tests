@@ -15,7 +15,7 @@ fn corner() -> Network {
 test "a conversation that succeeds is shown by its routes" {
   signals = featured(corner(), [Goal { wish: :answered, pair: Pair { greeter: 0, hearer: 1 } }])
   expect hops(signals) == ["0: 0 to 1 heard", "1: 1 to 0 heard"]
-  expect signals.map(signal => signal.is_answer) == [false, true]
+  expect signals.map(signal => signal.is_answer()) == [false, true]
 }
 
 test "an answer isn't featured if the goal is only to be heard" {
@@ -36,12 +36,12 @@ test "a greeting that never comes near is shown everywhere that it went" {
 
 test "the chatter has every greeting, and only the answers that get home" {
   signals = chatter(corner(), who_heard_whom(corner()))
-  expect hops(signals.filter(signal => not signal.is_answer)) == [
+  expect hops(signals.filter(signal => not signal.is_answer())) == [
     "0: 0 to 1 heard",
     "0: 0 to 2 too_early",
     "1: 0 to 2 heard",
     "1: 1 to 0 heard",
     "2: 2 to 0 too_late",
   ]
-  expect hops(signals.filter(signal => signal.is_answer)) == ["1: 1 to 0 heard"]
+  expect hops(signals.filter(signal => signal.is_answer())) == ["1: 1 to 0 heard"]
 }

@@ -92,7 +92,7 @@ view Journey(game: game, signal: Signal) {
   (x, y) = (across(game, F64(seen_until)), top + (bottom - top) * progress)
   has_arrived = seen_until == flight.arrives
 
-  <g class.answer={signal.is_answer} style.color={game.stars[signal.speaker].name.color}>
+  <g class.answer={signal.is_answer()} style.color={game.stars[signal.speaker].name.color}>
     <line class="journey" x1="{across(game, F64(flight.leaves))}%" y1="{top}%" x2="{x}%" y2="{y}%"/>
     if has_arrived {
       <circle class="landing" class.lost={flight.fate != :heard} cx="{x}%" cy="{y}%" r="3.5"/>

@@ -17,7 +17,7 @@ pub view Traffic(game: game, chart: Chart, year: F64) {
     />
   }
   for at, signal in game.featured if F64(signal.flight.leaves) <= year key at {
-    <g class.answer={signal.is_answer} style.color={game.stars[signal.speaker].name.color}>
+    <g class.answer={signal.is_answer()} style.color={game.stars[signal.speaker].name.color}>
       if signal.flight.progress(year) is some(progress) {
         <Comet chart={chart} flight={signal.flight} progress={progress}/>
       } else {
