@@ -1,8 +1,9 @@
 import random
 import test_tabs { css, open_tab }
-import ./player { link }
+import ./player { link, open_with_links }
 import ./rules/chapters { chapters }
 import ./rules/conversation { attempt_at, exchanges_year_by_year, who_heard_whom }
+import ./rules/network { links_of }
 import ./rules/uncharted { uncharted }
 import ./signals { featured }
 
@@ -25,6 +26,18 @@ test "the caption tells the story of the goals, a year at a time" with test_tabs
   expect tab.texts(css(".caption")) == ["Vesper hears Marrow's answer. We felt that in our bones."]
   tab.click("Skip to the end")
   expect tab.has_text(css(".caption"), "The ages are over, with 1 of 1 goal met.")
+}
+
+// In chapter 6, Lantern and Marrow wake in the year 0, and Nacre in 1200.
+test "the caption keeps to the year that's shown, even when looking back from the end"
+    with test_tabs {
+  tab = open_with_links(6, links_of([(0, 2)]))
+  if each(false, true) { tab.click("Skip to the end") }
+  tab.type("Year", "1199")
+  expect tab.texts(css(".caption")) == ["Lantern's greeting reaches Sable 201 years too early."]
+  tab.type("Year", "1200")
+  expect tab.texts(css(".caption"))
+    == ["Nacre wakes, and calls out. We have been meaning to write."]
 }
 
 test "a star at a dead end isn't said to pass anything on" with test_tabs {

@@ -34,6 +34,26 @@ test "a greeting that never comes near is shown everywhere that it went" {
     == ["0: 0 to 1 heard", "0: 0 to 2 too_early"]
 }
 
+test "a detour is shown without the early arrival, or the trip back to the sender" {
+  sky = [
+    star_at(0, 0),
+    star_at(0, 300),
+    star_at(400, 0, dawn: 700),
+    star_at(500, 0),
+    star_at(900, 0),
+  ]
+  network = network_of(sky, [(0, 1), (0, 2), (1, 2), (2, 3)])
+  shown = [2, 3, 4].map(hearer => hops(featured(network, [
+    Goal { wish: :heard, pair: Pair { greeter: 0, hearer } },
+  ])))
+  expect shown[0] == ["0: 0 to 1 heard", "0: 1 to 2 heard"]
+  expect shown[1] == ["0: 0 to 1 heard", "0: 1 to 2 heard", "0: 2 to 3 heard"]
+
+  // It never comes near star 4, so there the early arrival is part of the story.
+  expect shown[2]
+    == ["0: 0 to 1 heard", "0: 0 to 2 too_early", "0: 1 to 2 heard", "0: 2 to 3 heard"]
+}
+
 test "the chatter has every greeting, and only the answers that get home" {
   signals = chatter(corner(), who_heard_whom(corner()))
   expect hops(signals.filter(signal => not signal.is_answer())) == [

@@ -1,5 +1,7 @@
 import ./rules/chapters { chapters }
-import ./rules/network { links_of }
+import ./rules/conversation { Pair }
+import ./rules/network { links_of, network_of }
+import ./rules/stars { star_at }
 
 fn first_outcome(chapter: Int, links: [(Int, Int)]) -> Outcome {
   puzzle = chapters[chapter - 1].puzzle
@@ -21,6 +23,26 @@ test "a greeting that isn't heard says where it went wrong" {
 
 test "of two misses, the nearer is given" {
   expect first_outcome(4, [(0, 1), (1, 4), (0, 4)]).reason.contains("110 years too early")
+}
+
+// From star 0, star 2 is 400 years away directly, and 800 by way of star 1. Star 3 has no link.
+fn reason_in_a_loop(dusk: Int, hearer: Size) -> Text {
+  sky = [star_at(0, 0), star_at(0, 300), star_at(400, 0, dawn: 700, dusk: dusk), star_at(900, 0)]
+  goal = Goal { wish: :heard, pair: Pair { greeter: 0, hearer } }
+  outcome_of(goal, network_of(sky, [(0, 1), (0, 2), (1, 2)])).reason
+}
+
+test "the nearer miss is given even if it's the later one" {
+  expect reason_in_a_loop(799, 2) == "The greeting reached Ember 1 year too late, in 800."
+}
+
+test "of two losses on the way, the later is given" {
+  expect first_outcome(4, [(0, 3), (0, 2), (2, 1)]).reason
+    == "The greeting never got to Marrow. It was lost at Quill 23 years too late, in 823."
+}
+
+test "a greeting isn't said to be lost at a star that heard it by another way" {
+  expect reason_in_a_loop(800, 3) == "The greeting never got to Ember."
 }
 
 test "a greeting that's heard doesn't meet a goal that needs an answer" {

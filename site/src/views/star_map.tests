@@ -1,6 +1,7 @@
 import test_tabs { BrowserTab, css, open_tab }
 import ../chart { Point }
-import ../player { link, number_in }
+import ../player { link, number_in, open_with_links }
+import ../rules/network { links_of }
 
 with test_tabs
 
@@ -66,4 +67,15 @@ test "messages that no goal is about are drawn small" {
   tab.type("Year", "50")
   expect tab.count(css(".murmur")) == 2 and tab.count(css(".murmur[fill='#b9a4ff']")) == 2
   expect tab.count(css(".comet")) == 1
+}
+
+// Ember's greeting gets to Vesper in 100.
+test "no answer or relay is drawn, on the map or the timeline, before the greeting has arrived" {
+  tab = open_with_links(1, links_of([(0, 1), (1, 2)]))
+  tab.type("Year", "99")
+  expect tab.count(css(".answer")) == 0
+  expect tab.count(css(".trail")) == 1 and tab.count(css(".journey")) == 1
+  tab.type("Year", "100")
+  expect tab.count(css(".answer .comet")) == 1 and tab.count(css(".answer .journey")) == 1
+  expect tab.count(css(".trail")) == 3 and tab.count(css(".journey")) == 3
 }

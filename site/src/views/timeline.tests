@@ -1,5 +1,6 @@
 import test_tabs { BrowserTab, css, open_tab }
-import ../player { link, number_in, year }
+import ../player { link, number_in, open_with_links, year }
+import ../rules/network { links_of }
 
 with test_tabs
 
@@ -44,5 +45,23 @@ test "a greeting that's too early lands short of the bar" {
   link(tab, "Lantern", "Nacre")
   tab.click("Skip to the end")
   expect line_of(tab, ".journey") == [0, 0, 777, 3]
+  expect tab.count(css(".landing.lost")) == 1 and tab.count(css(".cross")) == 1
+}
+
+test "a direct link's landing is marked as lost just if it's off the bar" {
+  // Ember's greeting would be too early for Marrow, in time for Vesper and Quill, and late for
+  // Tern.
+  tab = open_tab("/?chapter=4")
+  tab.press_in("Ember", "enter")
+  expect tab.count(css(".landing")) == 4
+  expect [1, 2, 3, 4].map(at => tab.count(css(".landing.lost:nth-of-type({at})"))) == [0, 0, 1, 1]
+}
+
+// Vesper's greeting is heard by Quill in 793, and gets to Marrow in 1116.
+test "a greeting that's too late is marked as lost, in the year that it lands" {
+  tab = open_with_links(4, links_of([(0, 1), (1, 4)]))
+  tab.type("Year", "1115")
+  expect tab.count(css(".landing")) == 1 and tab.count(css(".landing.lost, .cross")) == 0
+  tab.type("Year", "1116")
   expect tab.count(css(".landing.lost")) == 1 and tab.count(css(".cross")) == 1
 }
