@@ -56,7 +56,7 @@ pub helper game(place: Place, puzzle: Puzzle) {
     if @saved == @network { return }
     @network = @saved
     @edits.clear()
-    back_to_drawing()
+    show_new_links()
   }
 
   fn finish() {
@@ -145,8 +145,12 @@ pub helper game(place: Place, puzzle: Puzzle) {
   }
 
   fn after_edit() {
+    show_new_links()
+    progress.save_links(place, @network.links)
+  }
+
+  fn show_new_links() {
     back_to_drawing()
     if @hint is some(link) and @network.links.has(link) { @hint = none }
-    progress.save_links(place, @network.links)
   }
 }

@@ -32,3 +32,11 @@ test "there's no hint for links that already work, even if they aren't the ones 
   tab.click("Hint")
   expect tab.is_visible("These links will do. Play the ages!") and tab.count(css(".hint")) == 0
 }
+
+test "a hint goes when another tab draws its link" {
+  (tab, other) = (open_tab("/?chapter=3"), open_tab("/?chapter=3"))
+  tab.click("Hint")
+  expect tab.count(css(".hint")) == 1
+  link(other, "Lantern", "Halcyon")
+  expect lengths(tab) == ["823"] and tab.count(css(".hint")) == 0
+}
