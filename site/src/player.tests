@@ -30,7 +30,11 @@ pub fn solve_first_chapter(tab: BrowserTab) {
 // Opens a chapter with these links already drawn, as on a later visit.
 pub fn open_with_links(chapter: Int, links: List<Link>) -> BrowserTab {
   tab = open_blank_tab()
-  tab.store(:local, "progress", `{"links":{"chapter-` + "{chapter}" + `":` + json.encode(links) + `}}`)
+  tab.store(
+    :local,
+    "progress",
+    `{"links":{"chapter-` + "{chapter}" + `":` + json.encode(links) + `}}`,
+  )
   tab.visit("/?chapter={chapter}")
   tab
 }

@@ -1,6 +1,6 @@
 // One star's greeting, and another's answer to it.
 import ./network { Link, Network }
-import ./relay { Message, keeps_the_rules }
+import ./relay { Message, keeps_the_rules, takes_exactly }
 import ./stars { Year }
 
 pub data Pair { greeter: Size, hearer: Size } where greeter != hearer
@@ -74,11 +74,23 @@ pub proof fn rules_settle_a_conversation(one: Conversation, other: Conversation)
 }
 
 pub fn Conversation.route_out(self) -> List<Size> {
+  claim if @heard() is some(heard) {
+    result.first() == @pair.greeter
+      and result.last() == @pair.hearer
+      and takes_exactly(@network, result, heard - @network.stars[@pair.greeter].dawn)
+  }
+
   relay.route_to(@network, @greeting, @pair.hearer)
 }
 
 // An answer spreads as a greeting does, so it may come home by another route.
 pub fn Conversation.route_home(self) -> List<Size> {
+  claim if @heard() is some(heard) and @answered() is some(answered) {
+    result.first() == @pair.hearer
+      and result.last() == @pair.greeter
+      and takes_exactly(@network, result, answered - heard)
+  }
+
   if @answer is some(answer) { relay.route_to(@network, answer, @pair.greeter) } else { [] }
 }
 
