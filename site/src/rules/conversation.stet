@@ -111,10 +111,6 @@ pub fn who_heard_whom(network: Network) -> List<Conversation> {
 
   var heard = List<Conversation>()
   for greeter in 0..network.stars.size {
-    invariant has_each_pair_once(heard)
-    invariant every it in heard { it.network == network and it.pair.greeter < greeter }
-    invariant every done in 0..greeter { has_lines_for(network, heard, done, network.stars.size) }
-
     for hearer in 0..network.stars.size {
       invariant has_each_pair_once(heard)
       invariant every it in heard {
@@ -124,6 +120,8 @@ pub fn who_heard_whom(network: Network) -> List<Conversation> {
       }
 
       invariant every done in 0..greeter { has_lines_for(network, heard, done, network.stars.size) }
+
+      // This greeter has its lines too, as far as the loop has got.
       invariant has_lines_for(network, heard, greeter, hearer)
 
       if greeter == hearer { continue }

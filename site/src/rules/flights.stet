@@ -25,9 +25,6 @@ pub fn flights_of(network: Network, message: Message) -> List<Flight> {
 
   var flights = List<Flight>()
   for from, found in message.hearings {
-    invariant are_all_true(network, message, flights)
-    invariant has_got_as_far_as(network, message, flights, from, 0)
-
     hearing = found else continue
     proof relay.is_heard_only_once_sent(network, message, from)
     for to in 0..network.stars.size {
@@ -68,7 +65,6 @@ pub proof fn flights_tell_what_was_heard(network: Network, message: Message, sta
   }
 
   if star != message.sender and message.hearings[star] is some(hearing) {
-    prove is_passed_on(network, message, hearing.from, star)
     prove count_along(flights, hearing.from, star) == 1
   }
 }

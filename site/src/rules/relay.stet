@@ -143,6 +143,7 @@ fn next_hearing(network: Network, hearings: [Hearing?]) -> (Size, Hearing)? {
         }
       }
 
+      // The same goes for the links from this star that have been tried.
       invariant every done in 0..to {
         is_no_later(earliest, new_arrival(network, hearings, from, done))
       }

@@ -14,6 +14,8 @@ proof fn agree_before(
 
   if year > 0 {
     agree_before(network, message, redrawn, retold, year - 1)
+
+    // The step is the same in each direction.
     prove every star in 0..network.stars.size { agrees_at(message, retold, star, year) } by {
       agree_at(network, message, redrawn, retold, star, year)
     }
@@ -39,10 +41,11 @@ proof fn agree_at(
 
   if star != message.sender and message.hearings[star] is some(hearing) and hearing.year < year {
     prove is_explained(network, message.hearings, star)
-    prove agrees_at(message, retold, hearing.from, year - 1)
-    prove redrawn.joins(hearing.from, star)
-    prove redrawn.delay(hearing.from, star) == network.delay(hearing.from, star)
+
+    // The retelling has the same arrival, so there the star hears it no later.
     prove is_not_missed(redrawn, retold.hearings, hearing.from, star)
+
+    // Nor can it be earlier, since the two agree on the earlier years.
     prove agrees_at(retold, message, star, year - 1)
   }
 }
