@@ -26,34 +26,57 @@ Where SPEC.md is silent, the page decides this:
 - A span includes both its first year and its last.
 - Every star says hello once, in its first year. Relaying and answering take no time.
 - Every star that hears a greeting answers it. The answer spreads by the same rules, so it may come home by another route. It counts only if the greeter is still listening, and nobody answers an answer.
+- An address always gives the same sky, and each sky keeps its own links.
+- Until the ages have ended, nothing is told before its year.
 - A sky is solved when the ages end with every goal met. A goal is for a greeting to be heard, to be answered, or never to be heard.
 
 ## What's proved
 
-These hold for every sky and every choice of links. The claims are in site/src/rules/.
+These hold for every sky and every choice of links. The claims are in site/src/rules/ and site/src/place.stet.
+
+**Links**
 
 - A link's delay is its length rounded up, is at least a year, and is the same both ways.
-- A sky never has more links than it allows, or the same link twice. A new link is refused only for one of those reasons, or because the sky has no such star.
-- A star hears a message only while it's listening, and exactly one delay after a linked star sent or heard it. It misses no arrival within its span, and the one that it hears is the first.
-- The route that's worked out for a message is made of real links, whose delays add up to the years that it took.
-- Each flight that's worked out leaves in the one year that its star sent or heard the message, and takes its link's delay.
-- A greeting has an answer just if it was heard, and the answer leaves in that year. If it gets home, that's later still, and before the greeter has gone.
-- The list of who heard whom has only greetings that were heard, in the order of their years.
+- A sky never has more links than it allows, or the same link twice. A new link is refused only for one of those reasons, or because the sky has no such star. Removing a link changes no other.
+- A list of saved links gives the first of them that can be drawn, up to the limit, and no others. So a list that the player drew on that sky comes back exactly.
 
-Every sky can be solved with the links that it allows. That's checked each time that one is made, by playing a known solution.
+**Messages**
+
+- A star hears a message only while it's listening, and exactly one delay after a linked star sent or heard it. It misses no arrival within its span, and the one that it hears is the first.
+- Those rules leave no year open, and the order in which the links were drawn changes none. Working the years out always comes to an end.
+- The routes of a greeting and its answer are made of real links, whose delays add up to the years that they took. Which of two routes is given, when they arrive together, is left open.
+- A star that has a message makes one flight down each of its links but the one that it came by. Each leaves in the year that the star sent or heard it, takes its link's delay, and is rightly marked as heard, heard already, too early or too late.
+- A greeting has an answer just if it was heard, and the answer leaves in that year. If it gets home, that's later still, and before the greeter has gone.
+- The list of who heard whom has one line for each star that heard each greeting, and no others, in the order of their years.
+
+**Goals and addresses**
+
+- A goal is met just if, by those rules, its greeting is heard, answered or never heard, as it asks. Links meet a sky's goals just if they miss none.
+- The number in an address picks the chapter or sky with that number, and no two of them save their links under the same name.
+
+The helpers that these claims share with the code have claims of their own, which are worded apart from the code. Those are a link's delay, whether a year is in a span, and whether two stars are linked.
+
+The proofs stop at values. None says what the page does with them, or what the browser stores. The claims on lists, routes and saved links say nothing of a call that panics or never ends.
+
+## What's checked as it runs
+
+Every sky can be solved with the links that it allows. That's checked each time that one is made, by playing a known solution. It's proved that no sky skips the check, and that the solution wins in whatever order it's drawn.
 
 ## What's only tested
 
-- The small helpers that the claims share with the code: the distance between two stars, whether a year is in a span, and whether two stars are linked. The rules are also compared, on small random networks, with a model that steps through the years one at a time, and uses none of them.
-- That the list leaves nobody out, whether a goal counts as met, and whether a lost message was early or late.
+- That the claims say what the rules do. The years are compared with a model that steps through them one at a time, and uses none of the code's helpers. That's done on small random networks, on every chapter's solution, and on random attempts at chapters and made-up skies.
+- That an address goes on giving the same sky. Some 660 made-up skies are pinned, and so is the order of each chapter's stars, by which saved links name them. If one of those tests fails, the change has broken shared addresses or saved links.
 - That chapters 2 to 8 have one solution each, and that making up a sky comes to an end. A made-up sky may have several solutions, or one with fewer links.
-- All that the page says and draws, and dragging, undo, playback and saving.
+- That the page marks a sky as solved only when the ages end with every goal met.
+- That the list, the goals, the caption, the map and the timeline tell nothing before its year. Once the ages have ended, the list, the goals and the timeline stay filled in.
+- Which flights are drawn, which loss explains a missed goal, and all else that the page says and draws.
+- Dragging, undo, hints, playback, saving, and two tabs on one sky.
 
-Nothing checks how the chimes sound.
+Nothing checks how the chimes sound, that they stop when the sound is off, or that the ages wait while the tab is hidden.
 
 ## The code
 
-In site/src/, rules/ has no vars or views. game.stet, playback.stet, gesture.stet and progress.stet have the state, and views/ draws it. The files between them choose what to draw and say: chart.stet, signals.stet, wording.stet and narration.stet. Not every flight is drawn, since an answer that no goal is about is shown only if it gets home.
+In site/src/, rules/ has no vars or views, and rules/lemmas/ has the parts of its proofs that no caller needs. game.stet, playback.stet, gesture.stet and progress.stet have the state, and views/ draws it. The files between them choose what to draw and say: chart.stet, signals.stet, wording.stet and narration.stet. Not every flight is drawn, since an answer that no goal is about is shown only if it gets home.
 
 The page uses Stet's look, icons, dialog, toasts, tooltips, shortcuts and extra/undo. It leaves two parts that might fit:
 
