@@ -27,7 +27,7 @@ Where SPEC.md is silent, the page decides this:
 - Every star says hello once, in its first year. Relaying and answering take no time.
 - Every star that hears a greeting answers it. The answer spreads by the same rules, so it may come home by another route. It counts only if the greeter is still listening, and nobody answers an answer.
 - An address always gives the same sky, and each sky keeps its own links.
-- Until the ages have ended, nothing is told before its year.
+- As the ages play, nothing is told before its year, until they have ended once.
 - A sky is solved when the ages end with every goal met. A goal is for a greeting to be heard, to be answered, or never to be heard.
 
 ## What's proved
