@@ -76,6 +76,14 @@ test "the game starts afresh if what was saved can't be read" {
   expect lengths(tab) == ["100"]
 }
 
+test "one saved link that can't be read doesn't cost the player the other skies" {
+  tab = open_blank_tab()
+  links = `{"chapter-3":[{"a":0,"b":3}],"sky-5":[{"a":1,"b":1}]}`
+  tab.store(:local, "progress", `{"links":` + links + `,"solved":["chapter-1"]}`)
+  tab.visit("/?chapter=3")
+  expect lengths(tab) == ["777"] and tab.texts(css(".stop.solved")) == ["1"]
+}
+
 test "a solved chapter is marked, and the next visit starts after it" {
   tab = open_tab("/")
   solve_first_chapter(tab)
