@@ -1,3 +1,4 @@
+import json
 import test_tabs { css, open_blank_tab, open_tab }
 import ./player { lengths, link, open_with_links, solve_first_chapter }
 import ./rules/network { links_of }
@@ -82,6 +83,66 @@ test "one saved link that can't be read doesn't cost the player the other skies"
   tab.store(:local, "progress", `{"links":` + links + `,"solved":["chapter-1"]}`)
   tab.visit("/?chapter=3")
   expect lengths(tab) == ["777"] and tab.texts(css(".stop.solved")) == ["1"]
+}
+
+// What another version of the page, or someone's hand, might leave where it doesn't belong.
+table Junk | text: Str {
+  nothing  | "null"
+  number   | "7"
+  no_end   | `{"a":1}`
+  one_star | `{"a":1,"b":1}`
+  negative | `{"a":-1,"b":1}`
+  named    | `{"a":"Ember","b":"Quill"}`
+}
+
+type Saved<T> = sound(T) | junk(Junk)
+
+fn text_of<T>(saved: Saved<T>, write: fn(T) -> Text) -> Text {
+  match saved {
+    :sound(value) => write(value)
+    :junk(junk) => junk.text
+  }
+}
+
+fn list_of(items: [Text]) -> Text { "[" + items.join(",") + "]" }
+
+test "whatever else is damaged, each link and solved mark that can be read is kept" (
+  skies: List<Saved<List<Saved<Link>>>>,
+  marks: List<Saved<u8>>,
+) {
+  set_time_limit(120s)
+  var kept = Progress {}, members = List<Text>()
+  for number, sky in skies {
+    text = text_of(sky, links => list_of(links.map(it => text_of(it, json.encode<Link>))))
+    members.push("\"sky-{number}\":{text}")
+    if sky is :sound(links) {
+      kept.links["sky-{number}"] =
+        links.filter_map(it => if it is :sound(link) { link } else { none })
+    }
+  }
+
+  solved = list_of(marks.map(mark => text_of(mark, number => "\"sky-{number}\"")))
+  kept.solved = marks.filter_map(mark => if mark is :sound(number) { "sky-{number}" } else { none })
+
+  // The first link that's drawn saves all that the page has kept.
+  tab = open_blank_tab()
+  tab.store(:local, "progress", `{"links":{` + members.join(",") + `},"solved":` + solved + `}`)
+  tab.visit("/?chapter=1")
+  tab.press_in("Ember", "enter")
+  tab.press_in("Vesper", "enter")
+  kept.links["chapter-1"] = links_of([(0, 1)])
+  expect tab.stored(:local, "progress") == json.encode(kept)
+}
+
+test "the links and the solved marks are each kept if the other can't be read at all" {
+  junk = each(Junk.all).text
+  tab = open_blank_tab()
+  tab.store(:local, "progress", `{"links":` + junk + `,"solved":["chapter-1"]}`)
+  tab.visit("/")
+  expect tab.texts(css(".stop.solved")) == ["1"]
+  tab.store(:local, "progress", `{"links":{"chapter-1":[{"a":0,"b":1}]},"solved":` + junk + `}`)
+  tab.reload()
+  expect lengths(tab) == ["100"]
 }
 
 test "a solved chapter is marked, and the next visit starts after it" {
