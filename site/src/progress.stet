@@ -7,9 +7,29 @@ import ./rules/network { Link }
 
 // Each sky is known by its place's id.
 data Progress { links: Map<Text, List<Link>> = Map(), solved: List<Text> = [] }
-Progress is Json
+Progress is Json { is_saved = true }
 
-live saved = storage.slot("progress", Progress {})
+fn read_progress(text: Str) -> Progress? {
+  json.try_decode<Progress>(text) else readable_parts(text)
+}
+
+// Every sky shares one slot, so a part that can't be read is left out, and the rest is kept.
+fn readable_parts(text: Str) -> Progress? {
+  doc = json.parse(text) catch _ { return none }
+  var progress = Progress {}
+  for sky in doc.at("links").as_object() else json.no_members {
+    links = sky.value.as_list() else continue
+    progress.links[sky.name] = links.filter_map(link => json.try_decode<Link>(link.json()))
+  }
+
+  for mark in doc.at("solved").as_list() else json.no_items {
+    if mark.as_text() is some(id) { progress.solved.push(id) }
+  }
+
+  progress
+}
+
+live saved = storage.slot("progress", Progress {}, from_text: read_progress)
 live muted = storage.slot("muted", false)
 
 pub live is_muted = @muted.value
