@@ -40,3 +40,13 @@ test "a hint goes when another tab draws its link" {
   link(other, "Lantern", "Halcyon")
   expect lengths(tab) == ["823"] and tab.count(css(".hint")) == 0
 }
+
+test "a hint goes when the player finds another solution" {
+  tab = open_tab("/")
+  link(tab, "Ember", "Vesper")
+  tab.click("Hint")
+  expect tab.is_visible("One solution links Vesper and Quill.")
+  link(tab, "Ember", "Quill")
+  expect tab.texts(css(".caption")) == ["Every link is drawn. Play the ages, and see who hears."]
+  expect tab.count(css(".hint")) == 0
+}
