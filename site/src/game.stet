@@ -22,6 +22,9 @@ pub helper game(place: Place, puzzle: Puzzle) {
 
   pub var hint: Link? = none
 
+  // A hint is only ever for a link that's missing, on a sky that isn't won yet.
+  tested claim if @hint is some(link) { not @network.links.has(link) and not @is_solved }
+
   // The links as they were when the ages last ended.
   pub var last_try: Network? = none
 

@@ -1,4 +1,4 @@
-import test_tabs { css, open_tab, role }
+import test_tabs { BrowserTab, css, open_tab, role }
 import ../player { lengths, link }
 
 with test_tabs
@@ -49,4 +49,45 @@ test "a hint goes when the player finds another solution" {
   link(tab, "Ember", "Quill")
   expect tab.texts(css(".caption")) == ["Every link is drawn. Play the ages, and see who hears."]
   expect tab.count(css(".hint")) == 0
+}
+
+// The first chapter has three links to choose from, and two solutions.
+table Side | one: Str | other: Str | length: Str {
+  short    | "Ember"  | "Vesper"   | "100"
+  far      | "Vesper" | "Quill"    | "117"
+  long     | "Ember"  | "Quill"    | "181"
+}
+
+type Move = hint | toggle(Side) | toggle_elsewhere(Side) | undo | redo
+type Moves = List<Move> where it.size <= 8
+
+fn toggle(tab: BrowserTab, side: Side) {
+  if lengths(tab).has(side.length) {
+    tab.press_in(css(".length", text: side.length), "enter")
+  } else {
+    tab.press_in(side.one, "enter")
+    tab.press_in(side.other, "enter")
+  }
+}
+
+test "however the links change, a hint that's showing is still good advice" (moves: Moves) {
+  set_time_limit(120s)
+  (tab, elsewhere) = (open_tab("/"), open_tab("/"))
+  toggle(tab, :short)
+  for move in [Move.hint] + moves {
+    match move {
+      :hint => tab.press("h")
+      :toggle(side) => toggle(tab, side)
+      :toggle_elsewhere(side) => toggle(elsewhere, side)
+      :undo => tab.press("ctrl+z")
+      :redo => tab.press("ctrl+shift+z")
+    }
+
+    drawn = lengths(tab)
+    is_won = drawn.size == 2 and drawn.has("100")
+    hinted = Side.all.filter(it => tab.has_text(css(".caption"), "links {it.one} and {it.other}."))
+    expect tab.count(css(".hint")) == hinted.size
+    expect hinted.all(side => not is_won and not drawn.has(side.length))
+    if move == :hint and not is_won { expect hinted.size == 1 }
+  }
 }
