@@ -154,6 +154,6 @@ pub helper game(place: Place, puzzle: Puzzle) {
 
   fn show_new_links() {
     back_to_drawing()
-    if @hint is some(link) and @network.links.has(link) { @hint = none }
+    if @hint is some(link) and (@network.links.has(link) or @is_solved) { @hint = none }
   }
 }
