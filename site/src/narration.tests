@@ -80,3 +80,24 @@ test "a star that relays someone else's answer isn't said to have got its own" w
   expect tab.texts(css(".caption"))
     == ["Quill hears Halcyon's answer. You came in with the morning tide."]
 }
+
+// Tern's greeting and an answer of Ember's both get to Vesper in 1119.
+test "a goal's hearing is told even if something else happens in that year" with test_tabs {
+  tab = open_tab("/?sky=1520")
+  link(tab, "Tern", "Lantern")
+  link(tab, "Lantern", "Ember")
+  link(tab, "Ember", "Vesper")
+  link(tab, "Tern", "Vesper")
+  tab.type("Year", "1119")
+  expect tab.texts(css(".caption"))
+    == ["Vesper hears Tern's greeting. Vesper passes on Ember's answer."]
+}
+
+test "two stars that wake together are both said to call out" with test_tabs {
+  tab = open_with_links(6, links_of([(0, 2)]))
+  tab.type("Year", "1")
+  expect tab.texts(css(".caption")) == [
+    "Lantern wakes, and calls out. Marrow wakes, and calls out. "
+      + "We dug up, for once, and found the sky.",
+  ]
+}
