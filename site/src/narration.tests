@@ -1,6 +1,6 @@
 import random
 import test_tabs { css, open_tab }
-import ./player { link, open_with_links }
+import ./player { link, open_sky_with_links, open_with_links }
 import ./rules/chapters { chapters }
 import ./rules/conversation { attempt_at, exchanges_year_by_year, who_heard_whom }
 import ./rules/network { links_of }
@@ -100,4 +100,31 @@ test "two stars that wake together are both said to call out" with test_tabs {
     "Lantern wakes, and calls out. Marrow wakes, and calls out. "
       + "We dug up, for once, and found the sky.",
   ]
+}
+
+// The first made-up sky from this number on whose solution has two events in one year.
+fn sky_with_a_tie(from: Int) -> (Int, List<Line>) {
+  var number = from
+  loop {
+    puzzle = uncharted(number)
+    story = narrate(puzzle.solution.stars, puzzle.goals, featured(puzzle.solution, puzzle.goals))
+    if Set.of(story.map(line => line.year)).size < story.size { return (number, story) }
+    number += 1
+  }
+}
+
+test "dragging through the years shows every line of the story, once and in its year" (from: u16)
+    with test_tabs {
+  (number, story) = sky_with_a_tie(from)
+  tab = open_sky_with_links(number, uncharted(number).solution.links)
+
+  // The slider tells nothing until it has moved.
+  tab.type("Year", "1")
+  var shown = List<(Int, Text)>()
+  for year in Set.of(story.map(line => line.year)) {
+    tab.type("Year", "{year}")
+    shown += tab.texts(css(".caption span")).map(text => (year, text))
+  }
+
+  expect shown == story.map(line => (line.year, line.text))
 }

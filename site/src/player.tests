@@ -29,12 +29,17 @@ pub fn solve_first_chapter(tab: BrowserTab) {
 
 // Opens a chapter with these links already drawn, as on a later visit.
 pub fn open_with_links(chapter: Int, links: List<Link>) -> BrowserTab {
+  open_saved("chapter", chapter, links)
+}
+
+// The same, for a sky that's made up.
+pub fn open_sky_with_links(number: Int, links: List<Link>) -> BrowserTab {
+  open_saved("sky", number, links)
+}
+
+fn open_saved(kind: Str, number: Int, links: List<Link>) -> BrowserTab {
   tab = open_blank_tab()
-  tab.store(
-    :local,
-    "progress",
-    `{"links":{"chapter-` + "{chapter}" + `":` + json.encode(links) + `}}`,
-  )
-  tab.visit("/?chapter={chapter}")
+  tab.store(:local, "progress", `{"links":{"` + "{kind}-{number}" + `":` + json.encode(links) + `}}`)
+  tab.visit("/?{kind}={number}")
   tab
 }
