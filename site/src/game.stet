@@ -1,7 +1,7 @@
 // The state of one sky while it's being played.
 import extra/undo
 import widgets/toasts
-import ./narration { narrate }
+import ./narration { latest_news, narrate }
 import ./place { Place }
 import ./playback { playback }
 import ./progress
@@ -48,7 +48,7 @@ pub helper game(place: Place, puzzle: Puzzle) {
   pub live watched: List<Goal> = if @followed is some(goal) { [goal] } else { @goals }
   pub live featured = signals.featured(@network, @watched)
   live story = narrate(@stars, @watched, @featured)
-  pub live latest_line = @story.last_where(line => line.year <= (@clock.whole_year else -1))
+  pub live latest_lines = latest_news(@story, @clock.whole_year else -1)
 
   // If another tab changes this sky, its links are taken up here, and aren't ours to undo.
   live saved = puzzle.with_links(progress.links_at(place))

@@ -19,6 +19,12 @@ pub fn narrate(stars: [Star], goals: [Goal], signals: [Signal]) -> List<Line> {
   lines.sorted_by(line => line.year)
 }
 
+// All that happened in the last year that anything did, up to this one.
+pub fn latest_news(story: [Line], year: Int) -> List<Line> {
+  last = story.last_where(line => line.year <= year) else return []
+  story.filter(line => line.year == last.year)
+}
+
 fn hello_from(star: Star) -> Line {
   Line {
     year: star.dawn,

@@ -102,6 +102,14 @@ test "two stars that wake together are both said to call out" with test_tabs {
   ]
 }
 
+test "the stars stay put when the caption tells two things at once" with test_tabs {
+  tab = open_with_links(6, links_of([(0, 2)]))
+  tab.resize(each(901, 1024, 1200), 700)
+  before = tab.bounding_box("Sable")
+  tab.type("Year", "1")
+  expect tab.count(css(".caption span")) == 2 and tab.bounding_box("Sable") == before
+}
+
 // The first made-up sky from this number on whose solution has two events in one year.
 fn sky_with_a_tie(from: Int) -> (Int, List<Line>) {
   var number = from

@@ -39,7 +39,11 @@ pub fn open_sky_with_links(number: Int, links: List<Link>) -> BrowserTab {
 
 fn open_saved(kind: Str, number: Int, links: List<Link>) -> BrowserTab {
   tab = open_blank_tab()
-  tab.store(:local, "progress", `{"links":{"` + "{kind}-{number}" + `":` + json.encode(links) + `}}`)
+  tab.store(
+    :local,
+    "progress",
+    `{"links":{"` + "{kind}-{number}" + `":` + json.encode(links) + `}}`,
+  )
   tab.visit("/?{kind}={number}")
   tab
 }

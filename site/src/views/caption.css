@@ -11,6 +11,11 @@
 q { font-style: italic; }
 .loss { color: var(--destructive); }
 
+/* Here a busy year takes two lines, and the map above mustn't shrink to make room. */
+@media (900px < width < 1200px) {
+  .caption { min-height: 3.7rem; }
+}
+
 @media (max-width: 900px) {
   .caption { min-height: 4.8rem; font-size: 1rem; }
 }

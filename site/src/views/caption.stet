@@ -7,9 +7,13 @@ pub view Caption(game: game) {
       {prompt(game)}
     } else if game.clock.is_at_end {
       "The ages are over, with {game.score}. Drag along the timeline to look back."
-    } else if game.latest_line is some(line) {
-      <span class.loss={line.is_loss}>{line.text}</span>
-      if line.quote is some(words) { " " <q style.color={line.voice.color}>{words}</q> }
+    } else if game.latest_lines.last() is some(last) {
+      for at, line in game.latest_lines key at {
+        <span class.loss={line.is_loss}>{line.text}</span> " "
+      }
+
+      // There's room for only one star's words.
+      if last.quote is some(words) { <q style.color={last.voice.color}>{words}</q> }
     }
   </p>
 }
