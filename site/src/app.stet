@@ -1,9 +1,12 @@
 import calls { CallError }
 import widgets/toasts
 import widgets/tooltips
+import ./chimes { BrowserSpeaker, Speaker }
 import ./place { Place }
 import ./progress
 import ./views/stage { Stage }
+
+with Speaker = BrowserSpeaker {}
 
 view Home(chapter: Text = "", sky: Text = "") at "/" {
   // This doesn't follow the progress, or solving a chapter would whisk it away.

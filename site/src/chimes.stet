@@ -16,19 +16,30 @@ table hertz(voice: Name) -> F64 {
   :nacre   => 587.33
 }
 
-// A browser allows sound only after a click or a key press, so this is made for the first note.
-var audio: AudioContext? = none
+// A test puts its own speaker in the browser's place.
+pub port Speaker {
+  ring(frequency: F64, loudness: F64, seconds: F64)
+}
 
 // A loss is short and low, and a relay is quieter than the words themselves.
 pub fn ring_for(line: Line) {
   if line.is_loss {
-    ring(hertz(line.voice) / 2.0, 0.12, 0.35)
+    Speaker.ring(hertz(line.voice) / 2.0, 0.12, 0.35)
   } else {
-    ring(hertz(line.voice), if line.quote is none { 0.05 } else { 0.12 }, 2.2)
+    Speaker.ring(hertz(line.voice), if line.quote is none { 0.05 } else { 0.12 }, 2.2)
   }
 }
 
-fn ring(frequency: F64, loudness: F64, seconds: F64) {
+pub data BrowserSpeaker {}
+
+pub BrowserSpeaker is Speaker {
+  fn ring(self, frequency: F64, loudness: F64, seconds: F64) { play(frequency, loudness, seconds) }
+}
+
+// A browser allows sound only after a click or a key press, so this is made for the first note.
+var audio: AudioContext? = none
+
+fn play(frequency: F64, loudness: F64, seconds: F64) {
   if @audio is none and window.supports("AudioContext") { @audio = AudioContext() }
   context = @audio else return
   now = context.current_time

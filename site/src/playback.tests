@@ -37,6 +37,19 @@ test "pausing holds the year" {
   expect 70 <= year(tab) - paused_at <= 76
 }
 
+test "the ages wait while the tab is hidden" {
+  tab = playing()
+  wait(1s)
+  hidden_at = year(tab)
+  tab.hide()
+  wait(1m)
+  tab.show()
+  wait(1s)
+
+  // The whole gap counts as a quarter of a second at most, which is 19 years.
+  expect 70 <= year(tab) - hidden_at <= 95
+}
+
 test "a greeting is drawn as far along its link as light would have got" {
   tab = playing()
   wait(1s)

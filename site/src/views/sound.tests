@@ -1,4 +1,7 @@
-import test_tabs { open_tab }
+import test_tabs { open_tab, wait }
+import ../chimes { Speaker }
+import ../player { open_with_links, year }
+import ../rules/network { links_of }
 
 test "the sound stays off once it's turned off" with test_tabs {
   tab = open_tab("/")
@@ -6,4 +9,38 @@ test "the sound stays off once it's turned off" with test_tabs {
   tab.reload()
   tab.click("Turn the sound on")
   expect tab.is_visible("Turn the sound off")
+}
+
+type SilentSpeaker {}
+
+SilentSpeaker is Speaker {
+  fn ring(self, _frequency: F64, _loudness: F64, _seconds: F64) {}
+}
+
+fn notes() -> List<F64> { Speaker.ring.calls.map(call => call.args.frequency) }
+
+// Ember calls in 0, Vesper hears it in 100, and the answer is home in 200. A second is 75 years.
+test "each event rings once, unless the sound is off" with test_tabs, Speaker = SilentSpeaker {} {
+  tab = open_with_links(1, links_of([(0, 1)]))
+  tab.set_frame_rate(10)
+  tab.click("Play the ages")
+  wait(2s)
+  expect notes() == [261.63, 261.63]
+  is_muted = each(false, true)
+  if is_muted { tab.click("Turn the sound off") }
+  wait(1500ms)
+  expect year(tab) > 200
+  expect notes()[2..] == if is_muted { [] } else { [392.0] }
+}
+
+test "two stars that wake together both ring" with test_tabs, Speaker = SilentSpeaker {} {
+  tab = open_with_links(6, links_of([(0, 2)]))
+  tab.click("Play the ages")
+  expect notes() == [523.25, 220.0]
+}
+
+test "dragging along the timeline is silent" with test_tabs, Speaker = SilentSpeaker {} {
+  tab = open_with_links(1, links_of([(0, 1)]))
+  tab.type("Year", "100")
+  expect year(tab) == 100 and notes().is_empty()
 }
