@@ -1,6 +1,6 @@
 // One star's greeting, and another's answer to it.
 import ./network { Link, Network }
-import ./relay { Message, keeps_the_rules, takes_exactly }
+import ./relay { Message, keeps_the_rules, takes_exactly, was_relayed_along }
 import ./stars { Year }
 
 pub data Pair { greeter: Size, hearer: Size } where greeter != hearer
@@ -74,6 +74,8 @@ pub proof fn rules_settle_a_conversation(one: Conversation, other: Conversation)
 }
 
 pub fn Conversation.route_out(self) -> List<Size> {
+  claim terminates
+  claim was_relayed_along(@greeting, result)
   claim if @heard() is some(heard) {
     result.first() == @pair.greeter
       and result.last() == @pair.hearer
@@ -85,6 +87,8 @@ pub fn Conversation.route_out(self) -> List<Size> {
 
 // An answer spreads as a greeting does, so it may come home by another route.
 pub fn Conversation.route_home(self) -> List<Size> {
+  claim terminates
+  claim if @answer is some(answer) { was_relayed_along(answer, result) }
   claim if @heard() is some(heard) and @answered() is some(answered) {
     result.first() == @pair.hearer
       and result.last() == @pair.greeter
@@ -97,6 +101,8 @@ pub fn Conversation.route_home(self) -> List<Size> {
 // Every greeting that was heard, once for each star that heard it, in the order that they were
 // heard.
 pub fn who_heard_whom(network: Network) -> List<Conversation> {
+  claim never panics
+  claim terminates
   claim every it in result { it.network == network and it.heard() is not none }
   claim every at in 1..result.size {
     (result[at - 1].heard() else 0) <= (result[at].heard() else 0)

@@ -11,6 +11,8 @@ pub data Flight { from: Size, to: Size, leaves: Int, arrives: Int, fate: Fate }
 // A star doesn't send a message back down the link that it came by, since that end has it already.
 pub fn flights_of(network: Network, message: Message) -> List<Flight> {
   proved require keeps_the_rules(network, message)
+  claim never panics
+  claim terminates
 
   // Whatever is shown leaves in the one year that its star heard it, and takes its link's delay.
   claim every flight in result { is_on_time(network, message, flight) }

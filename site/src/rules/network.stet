@@ -91,6 +91,8 @@ spec fn drawable(links: [Link], star_count: Size) -> [Link] {
 
 // The same sky with these links in place of its own, leaving out any that can't be drawn.
 pub fn Network.with_links(self, links: [Link]) -> Network {
+  claim never panics
+  claim terminates
   claim result.stars == @stars and result.budget == @budget
 
   // It has the first links that can be drawn, as many as the sky allows.

@@ -198,11 +198,21 @@ pub spec fn takes_exactly(network: Network, route: [Size], years: Int) -> Bool {
     and takes_exactly(network, route[..route.size - 1], years - network.delay(from, to))
 }
 
+// Each star on the route heard the message, and had it from the one before.
+pub spec fn was_relayed_along(message: Message, route: [Size]) -> Bool {
+  every at in 1..route.size {
+    route[at] < message.hearings.size and message.hearings[route[at]]?.from == route[at - 1]
+  }
+}
+
 // The stars that a message went through to be heard at `star`, from its sender to `star` itself.
 // It's empty if the message wasn't heard there.
 pub fn route_to(network: Network, message: Message, star: Size) -> List<Size> {
   proved require keeps_the_rules(network, message)
   require star < network.stars.size
+  decreases message.year_at(star) else 0
+  claim terminates
+  claim was_relayed_along(message, result)
   claim if message.year_at(star) is some(year) {
     result.first() == message.sender
       and result.last() == star
