@@ -40,7 +40,11 @@ test "chapters 2 to 8 have one solution each, with no link to spare" {
   empty = puzzle.with_links([])
   choices = every_link(empty.stars.size)
   expect count_solutions(puzzle.goals, empty, choices, empty.budget) == 1
-  expect count_solutions(puzzle.goals, empty, choices, empty.budget - 1) == 0
+
+  // A further link can spoil a solution, so each smaller count has to be tried.
+  for count in 0..empty.budget {
+    expect count_solutions(puzzle.goals, empty, choices, count) == 0
+  }
 }
 
 test "from chapter 2 on, it's not enough to link each goal's stars directly" {
