@@ -40,6 +40,7 @@ proof fn agree_at(
   claim agrees_at(message, retold, star, year)
 
   if star != message.sender and message.hearings[star] is some(hearing) and hearing.year < year {
+    // The hearing came from a linked star, one delay before.
     prove is_explained(network, message.hearings, star)
 
     // The retelling has the same arrival, so there the star hears it no later.
