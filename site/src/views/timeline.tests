@@ -1,4 +1,4 @@
-import test_tabs { BrowserTab, css, open_tab }
+import test_tabs { BrowserTab, css, open_blank_tab, open_tab }
 import ../player { link, number_in, open_with_links, year }
 import ../rules/network { links_of }
 
@@ -64,4 +64,25 @@ test "a greeting that's too late is marked as lost, in the year that it lands" {
   expect tab.count(css(".landing")) == 1 and tab.count(css(".landing.lost, .cross")) == 0
   tab.type("Year", "1116")
   expect tab.count(css(".landing.lost")) == 1 and tab.count(css(".cross")) == 1
+}
+
+// The third chapter on a phone, scrolled down to its timeline.
+fn on_a_phone() -> BrowserTab {
+  tab = open_blank_tab()
+  tab.add_touch_screen()
+  tab.resize(390, 700)
+  tab.visit("/?chapter=3")
+  link(tab, "Lantern", "Halcyon")
+  tab.focus("Year")
+  tab
+}
+
+test "a finger that scrolls the page from the timeline leaves the ages alone" {
+  tab = on_a_phone()
+  top = tab.bounding_box(css("h1")).y
+  tab.finger_down("Year", 200.0, 50.0)
+  tab.finger_move("Year", 200.0, 150.0)
+  tab.finger_up()
+  expect tab.count(css(".year")) == 0
+  expect tab.bounding_box(css("h1")).y > top
 }
