@@ -1,4 +1,4 @@
-import test_tabs { BrowserTab, css, open_tab }
+import test_tabs { BrowserTab, css, open_blank_tab, open_tab }
 import ./player { lengths, link }
 
 with test_tabs
@@ -89,6 +89,40 @@ test "on a phone, nothing is cut off, and the stars stay put as the ages play" {
   expect tab.bounding_box("Ember").y - tab.bounding_box(css("h1")).y == before
   expect not tab.overflows_horizontally(css("html"))
   expect tab.bounding_boxes(css(".years")).all(box => box.x >= 0.0 and box.x + box.width <= 360.0)
+}
+
+// A star is left out, since a finger that moves from one is drawing a link.
+test "scrolling a phone changes nothing, whichever control the finger lands on" {
+  set_time_limit(120s)
+  tab = open_blank_tab()
+  tab.add_touch_screen()
+  tab.resize(390, 700)
+  tab.visit("/?chapter=3")
+  link(tab, "Lantern", "Halcyon")
+  tab.type("Year", "1200")
+  (control, down) = (
+    each(
+      "Year",
+      "Go on",
+      "Skip to the end",
+      "Undo",
+      "Clear the links",
+      "Hint",
+      "New sky",
+      css(".length"),
+      css(".goal"),
+      css(".entry:first-child button"),
+    ),
+    each(-20.0, 50.0),
+  )
+
+  tab.focus(control)
+  before = tab.screen()
+  middle = tab.bounding_box(control).width / 2.0
+  tab.finger_down(control, middle, 12.0)
+  tab.finger_move(control, middle, down)
+  tab.finger_up()
+  expect tab.screen() == before
 }
 
 test "the controls and the stars fit a window of any width" {

@@ -86,3 +86,31 @@ test "a finger that scrolls the page from the timeline leaves the ages alone" {
   expect tab.count(css(".year")) == 0
   expect tab.bounding_box(css("h1")).y > top
 }
+
+test "a finger that taps the timeline, or slides along it, goes to the year under it" {
+  tab = on_a_phone()
+  width = tab.bounding_box("Year").width
+  tab.finger_down("Year", 0.25 * width, 30.0)
+  slides = each(false, true)
+  if slides {
+    tab.finger_move("Year", 0.75 * width, 30.0)
+    expect (year(tab) - 2100).abs() <= 20
+  }
+
+  tab.finger_up()
+  expect (year(tab) - if slides { 2100 } else { 700 }).abs() <= 20
+
+  // The keys aren't held back by the touch before them.
+  tab.press_in("Year", "end")
+  expect year(tab) == 2800
+}
+
+test "a mouse moves the year as soon as it's pressed, and as it's dragged" {
+  tab = open_with_links(3, links_of([(0, 1)]))
+  width = tab.bounding_box("Year").width
+  tab.point_at("Year", 0.25 * width, 30.0)
+  tab.pointer_down()
+  expect (year(tab) - 700).abs() <= 20
+  tab.point_at("Year", 0.75 * width, 30.0)
+  expect (year(tab) - 2100).abs() <= 20
+}
