@@ -23,17 +23,42 @@ pub view Timeline(game: game) {
           <line class="now" x1="{across(game, year)}%" x2="{across(game, year)}%" y1="0" y2="100%"/>
         }
       </svg>
-      <input
-        type="range"
-        aria-label="Year"
-        min="0"
-        max={game.last_year}
-        disabled={not game.has_links}
-        value={game.clock.whole_year else 0}
-        on.input={game.seek(value)}
-      />
+      <Slider game={game}/>
     </div>
   </section>
+}
+
+// The browser moves a slider as soon as a finger lands on it, even one that then scrolls the page.
+// So that first year waits until the finger has slid or lifted.
+type Finger = away | landing | resting(year: Int)
+
+view Slider(game: game) {
+  var finger = Finger.away
+
+  fn move_to(year: Int) {
+    if @finger == :landing {
+      @finger = :resting(year)
+    } else {
+      @finger = :away
+      game.seek(year)
+    }
+  }
+
+  <input
+    type="range"
+    aria-label="Year"
+    min="0"
+    max={game.last_year}
+    disabled={not game.has_links}
+    value={game.clock.whole_year else 0}
+    on.input={move_to(value)}
+    on.pointerdown={@finger = if event.touch { :landing } else { :away }}
+    on.pointerup={
+      if @finger is :resting(year) { game.seek(year) }
+      @finger = :away
+    }
+    on.pointercancel={@finger = :away}
+  />
 }
 
 fn across(game: game, year: F64) -> F64 { 100.0 * year / F64(game.last_year) }
