@@ -13,6 +13,16 @@ There are ten chapters. **New sky** makes up another from a number, which is in 
 
 It's written in Stet, whose pages are experimental. It has only been tried in Chromium.
 
+## Open questions
+
+SPEC.md doesn't settle these. Each says what the page does today, and then the alternative.
+
+- **Should the map hide how things will turn out?** It draws the routes that will matter as comets, and shows another answer only if it will get home, so a close watcher can tell early. Hint also says when the links already win. It could draw every flight alike until the ages have ended.
+- **Should a mistyped address say so?** `?sky=12x` and `?chapter=11` open the next unsolved chapter without a word, so a friend may play the wrong sky. They could open the page for unknown addresses.
+- **Should the ages wait for the last message?** They end a century after the last listener. A message that lands later is left in flight on the map, though its goal says when it was lost.
+- **Should a solved made-up sky be marked?** That's saved, but only chapters show it.
+- **Should a line of the list stay picked out when the timeline goes back before it?** Today the line goes, and the map still shows only that conversation. It could let go.
+
 ## The rules
 
 1. An arrival year is the exact sum of the whole-year delays of the links on the way.
@@ -26,8 +36,11 @@ Where SPEC.md is silent, the page decides this:
 - A span includes both its first year and its last.
 - Every star says hello once, in its first year. Relaying and answering take no time.
 - Every star that hears a greeting answers it. The answer spreads by the same rules, so it may come home by another route. It counts only if the greeter is still listening, and nobody answers an answer.
-- An address always gives the same sky, and each sky keeps its own links.
-- As the ages play, nothing is told before its year, until they have ended once.
+- An address that names a chapter or a sky always gives the same one, and each keeps its own links. With no name, the page opens the first chapter that isn't solved.
+- If a saved link or solved mark can't be read, the rest are kept. If the saved text isn't JSON at all, the game starts afresh.
+- As the ages play, no event is told or drawn before its year, until they have ended once. Events of one year are told together.
+- A hint stays until its link is drawn, or the links win some other way.
+- A finger moves the year by tapping the timeline or sliding along it, and not by scrolling the page from it.
 - A sky is solved when the ages end with every goal met. A goal is for a greeting to be heard, to be answered, or never to be heard.
 
 ## What's proved
@@ -44,7 +57,7 @@ These hold for every sky and every choice of links. The claims are in site/src/r
 
 - A star hears a message only while it's listening, and exactly one delay after a linked star sent or heard it. It misses no arrival within its span, and the one that it hears is the first.
 - Those rules leave no year open, and the order in which the links were drawn changes none. Working the years out always comes to an end.
-- The routes of a greeting and its answer are made of real links, whose delays add up to the years that they took. Which of two routes is given, when they arrive together, is left open.
+- The routes of a greeting and its answer are made of real links, whose delays add up to the years that they took. Each star on a route had the message from the one before. Which of two routes is given, when they arrive together, is left open.
 - A star that has a message makes one flight down each of its links but the one that it came by. Each leaves in the year that the star sent or heard it, takes its link's delay, and is rightly marked as heard, heard already, too early or too late.
 - A greeting has an answer just if it was heard, and the answer leaves in that year. If it gets home, that's later still, and before the greeter has gone.
 - The list of who heard whom has one line for each star that heard each greeting, and no others, in the order of their years.
@@ -52,11 +65,11 @@ These hold for every sky and every choice of links. The claims are in site/src/r
 **Goals and addresses**
 
 - A goal is met just if, by those rules, its greeting is heard, answered or never heard, as it asks. Links meet a sky's goals just if they miss none.
-- The number in an address picks the chapter or sky with that number, and no two of them save their links under the same name.
+- The number in an address is read as the chapter or sky with that number, and no two of them save their links under the same name. That the page then opens that one is only tested.
 
 The helpers that these claims share with the code have claims of their own, which are worded apart from the code. Those are a link's delay, whether a year is in a span, and whether two stars are linked.
 
-The proofs stop at values. None says what the page does with them, or what the browser stores. The claims on lists, routes and saved links say nothing of a call that panics or never ends.
+The proofs stop at values. None says what the page does with them, or what the browser stores. Working out the list, the flights and the links to load always ends, and never panics. Working out a route always ends, but isn't proved not to panic.
 
 ## What's checked as it runs
 
@@ -68,11 +81,19 @@ Every sky can be solved with the links that it allows. That's checked each time 
 - That an address goes on giving the same sky. Some 660 made-up skies are pinned, and so is the order of each chapter's stars, by which saved links name them. If one of those tests fails, the change has broken shared addresses or saved links.
 - That chapters 2 to 8 have one solution each, and that making up a sky comes to an end. A made-up sky may have several solutions, or one with fewer links.
 - That the page marks a sky as solved only when the ages end with every goal met.
-- That the list, the goals, the caption, the map and the timeline tell nothing before its year. Once the ages have ended, the list, the goals and the timeline stay filled in.
+- That the list, the goals, the caption, the map and the timeline show no event before its year, and that the caption leaves out none of its story. Once the ages have ended, the list, the goals and the timeline stay filled in.
 - Which flights are drawn, which loss explains a missed goal, and all else that the page says and draws.
-- Dragging, undo, hints, playback, saving, and two tabs on one sky.
+- That a hint is only for a missing link, on a sky that isn't won. That's checked after every event of every page test.
+- That damage to saved progress loses only what's damaged.
+- Dragging, scrolling by touch, undo, playback, a hidden tab, saving, and two tabs on one sky.
+- Which chimes ring, and that none starts while the sound is off. One that's ringing dies away by itself.
 
-Nothing checks how the chimes sound, that they stop when the sound is off, or that the ages wait while the tab is hidden.
+Nothing checks how the chimes sound.
+
+## Known limits
+
+- On a phone or in a small window, a link's number can cover part of a star's years, and a drag has to end nearer the star than its years are. On a phone the timeline also shifts as the goals and the list fill in.
+- All progress is saved as one value. If two tabs save within a few milliseconds, one change may be lost.
 
 ## The code
 
