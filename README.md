@@ -13,16 +13,6 @@ There are ten chapters. **New sky** makes up another from a number, which is in 
 
 It's written in Stet, whose pages are experimental. It has only been tried in Chromium.
 
-## Open questions
-
-SPEC.md doesn't settle these. Each says what the page does today, and then the alternative.
-
-- **Should the map hide how things will turn out?** It draws the routes that will matter as comets, and shows another answer only if it will get home, so a close watcher can tell early. Hint also says when the links already win. It could draw every flight alike until the ages have ended.
-- **Should a mistyped address say so?** `?sky=12x` and `?chapter=11` open the next unsolved chapter without a word, so a friend may play the wrong sky. They could open the page for unknown addresses.
-- **Should the ages wait for the last message?** They end a century after the last listener. A message that lands later is left in flight on the map, though its goal says when it was lost.
-- **Should a solved made-up sky be marked?** That's saved, but only chapters show it.
-- **Should a line of the list stay picked out when the timeline goes back before it?** Today the line goes, and the map still shows only that conversation. It could let go.
-
 ## The rules
 
 1. An arrival year is the exact sum of the whole-year delays of the links on the way.
@@ -39,9 +29,13 @@ Where SPEC.md is silent, the page decides this:
 - An address that names a chapter or a sky always gives the same one, and each keeps its own links. With no name, the page opens the first chapter that isn't solved.
 - If a saved link or solved mark can't be read, the rest are kept. If the saved text isn't JSON at all, the game starts afresh.
 - As the ages play, no event is told or drawn before its year, until they have ended once. Events of one year are told together.
-- A hint stays until its link is drawn, or the links win some other way.
+- The map chooses its comets with hindsight. They're the routes that will matter, and any other answer is shown only if it will get home.
+- The ages end a century after the last listener, even with a message in flight.
+- A hint stays until its link is drawn, or the links win some other way. If the links already win, Hint says so.
 - A finger moves the year by tapping the timeline or sliding along it, and not by scrolling the page from it.
 - A sky is solved when the ages end with every goal met. A goal is for a greeting to be heard, to be answered, or never to be heard.
+- A solved made-up sky shows "Solved" beside its heading. That's earned and kept just as a chapter's mark is.
+- Made-up skies use Stet's own random generator. The pinned skies, below, are what guards shared addresses.
 
 ## What's proved
 
