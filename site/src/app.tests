@@ -15,11 +15,23 @@ test "each chapter has an address, with its own stars and goals" {
   expect tab.texts(css(".wish")) == ["Ember gets an answer from Vesper", "Ember is heard by Quill"]
 }
 
-test "a chapter that doesn't exist opens the first" {
+test "an address that names no real sky says so, saves nothing, and has a way back" {
   tab = open_tab(
-    each("/?chapter=0", "/?chapter=11", "/?chapter=two", "/?sky=-1", "/?sky=99999999999999999999")
+    each(
+      "/?sky=12.",
+      "/?sky=12x",
+      "/?sky=-1",
+      "/?sky=99999999999999999999",
+      "/?chapter=0",
+      "/?chapter=11",
+      "/?chapter=two",
+      "/?sky=12x&chapter=3",
+    )
   )
-  expect tab.is_visible("Chapter 1 of 10")
+  expect tab.texts(css("h1")) == ["Nobody is listening here"] and tab.count(css(".chart")) == 0
+  expect tab.stored(:local, "progress") is none
+  tab.click("Back to the stars")
+  expect tab.is_visible("Chapter 1 of 10") and tab.count(css(".chart")) == 1
 }
 
 test "an unknown address has a way back" {
