@@ -1,5 +1,5 @@
 import test_tabs { BrowserTab, css, open_blank_tab, open_tab }
-import ./player { lengths, link }
+import ./player { lengths, link, solve_first_chapter }
 
 with test_tabs
 
@@ -32,6 +32,56 @@ test "an address that names no real sky says so, saves nothing, and has a way ba
   expect tab.stored(:local, "progress") is none
   tab.click("Back to the stars")
   expect tab.is_visible("Chapter 1 of 10") and tab.count(css(".chart")) == 1
+}
+
+const nobody = "Nobody is listening here"
+
+// Each part of an address comes with the heading that it asks for, if it's given at all.
+const sky_parts: List<(Text, Text?)> = [
+  ("from=mail", none),
+  ("sky=", none),
+  ("sky=12", "Sky 12"),
+  ("sky=012", "Sky 12"),
+  ("sky=&sky=0", "Sky 0"),
+  ("sky=12.", nobody),
+  ("sky=-1", nobody),
+  ("sky=%20", nobody),
+  ("sky=%FF", nobody),
+  ("sky=9223372036854775808", nobody),
+]
+
+const chapter_parts: List<(Text, Text?)> = [
+  ("from=mail", none),
+  ("chapter=", none),
+  ("chapter=3", "Chapter 3 of 10"),
+  ("chapter=&chapter=10", "Chapter 10 of 10"),
+  ("chapter=99", nobody),
+  ("chapter=3)", nobody),
+]
+
+test "an address's sky decides, or else its chapter, or else the player's progress" {
+  set_time_limit(120s)
+  (sky, by_sky) = each(sky_parts)
+  tab = open_blank_tab()
+  saved = `{"links":{"sky-12":[{"a":0,"b":1}]},"solved":["chapter-1"]}`
+  tab.store(:local, "progress", saved)
+  for (chapter, by_chapter) in chapter_parts {
+    heading = by_sky else by_chapter else "Chapter 2 of 10"
+    for address in ["/?{sky}&{chapter}", "/?{chapter}&{sky}"] {
+      tab.visit(address)
+      expect tab.is_visible(heading) and tab.count(css(".chart")) == Int(heading != nobody)
+      expect tab.stored(:local, "progress") == saved
+    }
+  }
+}
+
+test "the way back from a wrong address is to the first chapter that isn't solved by then" {
+  tab = open_tab("/?sky=12.")
+  tab.click("Back to the stars")
+  solve_first_chapter(tab)
+  tab.back()
+  tab.click("Back to the stars")
+  expect tab.is_visible("Chapter 2 of 10")
 }
 
 test "an unknown address has a way back" {
