@@ -26,7 +26,9 @@ Where SPEC.md is silent, the page decides this:
 - A span includes both its first year and its last.
 - Every star says hello once, in its first year. Relaying and answering take no time.
 - Every star that hears a greeting answers it. The answer spreads by the same rules, so it may come home by another route. It counts only if the greeter is still listening, and nobody answers an answer.
-- An address that names a chapter or a sky always gives the same one, and each keeps its own links. With no name, the page opens the first chapter that isn't solved.
+- An address that names a chapter or a sky always gives the same one, and each keeps its own links.
+- If an address gives `sky`, that alone decides. Otherwise `chapter` does, and with neither, the page opens the first chapter that isn't solved. An empty value counts as not given, the first of two values counts, and other parts are ignored.
+- An address that names no real sky or chapter shows "Nobody is listening here", with a way back. It never opens another.
 - If a saved link or solved mark can't be read, the rest are kept. If the saved text isn't JSON at all, the game starts afresh.
 - As the ages play, no event is told or drawn before its year, until they have ended once. Events of one year are told together.
 - The map chooses its comets with hindsight. They're the routes that will matter, and any other answer is shown only if it will get home.
@@ -59,7 +61,7 @@ These hold for every sky and every choice of links. The claims are in site/src/r
 **Goals and addresses**
 
 - A goal is met just if, by those rules, its greeting is heard, answered or never heard, as it asks. Links meet a sky's goals just if they miss none.
-- The number in an address is read as the chapter or sky with that number, and no two of them save their links under the same name. That the page then opens that one is only tested.
+- An address's `sky` and `chapter` values are read as the sky that they name, or as none, and never as another. No two skies save their links under the same name. Finding those values in the address, and what the page then opens, are only tested.
 
 The helpers that these claims share with the code have claims of their own, which are worded apart from the code. Those are a link's delay, whether a year is in a span, and whether two stars are linked.
 

@@ -4,9 +4,10 @@ import ./rules/uncharted { uncharted }
 
 pub type Place = chapter(number: Int) | uncharted(number: Int)
 
-// It's none if the address doesn't name a sky that there is.
+// It's none if the address doesn't name a sky that there is. If `sky` is given, it alone decides.
 pub fn Place.from_address(chapter: Str, sky: Str) -> Place? {
   if sky.to_int() is some(number) and number >= 0 { return :uncharted(number) }
+  if not sky.is_empty() { return none }
   number = try chapter.to_int()
   if 1 <= number <= chapters.size { :chapter(number) } else { none }
 }
