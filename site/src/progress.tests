@@ -1,6 +1,6 @@
 import json
 import test_tabs { css, open_blank_tab, open_tab }
-import ./player { lengths, link, open_with_links, solve_first_chapter }
+import ./player { lengths, link, number_in, open_with_links, solve_first_chapter }
 import ./rules/network { links_of }
 
 with test_tabs
@@ -152,6 +152,35 @@ test "a solved chapter is marked, and the next visit starts after it" {
   tab.reload()
   expect tab.is_visible("Chapter 2 of 10")
   expect tab.is_visible("Chapter 1: First Light, solved")
+}
+
+test "a made-up sky is marked once its ages end with every goal met, and stays so" {
+  tab = open_tab("/?sky=12")
+  link(tab, "Nacre", "Vesper")
+  link(tab, "Vesper", "Marrow")
+  link(tab, "Marrow", "Lantern")
+  tab.click("Skip to the end")
+  link(tab, "Sable", "Marrow")
+  tab.type("Year", "{number_in(tab, "Year", "max").to_int_clamped() - 1}")
+  expect not tab.is_visible("Solved")
+  tab.click("Skip to the end")
+  expect tab.texts(css(".briefing .eyebrow")) == ["Sky 12 Solved"]
+  tab.click("Clear the links")
+  tab.reload()
+  expect tab.is_visible("Solved") and lengths(tab).is_empty()
+  tab.visit("/?sky=13")
+  expect tab.texts(css(".briefing .eyebrow")) == ["Sky 13"]
+}
+
+test "a mark that was saved earlier shows beside a made-up sky's heading, and no other" {
+  tab = open_blank_tab()
+  tab.store(:local, "progress", `{"solved":["chapter-1","sky-2"]}`)
+  for (address, heading) in [
+    ("/?sky=2", "Sky 2 Solved"), ("/?sky=1", "Sky 1"), ("/?chapter=1", "Chapter 1 of 10"),
+  ] {
+    tab.visit(address)
+    expect tab.texts(css(".briefing .eyebrow")) == [heading]
+  }
 }
 
 test "a visit starts at the first chapter that isn't solved, or else at the last" {

@@ -12,6 +12,7 @@ aside {
   scrollbar-width: thin;
 }
 
+.solved { margin-left: 6px; padding: 2px 8px; border-radius: 1rem; background: var(--primary); color: var(--primary-foreground); letter-spacing: 0; text-transform: none; }
 h1 { margin: 4px 0 0; font-size: 1.75rem; line-height: 1.15; }
 .story { margin: 10px 0 0; color: #c9cde8; font: 1.05rem/1.45 var(--font-heading); }
 .told .story { display: none; }

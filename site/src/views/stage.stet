@@ -4,6 +4,7 @@ import widgets/shortcuts
 import ../commands { Order, commands }
 import ../game { game }
 import ../place { Place }
+import ../progress
 import ../rules/chapters { Chapter }
 import ./goals { Goals }
 import ./help { Help, Rules }
@@ -40,7 +41,14 @@ pub view Stage(place: Place, chapter: Chapter) {
     <main>
       <aside>
         <div class="briefing" class.told={@play.clock.has_ended}>
-          <p class="eyebrow">{place.heading()}</p>
+          <p class="eyebrow">
+            <span>{place.heading()}</span>
+
+            // A chapter's mark is in the masthead.
+            if place is :uncharted(_) and progress.is_solved(place) {
+              " " <b class="solved">"Solved"</b>
+            }
+          </p>
           <h1>{chapter.title}</h1>
           <p class="story">{chapter.story}</p>
         </div>
