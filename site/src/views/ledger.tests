@@ -124,3 +124,15 @@ test "pressing an entry shows what was said, and picks out that conversation unt
   tab.click("Skip to the end")
   expect tab.count(css(".letters")) == 0 and tab.count(css(".journey")) == 3
 }
+
+test "a picked line lets go when the timeline goes back before it" {
+  tab = open_with_links(1, links_of([(0, 1), (1, 2)]))
+  tab.type("Year", "250")
+  tab.click(css(".who", text: "Quill heard Vesper"))
+  tab.type("Year", "117")
+  expect tab.texts(css("[aria-pressed=true] .who")) == ["Quill heard Vesper"]
+  tab.type("Year", "50")
+  expect tab.texts(css(".caption span")) == ["Ember wakes, and calls out."]
+  tab.type("Year", "250")
+  expect tab.is_visible("Quill heard Vesper") and tab.count(css("[aria-pressed=true]")) == 0
+}
