@@ -20,6 +20,11 @@ pub helper game(place: Place, puzzle: Puzzle) {
   // A goal or a conversation that the player has picked out, to be shown by itself.
   pub var followed: Goal? = none
 
+  // Whatever is picked out can be pressed again, among the goals or in the list.
+  tested claim if @followed is some(goal) {
+    @goals.has(goal) or @heard.any(it => it.pair == goal.pair and @clock.knows_of(it.heard()))
+  }
+
   pub var hint: Link? = none
 
   // A hint is only ever for a link that's missing, on a sky that isn't won yet.

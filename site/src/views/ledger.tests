@@ -136,3 +136,36 @@ test "a picked line lets go when the timeline goes back before it" {
   tab.type("Year", "250")
   expect tab.is_visible("Quill heard Vesper") and tab.count(css("[aria-pressed=true]")) == 0
 }
+
+test "once the ages have ended, a picked line stays, however far back the timeline goes" {
+  tab = open_with_links(1, links_of([(0, 1), (1, 2)]))
+  tab.click("Skip to the end")
+  tab.click(css(".who", text: "Quill heard Vesper"))
+  tab.type("Year", "50")
+  expect tab.texts(css("[aria-pressed=true] .who")) == ["Quill heard Vesper"]
+}
+
+test "any picked line that leaves the list leaves no trace, unless it picked a goal too" {
+  (tab, plain) = (open_with_links(1, links_of([(0, 1), (1, 2)])), open_tab("/"))
+  tab.type("Year", "599")
+  at = each(0..5)
+  line = tab.texts(css(".who"))[at]
+  heard = tab.texts(css(".when"))[at].to_int() else panic("a line has a year")
+  tab.click(css(".who", text: line))
+  for either in [tab, plain] { either.type("Year", "{heard - 1}") }
+  if line == "Vesper heard Ember" {
+    plain.click(css(".wish", text: "Ember gets an answer from Vesper"))
+  }
+
+  shown = css("[aria-pressed=true], .caption, .trail, .journey")
+  expect tab.texts(shown) == plain.texts(shown)
+}
+
+test "a picked goal stays picked before its year" {
+  tab = open_with_links(1, links_of([(0, 1), (1, 2)]))
+  goal = each("Ember gets an answer from Vesper", "Ember is heard by Quill")
+  tab.type("Year", "250")
+  tab.click(css(".wish", text: goal))
+  tab.type("Year", "50")
+  expect tab.texts(css("[aria-pressed=true] .wish")) == [goal]
+}
