@@ -34,6 +34,7 @@ Where SPEC.md is silent, the page decides this:
 - The map chooses its comets with hindsight. They're the routes that will matter, and any other answer is shown only if it will get home.
 - The ages end a century after the last listener, even with a message in flight.
 - A hint stays until its link is drawn, or the links win some other way. If the links already win, Hint says so.
+- A picked line lets go when the timeline goes back and takes it off the list. A picked goal stays picked, and so does a line that's the same as a goal. A line shows a greeting and its answer, so it's the same as a goal that asks for that answer, but not as one that asks only to be heard.
 - A finger moves the year by tapping the timeline or sliding along it, and not by scrolling the page from it.
 - A sky is solved when the ages end with every goal met. A goal is for a greeting to be heard, to be answered, or never to be heard.
 - A solved made-up sky shows "Solved" beside its heading. That's earned and kept just as a chapter's mark is.
@@ -79,7 +80,7 @@ Every sky can be solved with the links that it allows. That's checked each time 
 - That the page marks a sky as solved only when the ages end with every goal met.
 - That the list, the goals, the caption, the map and the timeline show no event before its year, and that the caption leaves out none of its story. Once the ages have ended, the list, the goals and the timeline stay filled in.
 - Which flights are drawn, which loss explains a missed goal, and all else that the page says and draws.
-- That a hint is only for a missing link, on a sky that isn't won. That's checked after every event of every page test.
+- That a hint is only for a missing link, on a sky that isn't won, and that whatever is picked is among the goals or in the list. Those are checked after every event of every page test.
 - That damage to saved progress loses only what's damaged.
 - Dragging, scrolling by touch, undo, playback, a hidden tab, saving, and two tabs on one sky.
 - Which chimes ring, and that none starts while the sound is off. One that's ringing dies away by itself.

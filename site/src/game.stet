@@ -5,7 +5,7 @@ import ./narration { latest_news, narrate }
 import ./place { Place }
 import ./playback { playback }
 import ./progress
-import ./rules/conversation { who_heard_whom }
+import ./rules/conversation { Pair, who_heard_whom }
 import ./rules/network { Link, Network }
 import ./rules/puzzle { Goal, Puzzle, meets_all }
 import ./signals
@@ -48,6 +48,7 @@ pub helper game(place: Place, puzzle: Puzzle) {
   pub live clock = playback(@last_year, @years_a_second, on.end: finish())
 
   pub live heard = who_heard_whom(@network)
+  pub live lines_listed = @heard.count(it => @clock.knows_of(it.heard()))
   pub live chatter = signals.chatter(@network, @heard)
 
   pub live watched: List<Goal> = if @followed is some(goal) { [goal] } else { @goals }
@@ -99,7 +100,10 @@ pub helper game(place: Place, puzzle: Puzzle) {
   pub fn seek(year: Int) {
     let_go()
     if @has_links { @clock.seek(year) }
+    if @followed is some(goal) and not @goals.has(goal) and not is_listed(goal.pair) { @followed = none }
   }
+
+  fn is_listed(pair: Pair) -> Bool { @heard[..@lines_listed].any(it => it.pair == pair) }
 
   pub fn skip_to_end() { seek(@last_year) }
 

@@ -6,7 +6,7 @@ import ../wording { answer_words, hearing_words }
 import ./star_name { StarName }
 
 pub view Ledger(game: game) {
-  live count = game.heard.count(it => game.clock.knows_of(it.heard()))
+  live count = game.lines_listed
   live answers = game.heard.count(it => game.clock.knows_of(it.answered()))
 
   <section class="ledger" aria-labelledby="ledger-heading">
