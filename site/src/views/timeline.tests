@@ -1,5 +1,6 @@
 import test_tabs { BrowserTab, css, open_blank_tab, open_tab }
 import ../player { link, number_in, open_with_links, year }
+import ../rules/chapters { chapters }
 import ../rules/network { links_of }
 
 with test_tabs
@@ -113,4 +114,18 @@ test "a mouse moves the year as soon as it's pressed, and as it's dragged" {
   expect (year(tab) - 700).abs() <= 20
   tab.point_at("Year", 0.75 * width, 30.0)
   expect (year(tab) - 2100).abs() <= 20
+}
+
+fn distance_from_map(tab: BrowserTab) -> F64 {
+  tab.bounding_box(css(".timeline")).y - tab.bounding_box(css(".chart")).y
+}
+
+test "on a phone, the timeline stays put as the goals fill in" {
+  tab = open_with_links(9, chapters[8].puzzle.solution.links)
+  tab.resize(360, 740)
+  before = distance_from_map(tab)
+  for year in [1, 900, 1800, 2000, 2700] {
+    tab.type("Year", "{year}")
+    expect distance_from_map(tab) == before
+  }
 }
