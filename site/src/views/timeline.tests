@@ -1,7 +1,8 @@
 import test_tabs { BrowserTab, css, open_blank_tab, open_tab }
-import ../player { link, number_in, open_with_links, year }
+import ../player { link, number_in, open_sky_with_links, open_with_links, year }
 import ../rules/chapters { chapters }
 import ../rules/network { links_of }
+import ../rules/uncharted { uncharted }
 
 with test_tabs
 
@@ -128,4 +129,53 @@ test "on a phone, the timeline stays put as the goals fill in" {
     tab.type("Year", "{year}")
     expect distance_from_map(tab) == before
   }
+}
+
+// In sky 1650, three stars wake in the year 0, which makes one of the longest captions.
+test "in one column, nothing that the page says moves the map or the timeline" {
+  set_time_limit(120s)
+  tab = open_sky_with_links(1650, uncharted(1650).solution.links)
+  tab.resize(each(280, 320, 360, 640, 641, 900), 740)
+  before = tops(tab)
+  for year in [1, 0, 500, 1000, 1500] {
+    tab.type("Year", "{year}")
+    expect tops(tab) == before
+  }
+
+  for control in [
+    css("li:first-child > .goal"),
+    css(".entry:first-child button"),
+    "Skip to the end",
+    "Replay",
+    "Pause",
+    css(".length:last-child"),
+    "Skip to the end",
+    "Try again",
+    "Hint",
+    "Quill",
+    "Clear the links",
+  ] {
+    tab.press_in(control, "enter")
+    expect tops(tab) == before
+  }
+}
+
+// How far down the page the map and the timeline are, however it has been scrolled.
+fn tops(tab: BrowserTab) -> List<F64> {
+  boxes = tab.bounding_boxes(css(".stage, .chart, .timeline"))
+  boxes.map(box => box.y - boxes[0].y)
+}
+
+test "on a phone, a long caption shows in full, and the verdict and goals are next to the timeline" {
+  tab = open_sky_with_links(1650, uncharted(1650).solution.links)
+  tab.resize(320, 740)
+  tab.click("Skip to the end")
+  tab.type("Year", "0")
+  (caption, words) = (tab.bounding_box(css(".caption")), tab.bounding_box(css(".caption q")))
+  expect words.y + words.height <= caption.y + caption.height
+
+  // All three fit on one screen.
+  boxes = tab.bounding_boxes(css(".timeline, .verdict, .goals"))
+  expect boxes.size == 3
+    and boxes.all(one => boxes.all(other => one.y + one.height - other.y < 740.0))
 }
