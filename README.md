@@ -35,6 +35,7 @@ Where SPEC.md is silent, the page decides this:
 - The ages end a century after the last listener, even with a message in flight.
 - A hint stays until its link is drawn, or the links win some other way. If the links already win, Hint says so.
 - A picked line lets go when the timeline goes back and takes it off the list. A picked goal stays picked, and so does a line that's the same as a goal. A line shows a greeting and its answer, so it's the same as a goal that asks for that answer, but not as one that asks only to be heard.
+- On a phone, or in any window up to 900 pixels wide, the timeline stays at one distance from the map. The verdict and the goals come straight after it, and then the list. The caption has room for four lines, and scrolls if it needs more.
 - A finger moves the year by tapping the timeline or sliding along it, and not by scrolling the page from it.
 - A sky is solved when the ages end with every goal met. A goal is for a greeting to be heard, to be answered, or never to be heard.
 - A solved made-up sky shows "Solved" beside its heading. That's earned and kept just as a chapter's mark is.
@@ -82,6 +83,7 @@ Every sky can be solved with the links that it allows. That's checked each time 
 - Which flights are drawn, which loss explains a missed goal, and all else that the page says and draws.
 - That a hint is only for a missing link, on a sky that isn't won, and that whatever is picked is among the goals or in the list. Those are checked after every event of every page test.
 - That damage to saved progress loses only what's damaged.
+- That the map and the timeline stay put on a phone.
 - Dragging, scrolling by touch, undo, playback, a hidden tab, saving, and two tabs on one sky.
 - Which chimes ring, and that none starts while the sound is off. One that's ringing dies away by itself.
 
@@ -89,7 +91,7 @@ Nothing checks how the chimes sound.
 
 ## Known limits
 
-- On a phone or in a small window, a link's number can cover part of a star's years, and a drag has to end nearer the star than its years are. On a phone the timeline also shifts as the goals and the list fill in.
+- On a phone or in a small window, a link's number can cover part of a star's years, and a drag has to end nearer the star than its years are.
 - All progress is saved as one value. If two tabs save within a few milliseconds, one change may be lost.
 
 ## The code

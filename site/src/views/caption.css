@@ -16,6 +16,7 @@ q { font-style: italic; }
   .caption { min-height: 3.7rem; }
 }
 
+/* Here the timeline below mustn't move, so there's always room for four lines, and any more scroll. */
 @media (max-width: 900px) {
-  .caption { min-height: 4.8rem; font-size: 1rem; }
+  .caption { height: 5.5rem; padding-bottom: 0; overflow-y: auto; font-size: 1rem; }
 }

@@ -20,15 +20,13 @@ h1 { margin: 4px 0 0; font-size: 1.75rem; line-height: 1.15; }
 .record { display: flex; flex: 1; flex-direction: column; }
 .board { display: grid; grid-template: minmax(0, 1fr) auto auto / minmax(0, 1fr); min-height: 0; }
 
-/* In one column, whatever grows or shrinks goes below the map, so that no star moves under a finger. */
+/* In one column, whatever grows or shrinks goes below the map and the timeline, so that neither moves under a finger. */
 @media (max-width: 900px) {
   .stage { height: auto; }
   main { display: flex; flex-direction: column; }
   aside, .board { display: contents; }
   .briefing, .standing, .record { padding: 16px; background: var(--card); }
-  .standing { order: 1; }
-  .ages { order: 2; }
-  .record { order: 3; }
+  .standing, .record { order: 1; }
   h1 { font-size: 1.45rem; }
   .told .story { display: block; }
 }

@@ -63,7 +63,7 @@ pub view Stage(place: Place, chapter: Chapter) {
       <div class="board">
         <StarMap game={@play}/>
         <Toolbar game={@play}/>
-        <div class="ages"><Timeline game={@play}/></div>
+        <Timeline game={@play}/>
       </div>
     </main>
     if @shows_help { <Help on.close={@shows_help = false}/> }
