@@ -1,6 +1,7 @@
 import test_tabs { BrowserTab, css, open_tab }
 import ../chart { Point }
-import ../player { link, number_in, open_with_links }
+import ../player { lengths, link, number_in, open_with_links }
+import ../rules/chapters { chapters }
 import ../rules/network { links_of }
 
 with test_tabs
@@ -78,4 +79,25 @@ test "no answer or relay is drawn, on the map or the timeline, before the greeti
   tab.type("Year", "100")
   expect tab.count(css(".answer .comet")) == 1 and tab.count(css(".answer .journey")) == 1
   expect tab.count(css(".trail")) == 3 and tab.count(css(".journey")) == 3
+}
+
+// The numbers that lie on a star, a name, a star's years or another number.
+fn numbers_in_the_way(tab: BrowserTab) -> List<Text> {
+  everything = tab.bounding_boxes(css(".star, .star .name, .years, .length"))
+  var found = List<Text>()
+  for at, box in tab.bounding_boxes(css(".length")) {
+    if everything.count(other => other.overlaps(box)) > 1 { found.push(lengths(tab)[at]) }
+  }
+
+  found
+}
+
+test "on a phone, the last two chapters' numbers hide nothing, and each removes its own link" {
+  (chapter, width, height, number) = each((10, 390, 800, "220"), (9, 360, 740, "354"))
+  tab = open_with_links(chapter, chapters[chapter - 1].puzzle.solution.links)
+  tab.resize(width, height)
+  expect numbers_in_the_way(tab) == []
+  others = lengths(tab).filter(it => it != number)
+  tab.click(css(".length", text: number))
+  expect lengths(tab) == others
 }
