@@ -1,13 +1,14 @@
-import test_tabs { BrowserTab, css, open_tab }
+import test_tabs { BoundingBox, BrowserTab, css, open_tab }
 import ../chart { Point }
-import ../player { lengths, link, number_in, open_with_links }
+import ../player { lengths, link, number_in, open_with_links, window_sizes }
 import ../rules/chapters { chapters }
 import ../rules/network { links_of }
 
 with test_tabs
 
-fn middle_of(tab: BrowserTab, target: Str) -> Point {
-  box = tab.bounding_box(target)
+fn middle_of(tab: BrowserTab, target: Str) -> Point { middle(tab.bounding_box(target)) }
+
+fn middle(box: BoundingBox) -> Point {
   Point { x: box.x + box.width / 2.0, y: box.y + box.height / 2.0 }
 }
 
@@ -100,4 +101,27 @@ test "on a phone, the last two chapters' numbers hide nothing, and each removes 
   others = lengths(tab).filter(it => it != number)
   tab.click(css(".length", text: number))
   expect lengths(tab) == others
+}
+
+// This walks along the line, and so shares nothing with the code's own geometry.
+fn gap_to(point: Point, start: Point, end: Point) -> F64 {
+  gaps = List.filled_by(1001, step => start.toward(end, F64(step) / 1000.0).distance_to(point))
+  gaps.min() else panic("there's always a step")
+}
+
+test "in any window, a solution's numbers hide nothing, and each is on its own link" {
+  set_time_limit(120s)
+  chapter = each(1..=chapters.size)
+  links = chapters[chapter - 1].puzzle.solution.links
+  tab = open_with_links(chapter, links)
+  for (width, height) in window_sizes {
+    tab.resize(width, height)
+    expect (width, numbers_in_the_way(tab)) == (width, [])
+    stars = tab.bounding_boxes(css(".star")).map(middle)
+    for at, box in tab.bounding_boxes(css(".length")) {
+      // Its own link runs through it, and every other is well further off.
+      gaps = links.map(it => gap_to(middle(box), stars[it.a], stars[it.b]))
+      expect gaps[at] < box.height / 2.0 and gaps.count(gap => gap < gaps[at] + 8.0) == 1
+    }
+  }
 }
