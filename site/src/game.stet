@@ -100,7 +100,9 @@ pub helper game(place: Place, puzzle: Puzzle) {
   pub fn seek(year: Int) {
     let_go()
     if @has_links { @clock.seek(year) }
-    if @followed is some(goal) and not @goals.has(goal) and not is_listed(goal.pair) { @followed = none }
+    if @followed is some(goal) and not @goals.has(goal) and not is_listed(goal.pair) {
+      @followed = none
+    }
   }
 
   fn is_listed(pair: Pair) -> Bool { @heard[..@lines_listed].any(it => it.pair == pair) }

@@ -31,7 +31,8 @@ pub proof fn addresses_open_their_own_skies(number: Int, chapter: Str, sky: Str)
 pub proof fn addresses_open_no_other_sky(chapter: Str, sky: Str, place: Place) {
   claim (Place.from_address(chapter, sky) == place) == match place {
     :uncharted(number) => sky.to_int() == number and number >= 0
-    :chapter(number) => sky.is_empty() and chapter.to_int() == number and 1 <= number <= chapters.size
+    :chapter(number) =>
+      sky.is_empty() and chapter.to_int() == number and 1 <= number <= chapters.size
   }
 }
 
