@@ -35,6 +35,7 @@ Where SPEC.md is silent, the page decides this:
 - The ages end a century after the last listener, even with a message in flight.
 - A hint stays until its link is drawn, or the links win some other way. If the links already win, Hint says so.
 - A picked line lets go when the timeline goes back and takes it off the list. A picked goal stays picked, and so does a line that's the same as a goal. A line shows a greeting and its answer, so it's the same as a goal that asks for that answer, but not as one that asks only to be heard.
+- A link's number never covers a star, its name, its years or another number. It lies on its link, away from other links if it can, and near the middle. If its link has no clear place, it takes the nearest one to the side, and a dotted stem ties it to the link.
 - On a phone, or in any window up to 900 pixels wide, the timeline stays at one distance from the map. The verdict and the goals come straight after it, and then the list. The caption has room for four lines, and scrolls if it needs more.
 - A finger moves the year by tapping the timeline or sliding along it, and not by scrolling the page from it.
 - A sky is solved when the ages end with every goal met. A goal is for a greeting to be heard, to be answered, or never to be heard.
@@ -83,6 +84,7 @@ Every sky can be solved with the links that it allows. That's checked each time 
 - Which flights are drawn, which loss explains a missed goal, and all else that the page says and draws.
 - That a hint is only for a missing link, on a sky that isn't won, and that whatever is picked is among the goals or in the list. Those are checked after every event of every page test.
 - That damage to saved progress loses only what's damaged.
+- That no number covers anything. Each chapter's solution is measured in Chromium, in eleven sizes of window. Random links are tried on a model of the lettering.
 - That the map and the timeline stay put on a phone.
 - Dragging, scrolling by touch, undo, playback, a hidden tab, saving, and two tabs on one sky.
 - Which chimes ring, and that none starts while the sound is off. One that's ringing dies away by itself.
@@ -91,12 +93,15 @@ Nothing checks how the chimes sound.
 
 ## Known limits
 
-- On a phone or in a small window, a link's number can cover part of a star's years, and a drag has to end nearer the star than its years are.
+- On a phone or in a small window, a drag has to end nearer the star than its years are.
+- Among links that aren't a chapter's known solution, a number on a small map may stand well off its link, or lie where another link crosses it. If the whole map had no clear place, the number would go at its link's middle. No test has met that in a window 320 pixels wide or more.
 - All progress is saved as one value. If two tabs save within a few milliseconds, one change may be lost.
 
 ## The code
 
-In site/src/, rules/ has no vars or views, and rules/lemmas/ has the parts of its proofs that no caller needs. game.stet, playback.stet, gesture.stet and progress.stet have the state, and views/ draws it. The files between them choose what to draw and say: chart.stet, signals.stet, wording.stet and narration.stet. Not every flight is drawn, since an answer that no goal is about is shown only if it gets home.
+In site/src/, rules/ has no vars or views, and rules/lemmas/ has the parts of its proofs that no caller needs. game.stet, playback.stet, gesture.stet and progress.stet have the state, and views/ draws it. The files between them choose what to draw and say: chart.stet, labels.stet, signals.stet, wording.stet and narration.stet.
+
+ruler.stet measures the map's lettering, which moves a page test into Chromium. A test of many runs that needs no layout can say `with Ruler = NoRuler {}`, and stay in the simulated browser.
 
 The page uses Stet's look, icons, dialog, toasts, tooltips, shortcuts and extra/undo. It leaves two parts that might fit:
 

@@ -6,8 +6,10 @@ import widgets/tooltips
 import ./chimes { BrowserSpeaker, Speaker }
 import ./place { Place }
 import ./progress
+import ./ruler { BrowserRuler, Ruler }
 import ./views/stage { Stage }
 
+with Ruler = BrowserRuler {}
 with Speaker = BrowserSpeaker {}
 
 view Home() at "/" {

@@ -1,5 +1,5 @@
 // Where things go on the map. The drawing has its own units, whatever its size on the screen.
-import ./rules/network { Link }
+import page { Rect }
 import ./rules/stars { Star }
 
 pub data Point { x: F64, y: F64 }
@@ -10,8 +10,24 @@ pub fn Point.toward(self, other: Point, fraction: F64) -> Point {
   Point { x: @x + (other.x - @x) * fraction, y: @y + (other.y - @y) * fraction }
 }
 
-// `points` has the place of each star.
-pub data Chart { width: F64, height: F64, points: List<Point> }
+pub fn Point.scaled(self, factor: F64) -> Point { Point { x: @x * factor, y: @y * factor } }
+
+// The map as it is on the screen, in pixels from its top left corner.
+pub data Layout { width: F64, stars: List<Footprint> }
+pub data Footprint { body: Rect, name: Rect, years: Rect }
+
+// A point that's within this many pixels of a name or its years counts as on them.
+const lettering_edge = 3.0
+
+pub fn Footprint.has_lettering_at(self, pixel: Point) -> Bool {
+  [@name, @years].any(box => {
+    box.x - lettering_edge <= pixel.x <= box.x + box.width + lettering_edge
+      and box.y - lettering_edge <= pixel.y <= box.y + box.height + lettering_edge
+  })
+}
+
+// `points` has the place of each star. There's no layout until the map has been measured.
+pub data Chart { width: F64, height: F64, points: List<Point>, layout: Layout? = none }
 
 // The room round the outermost stars, for their names.
 const margin = 72.0
@@ -39,6 +55,11 @@ fn middle_and_extent(values: [F64]) -> (F64, F64) {
   ((low + high) / 2.0, max(high - low, 1.0))
 }
 
+// The pixels in one of the drawing's units.
+pub fn Chart.scale(self) -> F64 { max(@layout?.width else @width, 1.0) / @width }
+
+pub fn Chart.footprints(self) -> List<Footprint> { @layout?.stars else [] }
+
 pub fn Chart.percent_across(self, point: Point) -> F64 { 100.0 * point.x / @width }
 
 pub fn Chart.percent_down(self, point: Point) -> F64 { 100.0 * point.y / @height }
@@ -49,25 +70,4 @@ const reach = 64.0
 pub fn Chart.star_near(self, point: Point) -> Size? {
   nearest = try @points.min_by(star => star.distance_to(point))
   if nearest.distance_to(point) <= reach { @points.find(nearest) } else { none }
-}
-
-// A label that's this far from everything else is easy to read and to press.
-const label_room = 62.0
-const label_fractions: List<F64> = [0.5, 0.42, 0.58, 0.34, 0.66, 0.26, 0.74]
-
-// Where each link's length is written. That's its middle, unless something else is in the way.
-pub fn Chart.label_points(self, links: [Link]) -> List<Point> {
-  names = @points.map(point => Point { x: point.x, y: point.y + 42.0 })
-  var taken = @points + names
-  for link in links {
-    (start, end) = (@points[link.a], @points[link.b])
-    spots = label_fractions.map(fraction => start.toward(end, fraction))
-    taken.push(spots.min_by(spot => -room_at(spot, taken)) else panic("there's no fraction to try"))
-  }
-
-  taken[taken.size - links.size..]
-}
-
-fn room_at(spot: Point, taken: [Point]) -> F64 {
-  min(taken.map(other => spot.distance_to(other)).min() else label_room, label_room)
 }

@@ -1,6 +1,4 @@
 import ./rules/chapters { chapters }
-import ./rules/network { links_of }
-import ./rules/stars { star_at }
 
 test "every chapter is drawn to one scale, inside the map" {
   network = chapters[each(0..chapters.size)].puzzle.solution
@@ -15,11 +13,4 @@ test "every chapter is drawn to one scale, inside the map" {
       )
     }
   }
-}
-
-test "two links that cross at their middles have their labels apart" {
-  square = [star_at(0, 0), star_at(400, 400), star_at(400, 0), star_at(0, 400)]
-  labels = Chart.of(square, false).label_points(links_of([(0, 1), (2, 3)]))
-  expect labels[0] == Point { x: 500.0, y: 253.0 }
-  expect labels[0].distance_to(labels[1]) >= label_room
 }

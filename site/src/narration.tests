@@ -1,6 +1,7 @@
 import random
 import test_tabs { css, open_tab }
-import ./player { link, open_sky_with_links, open_with_links }
+import ./player { NoRuler, link, open_sky_with_links, open_with_links }
+import ./ruler { Ruler }
 import ./rules/chapters { chapters }
 import ./rules/conversation { attempt_at, exchanges_year_by_year, who_heard_whom }
 import ./rules/network { links_of }
@@ -122,7 +123,7 @@ fn sky_with_a_tie(from: Int) -> (Int, List<Line>) {
 }
 
 test "dragging through the years shows every line of the story, once and in its year" (from: u16)
-    with test_tabs {
+    with test_tabs, Ruler = NoRuler {} {
   (number, story) = sky_with_a_tie(from)
   tab = open_sky_with_links(number, uncharted(number).solution.links)
 

@@ -1,7 +1,16 @@
 // What the page tests have in common.
 import json
 import test_tabs { BrowserTab, css, open_blank_tab }
+import ./chart { Layout }
+import ./ruler { Ruler }
 import ./rules/network { Link }
+
+// With this, a test of many runs can stay in the simulated browser, which is quicker.
+pub data NoRuler {}
+
+pub NoRuler is Ruler {
+  fn measure_map(self) -> Layout? { none }
+}
 
 // Two phones, both sides of each change of layout, and the windows that leave the map least room.
 // The last three keep the map's size as its lettering grows, and then enlarge it.

@@ -1,6 +1,7 @@
 import json
 import test_tabs { css, open_blank_tab, open_tab }
-import ./player { lengths, link, number_in, open_with_links, solve_first_chapter }
+import ./player { NoRuler, lengths, link, number_in, open_with_links, solve_first_chapter }
+import ./ruler { Ruler }
 import ./rules/network { links_of }
 
 with test_tabs
@@ -109,7 +110,7 @@ fn list_of(items: [Text]) -> Text { "[" + items.join(",") + "]" }
 test "whatever else is damaged, each link and solved mark that can be read is kept" (
   skies: List<Saved<List<Saved<Link>>>>,
   marks: List<Saved<u8>>,
-) {
+) with Ruler = NoRuler {} {
   set_time_limit(120s)
   var kept = Progress {}, members = List<Text>()
   for number, sky in skies {

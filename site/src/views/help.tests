@@ -1,5 +1,6 @@
 import test_tabs { BrowserTab, css, open_tab, role }
-import ../player { lengths, link }
+import ../player { NoRuler, lengths, link }
+import ../ruler { Ruler }
 
 with test_tabs
 
@@ -70,7 +71,8 @@ fn toggle(tab: BrowserTab, side: Side) {
   }
 }
 
-test "however the links change, a hint that's showing is still good advice" (moves: Moves) {
+test "however the links change, a hint that's showing is still good advice" (moves: Moves)
+    with Ruler = NoRuler {} {
   set_time_limit(120s)
   (tab, elsewhere) = (open_tab("/"), open_tab("/"))
   toggle(tab, :short)

@@ -21,6 +21,8 @@
 svg { position: absolute; inset: 0; width: 100%; height: 100%; overflow: visible; }
 line { vector-effect: non-scaling-stroke; stroke-linecap: round; }
 .beam { stroke: #aab4ee; stroke-opacity: 0.55; stroke-width: 1.5; }
+.stem { stroke: #d5daf7; stroke-dasharray: 1 3; }
+.foot { fill: #d5daf7; }
 .hint { stroke: var(--primary); stroke-opacity: 0.25; stroke-width: 9; }
 .draft { stroke: var(--primary); stroke-width: 1.5; stroke-dasharray: 2 6; }
 
@@ -96,6 +98,7 @@ line { vector-effect: non-scaling-stroke; stroke-linecap: round; }
   line-height: 1.6;
 }
 
+/* labels.stet keeps room for this size. */
 .length {
   width: auto;
   min-width: 42px;

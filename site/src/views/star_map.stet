@@ -1,8 +1,12 @@
 // The map. Lines are SVG, and the stars and the links' lengths are buttons that lie on top.
+import browser
 import page { Window }
 import ../chart { Chart }
 import ../game { game }
 import ../gesture { gesture }
+import ../labels { Label, labels_for }
+import ../ruler { ruler }
+import ../rules/network { Link }
 import ./backdrop { Backdrop }
 import ./caption { Caption }
 import ./traffic { Traffic }
@@ -20,7 +24,9 @@ task follow_the_screen {
 }
 
 pub view StarMap(game: game) {
-  live chart = Chart.of(game.stars, @is_upright)
+  live measure = ruler()
+  live chart = Chart { ..Chart.of(game.stars, @is_upright), layout: @measure.layout }
+  live numbers = labels_for(@chart, game.network.links)
   live hand = gesture(game, @chart)
 
   <section class="sky" aria-label="Star map">
@@ -32,6 +38,7 @@ pub view StarMap(game: game) {
         class.playing={game.clock.year is not none and not game.clock.is_at_end}
         tabindex="-1"
         style.--aspect={@chart.width / @chart.height}
+        on.mount={@measure.follow(element)}
         on.pointermove={@hand.move(event)}
         on.pointerup={@hand.release(event)}
         on.pointercancel={@hand.cancel(event)}
@@ -46,6 +53,11 @@ pub view StarMap(game: game) {
             (start, end) = (@chart.points[link.a], @chart.points[link.b])
             <line class="beam" x1={start.x} y1={start.y} x2={end.x} y2={end.y}/>
           }
+          for link, label in @numbers key (link.a, link.b) {
+            foot = label.foot else continue
+            <line class="stem" x1={foot.x} y1={foot.y} x2={label.middle.x} y2={label.middle.y}/>
+            <circle class="foot" cx={foot.x} cy={foot.y} r="4"/>
+          }
           if game.hint is some(link) and game.clock.year is none {
             (start, end) = (@chart.points[link.a], @chart.points[link.b])
             <line class="hint" x1={start.x} y1={start.y} x2={end.x} y2={end.y}/>
@@ -58,7 +70,7 @@ pub view StarMap(game: game) {
         for at in 0..game.stars.size {
           <StarButton game={game} chart={@chart} hand={@hand} at={at}/>
         }
-        <Lengths game={game} chart={@chart}/>
+        <Lengths game={game} chart={@chart} numbers={@numbers}/>
       </div>
     </div>
     <Caption game={game}/>
@@ -97,17 +109,16 @@ view StarButton(game: game, chart: Chart, hand: gesture, at: Size) {
   </button>
 }
 
-view Lengths(game: game, chart: Chart) {
-  live spots = chart.label_points(game.network.links)
-
-  for at, link in game.network.links key (link.a, link.b) {
+view Lengths(game: game, chart: Chart, numbers: Map<Link, Label>) {
+  for link in game.network.links key (link.a, link.b) {
+    label = numbers.get(link) else panic("every link has a label")
     years = game.network.delay(link.a, link.b)
     ends = "{game.stars[link.a].name.title} and {game.stars[link.b].name.title}"
     <button
       class="length plain"
       aria-label="Remove the link of {years} years between {ends}"
-      style.left="{chart.percent_across(@spots[at])}%"
-      style.top="{chart.percent_down(@spots[at])}%"
+      style.left="{chart.percent_across(label.middle)}%"
+      style.top="{chart.percent_down(label.middle)}%"
       on.click={game.remove(link)}
     >
       "{years}"

@@ -1,8 +1,9 @@
 import test_tabs { BoundingBox, BrowserTab, css, open_tab }
 import ../chart { Point }
-import ../player { lengths, link, number_in, open_with_links, window_sizes }
+import ../player { lengths, link, number_in, open_sky_with_links, open_with_links, window_sizes }
 import ../rules/chapters { chapters }
 import ../rules/network { links_of }
+import ../rules/uncharted { uncharted }
 
 with test_tabs
 
@@ -15,7 +16,7 @@ fn middle(box: BoundingBox) -> Point {
 // Where a point of the drawing is on the screen, given the attributes that hold it.
 fn drawn_at(tab: BrowserTab, selector: Str, x: Str, y: Str) -> Point {
   chart = tab.bounding_box(css(".chart"))
-  scale = chart.width / 1000.0
+  scale = chart.width / if chart.width < chart.height { 560.0 } else { 1000.0 }
   Point {
     x: chart.x + scale * number_in(tab, css(selector), x),
     y: chart.y + scale * number_in(tab, css(selector), y),
@@ -124,4 +125,20 @@ test "in any window, a solution's numbers hide nothing, and each is on its own l
       expect gaps[at] < box.height / 2.0 and gaps.count(gap => gap < gaps[at] + 8.0) == 1
     }
   }
+}
+
+test "a number with no room on its link is tied to it by a stem, and still removes it" {
+  links = uncharted(198).solution.links
+  tab = open_sky_with_links(198, links)
+  tab.resize(320, 740)
+  expect numbers_in_the_way(tab) == [] and tab.count(css(".stem")) == 1
+  (foot, tip) = (drawn_at(tab, ".stem", "x1", "y1"), drawn_at(tab, ".stem", "x2", "y2"))
+  numbers = tab.bounding_boxes(css(".length")).map(middle)
+  at = numbers.find_where(it => it.distance_to(tip) < 1.0) else panic("the stem has no number")
+  stars = tab.bounding_boxes(css(".star")).map(middle)
+  expect gap_to(foot, stars[links[at].a], stars[links[at].b]) < 1.0
+
+  var left = lengths(tab)
+  tab.click(css(".length", text: left.remove(at)))
+  expect lengths(tab) == left and tab.count(css(".stem")) == 0
 }

@@ -1,0 +1,73 @@
+import random
+import ./chart { Footprint, Layout }
+import ./rules/chapters { chapters }
+import ./rules/network { links_of }
+import ./rules/stars { Star, star_at }
+import ./rules/uncharted { uncharted }
+
+test "two links that cross at their middles have their labels apart, and away from the crossing" {
+  chart = Chart.of([star_at(0, 0), star_at(400, 400), star_at(400, 0), star_at(0, 400)], false)
+  links = links_of([(0, 1), (2, 3)])
+  spots = labels_for(chart, links).values().map(label => label.middle)
+  expect not box_at(spots[0]).overlaps(box_at(spots[1]))
+  for at, spot in spots {
+    expect line_of(chart, links[at]).distance_to(spot) < 0.01
+    expect 30.0 <= spot.distance_to(Point { x: 500.0, y: 253.0 }) < 45.0
+  }
+}
+
+// A chart that's this many pixels wide, with lettering that's larger than most fonts make it.
+fn laid_out(stars: [Star], is_upright: Bool, width: F64) -> Chart {
+  chart = Chart.of(stars, is_upright)
+  footprints = chart.points.map(point => {
+    at = point.scaled(width / chart.width)
+    Footprint {
+      body: Rect { x: at.x - 24.0, y: at.y - 24.0, width: 48.0, height: 48.0 },
+      name: Rect { x: at.x - 36.0, y: at.y + 20.0, width: 72.0, height: 20.0 },
+      years: Rect { x: at.x - 38.0, y: at.y + 39.0, width: 76.0, height: 16.0 },
+    }
+  })
+
+  Chart { ..chart, layout: Layout { width, stars: footprints } }
+}
+
+test "whatever is drawn, each label is in the clear, and on its link or tied to it" (seed: Int) {
+  var rng = random.new(seed)
+  puzzle = if rng.chance(0.5) {
+    chapters[rng.below(chapters.size)].puzzle
+  } else {
+    uncharted(rng.below(1_000_000))
+  }
+
+  is_upright = rng.chance(0.5)
+  width = F64(rng.below(200) + if is_upright { 320 } else { 500 })
+  chart = laid_out(puzzle.solution.stars, is_upright, width)
+  var all = List<Link>()
+  for b in 0..chart.points.size {
+    for a in 0..b { all.push(Link { a, b }) }
+  }
+
+  rng.shuffle(edit all)
+
+  // The shortest links make the worst crowd.
+  if rng.chance(0.5) { all.sort_by(link => puzzle.solution.delay(link.a, link.b)) }
+  links = puzzle.with_links(all).links
+  labels = labels_for(chart, links)
+  expect labels == labels_for(chart, links.reversed())
+
+  var taken = chart.footprints().flat_map(star => [star.body, star.name, star.years])
+  for link in links {
+    label = labels.get(link) else panic("a link has no label")
+    spot = label.middle.scaled(width / chart.width)
+    box = Rect { x: spot.x - 21.0, y: spot.y - 12.0, width: 42.0, height: 24.0 }
+    expect not taken.any(other => other.overlaps(box))
+    expect 21.0 <= spot.x <= width - 21.0
+      and 12.0 <= spot.y <= width * chart.height / chart.width - 12.0
+    taken.push(box)
+    if label.foot is some(foot) {
+      expect line_of(chart, link).distance_to(foot.scaled(width / chart.width)) < 0.01
+    } else {
+      expect line_of(chart, link).distance_to(spot) < 12.0
+    }
+  }
+}
