@@ -72,3 +72,10 @@ test "Escape ends a drag, even if it's then dropped on a star" {
   tab.pointer_up()
   expect lengths(tab).is_empty() and is_idle(tab)
 }
+
+test "on a phone, a drag that ends on a star's years draws the link" {
+  tab = open_tab("/?chapter=9")
+  tab.resize(360, 740)
+  tab.drag("Halcyon", css(".years", text: "0–400"))
+  expect tab.is_visible("Remove the link of 303 years between Lantern and Halcyon")
+}
