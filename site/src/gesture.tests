@@ -1,5 +1,5 @@
 import test_tabs { BrowserTab, css, open_blank_tab, open_tab }
-import ./player { lengths }
+import ./player { lengths, window_sizes }
 
 with test_tabs
 
@@ -78,4 +78,46 @@ test "on a phone, a drag that ends on a star's years draws the link" {
   tab.resize(360, 740)
   tab.drag("Halcyon", css(".years", text: "0–400"))
   expect tab.is_visible("Remove the link of 303 years between Lantern and Halcyon")
+}
+
+fn move_to(tab: BrowserTab, by_finger: Bool, target: Str, x: F64, y: F64) {
+  if by_finger { tab.finger_move(target, x, y) } else { tab.point_at(target, x, y) }
+}
+
+fn tip_of_draft(tab: BrowserTab) -> List<Text?> {
+  ["x2", "y2"].map(name => tab.attribute(css(".draft"), name))
+}
+
+// In the last chapter, Lantern and Quill are close together, and have the longest years.
+test "in any window, a drag snaps to all of a star's name and years, and not to the sky below" {
+  set_time_limit(120s)
+  ((width, height), by_finger) = (each(window_sizes), each(false, true))
+  tab = open_blank_tab()
+  if by_finger { tab.add_touch_screen() }
+  tab.visit("/?chapter=10")
+  tab.resize(width, height)
+  if by_finger {
+    tab.finger_down("Marrow", 24.0, 24.0)
+  } else {
+    tab.point_at("Marrow", 24.0, 24.0)
+    tab.pointer_down()
+  }
+
+  for star in ["Quill", "Lantern"] {
+    move_to(tab, by_finger, star, 24.0, 24.0)
+    snapped = tip_of_draft(tab)
+    move_to(tab, by_finger, star, 24.0, if width < 400 { 90.0 } else { 130.0 })
+    expect tip_of_draft(tab) != snapped
+    for part in ["name", "years"] {
+      target = css(".star[aria-label={star}] .{part}")
+      box = tab.bounding_box(target)
+      for (x, y) in [(1.0, 1.0), (box.width - 1.0, box.height - 1.0)] {
+        move_to(tab, by_finger, target, x, y)
+        expect tip_of_draft(tab) == snapped
+      }
+    }
+  }
+
+  if by_finger { tab.finger_up() } else { tab.pointer_up() }
+  expect lengths(tab) == ["351"] and is_idle(tab)
 }

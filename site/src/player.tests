@@ -15,7 +15,7 @@ pub NoRuler is Ruler {
 // Two phones, both sides of each change of layout, and the windows that leave the map least room.
 // The last three keep the map's size as its lettering grows, and then enlarge it.
 pub const window_sizes: List<(Int, Int)> = [
-  (360, 740), (390, 800), (640, 800), (641, 800), (900, 700), (901, 620), (901, 1000), (1200, 620),
+  (360, 740), (390, 800), (640, 800), (641, 800), (900, 900), (901, 620), (901, 1000), (1200, 620),
   (1200, 750), (1220, 750), (1920, 1080),
 ]
 
