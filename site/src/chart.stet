@@ -67,7 +67,10 @@ pub fn Chart.percent_down(self, point: Point) -> F64 { 100.0 * point.y / @height
 // A link that's dragged to within this distance of a star snaps to it.
 const reach = 64.0
 
+// A star's name and years count as part of it, even where another star is nearer.
 pub fn Chart.star_near(self, point: Point) -> Size? {
+  pixel = point.scaled(@scale())
+  if @footprints().find_where(star => star.has_lettering_at(pixel)) is some(at) { return at }
   nearest = try @points.min_by(star => star.distance_to(point))
   if nearest.distance_to(point) <= reach { @points.find(nearest) } else { none }
 }
