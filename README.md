@@ -36,7 +36,7 @@ Where SPEC.md is silent, the page decides this:
 - A hint stays until its link is drawn, or the links win some other way. If the links already win, Hint says so.
 - A picked line lets go when the timeline goes back and takes it off the list. A picked goal stays picked, and so does a line that's the same as a goal. A line shows a greeting and its answer, so it's the same as a goal that asks for that answer, but not as one that asks only to be heard.
 - A drag that ends on a star's name or years ends on that star, and the line snaps there first. One that ends in empty sky draws nothing.
-- A link's number never covers a star, its name, its years or another number. It lies on its link, away from other links if it can, and near the middle. If its link has no clear place, it takes the nearest one to the side, and a dotted stem ties it to the link.
+- A link's number keeps clear of the stars, their names and years, and the other numbers. It lies on its link, away from other links if it can, and near the middle. If its link has no clear place, it takes the nearest one to the side, and a dotted stem ties it to the link.
 - On a phone, or in any window up to 900 pixels wide, the timeline stays at one distance from the map. The verdict and the goals come straight after it, and then the list. The caption has room for four lines, and scrolls if it needs more.
 - A finger moves the year by tapping the timeline or sliding along it, and not by scrolling the page from it.
 - A sky is solved when the ages end with every goal met. A goal is for a greeting to be heard, to be answered, or never to be heard.
@@ -94,7 +94,7 @@ Nothing checks how the chimes sound.
 
 ## Known limits
 
-- Among links that aren't a chapter's known solution, a number on a small map may stand well off its link, or lie where another link crosses it. If the whole map had no clear place, the number would go at its link's middle. No test has met that in a window 320 pixels wide or more.
+- Among links that aren't a chapter's known solution, a number on a small map may stand well off its link, or lie where another link crosses it. If the whole map had no clear place, the number would go at its link's middle. The tests go down to a window 320 pixels wide, and haven't met that.
 - All progress is saved as one value. If two tabs save within a few milliseconds, one change may be lost.
 
 ## The code
