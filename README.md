@@ -4,6 +4,8 @@ A puzzle about being late on purpose. Each star has a few centuries in which som
 
 Drag from one star to another to link them, or press one and then the other. Press a link's number to remove it. Then play the ages, and read who heard whom and who got an answer. You can drag along the timeline to look back, and press a goal or a line of the list to see it by itself. It works by mouse, touch or keyboard, and `?` lists the keys.
 
+While you're drawing, press a goal to plan it. The map then follows that goal's message, and choosing a star shows what each link from it would do.
+
 There are ten chapters. **New sky** makes up another from a number, which is in its address, so a friend can play the same one. The browser remembers your links and what you've solved.
 
     stet run --watch    # serves it at http://127.0.0.1:8080
@@ -19,6 +21,8 @@ It's written in Stet, whose pages are experimental. It has only been tried in Ch
 2. A star relays a message once, on its first arrival within the listening span. Earlier arrivals are lost.
 3. No answer leaves before the greeting that it answers has arrived.
 4. There are never more links than the sky allows.
+5. What a plan says is exactly what happens when that link is drawn and the ages are played: each year, each loss and each spoiled goal.
+6. Planning by itself never changes the links or saved progress, and never solves a sky.
 
 Where SPEC.md is silent, the page decides this:
 
@@ -42,6 +46,20 @@ Where SPEC.md is silent, the page decides this:
 - A sky is solved when the ages end with every goal met. A goal is for a greeting to be heard, to be answered, or never to be heard.
 - A solved made-up sky shows "Solved" beside its heading. That's earned and kept just as a chapter's mark is.
 - Made-up skies use Stet's own random generator. The pinned skies, below, are what guards shared addresses.
+- No line shows through a star's name, its years or its note. The cross that marks a loss moves along its link, to stay in sight.
+
+### Planning
+
+- While drawing, even with no links, pressing a goal plans it, and pressing it again stops. There's one plan at a time, and it always shows the present links. It isn't saved or undone, and each sky opens with none.
+- A plan starts on its goal's greeting. A "gets an answer" goal can switch to Answer while the greeting is heard, and returns to Greeting when it stops being heard.
+- The map and the timeline draw the message's routes so far. The sender's note is like "sends 0", and a hearer's like "hears 823". A star where the message is only ever lost shows its nearest miss, the earlier on a tie, as "777, 123 early" or "1329, 829 late".
+- If the chosen star has the message, each star that isn't linked to it says what that link would do. That's "has it already", if it has the message by the year that this would arrive, whether or not it's still listening. Otherwise it's the year, as "1169, in time", or early or late. The timeline marks those years.
+- A link can change when the greeting is heard, and so when the answer leaves. By rule 5, its note gives the year that would really come of it. If the chosen star would then have no answer to pass on, the note is "never sent".
+- If the chosen star lacks the message, the caption says so, and the map shows distances in place of notes.
+- Whichever star is chosen, another is marked "spoils" if linking the two would break a goal that the present links meet. The caption names those goals while a drag snaps to that star, or it's pointed at or focused. The link can still be drawn. Notes and warnings show even with no links left.
+- The plan is hidden while the ages play, and returns with the drawing. A goal that's picked at that moment becomes the plan. If it was the plan already, it keeps its message. A picked line that isn't the same as a goal changes nothing.
+- A note goes above its star, or else in the nearest clear place round it, where a thin line ties it to the star. It keeps off the stars, their lettering, the links' numbers and the other notes. A drag that ends on it ends on its star.
+- In a window up to 900 pixels wide, a bar just above the map changes the planned goal and its message. Planning moves neither the map nor the timeline.
 
 ## What's proved
 
