@@ -69,9 +69,7 @@ fn why_not_heard(network: Network, message: Message, star: Size) -> Text {
   "{never_got}. It was lost at {stars[last.to].name.title} {lateness(last, stars)}, in {last.arrives}"
 }
 
-fn years_out(flight: Flight, stars: [Star]) -> Int {
-  max(stars[flight.to].dawn - flight.arrives, flight.arrives - stars[flight.to].dusk)
-}
+fn years_out(flight: Flight, stars: [Star]) -> Int { stars[flight.to].years_out(flight.arrives) }
 
 // For a flight that found nobody listening, this is something like "12 years too early".
 pub fn lateness(flight: Flight, stars: [Star]) -> Text {

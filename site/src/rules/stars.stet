@@ -14,6 +14,9 @@ pub fn Star.is_listening(self, year: Int) -> Bool {
   @dawn <= year <= @dusk
 }
 
+// How far a year in which nobody is listening is from the span.
+pub fn Star.years_out(self, year: Int) -> Int { max(@dawn - year, year - @dusk) }
+
 pub fn position(stars: [Star], name: Name) -> Size {
   stars.find_where(star => star.name == name) else panic("this sky has no such star")
 }
