@@ -73,6 +73,14 @@ pub fn Network.add(edit self, link: Link) -> Bool {
   true
 }
 
+// The sky as it would be with this link too, whether or not there's one left to draw.
+pub fn Network.supposing(self, link: Link) -> Network {
+  require link.b < @stars.size and not @links.has(link)
+  claim result.stars == @stars and result.links == @links + [link]
+
+  Network { stars: @stars, budget: @links.size + 1, links: @links + [link] }
+}
+
 pub fn Network.remove(edit self, link: Link) {
   // That link goes, and the others stay as they were, with none added.
   claim not @links.has(link)

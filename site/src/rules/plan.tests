@@ -1,6 +1,11 @@
-import ./conversation { Pair }
+import random
+import ./chapters { chapters }
+import ./conversation { Pair, attempt_at }
 import ./network { network_of }
+import ./puzzle { Wish }
+import ./relay { SmallSky, year_by_year }
 import ./stars { star_at }
+import ./uncharted { uncharted }
 
 const first_two = Goal { wish: :answered, pair: Pair { greeter: 0, hearer: 1 } }
 
@@ -35,4 +40,90 @@ test "of two misses, the nearer counts, and the earlier on a tie" {
   network = network_of(sky, [(greeter, 2), (greeter, relay), (relay, 2)])
   plan = Plan { goal: Goal { wish: :heard, pair: Pair { greeter, hearer: 2 } } }
   expect standings(plan, network)[2] is some(:misses(flight)) and flight.arrives == nearest
+}
+
+test "a star has it already if it hears in the very year that the new link would bring it" {
+  sky = [star_at(0, 0), star_at(each(100, 500), 0), star_at(300, 0), star_at(600, 0)]
+  network = network_of(sky, [(0, 1), (0, 2), (each(1, 2), 3)])
+  from = if network.joins(1, 3) { 2 } else { 1 }
+  expect Plan { goal: first_two }.forecast(network, from, 3) == :has_it_already
+}
+
+test "a link that comes too early is lost, even at a star that hears later by another way" {
+  sky = [star_at(0, 0), star_at(0, 300), star_at(400, 0, dawn: 500)]
+  expect Plan { goal: first_two }.forecast(network_of(sky, [(0, 1), (1, 2)]), 0, 2)
+    == :flies(Flight { from: 0, to: 2, leaves: 0, arrives: 400, fate: :too_early })
+}
+
+// Star 1 hears the greeting in 400 + 500, and would in 300 by a direct link.
+test "a link that hastens the greeting hastens the answer" {
+  answer = Plan { goal: first_two, leg: :answer }
+  sky = [star_at(0, 0), star_at(300, 0), star_at(0, 400)]
+  expect answer.forecast(network_of(sky, [(0, 2), (2, 1)]), 1, 0)
+    == :flies(Flight { from: 1, to: 0, leaves: 300, arrives: 600, fate: :heard })
+}
+
+// The model. It draws the link by hand, and steps through the years with it and without it.
+fn with_link(network: Network, one: Size, other: Size) -> Network {
+  network_of(network.stars, network.links.map(it => (Int(it.a), Int(it.b))) + [(one, other)])
+}
+
+fn greeting_years(network: Network, pair: Pair) -> List<Int?> {
+  year_by_year(network, pair.greeter, network.stars[pair.greeter].dawn)
+}
+
+fn modeled_forecast(plan: Plan, network: Network, from: Size, to: Size) -> Forecast {
+  (pair, drawn) = (plan.goal.pair, with_link(network, from, to))
+  (sender, sent) = if plan.leg == :greeting {
+    (pair.greeter, Int(network.stars[pair.greeter].dawn))
+  } else {
+    (pair.hearer, greeting_years(drawn, pair)[pair.hearer] else return :never_sent)
+  }
+
+  (with_it, without) = (year_by_year(drawn, sender, sent), year_by_year(network, sender, sent))
+  leaves = with_it[from] else return :never_sent
+  arrives = leaves + network.delay(from, to)
+  if without[to] is some(year) and year <= arrives { return :has_it_already }
+  lost: Fate = if arrives < network.stars[to].dawn { :too_early } else { :too_late }
+  :flies(Flight {
+    from,
+    to,
+    leaves,
+    arrives,
+    fate: if with_it[to] == arrives { :heard } else { lost },
+  })
+}
+
+fn is_met_year_by_year(goal: Goal, network: Network) -> Bool {
+  heard = greeting_years(network, goal.pair)[goal.pair.hearer] else return goal.wish == :unheard
+  if goal.wish != :answered { return goal.wish == :heard }
+  year_by_year(network, goal.pair.hearer, heard)[goal.pair.greeter] is not none
+}
+
+fn compare_with_model(goals: [Goal], network: Network, from: Size) {
+  for to in 0..network.stars.size {
+    if to == from or network.joins(from, to) { continue }
+    drawn = with_link(network, from, to)
+    expect spoiled_by(goals, network, from, to)
+      == goals.filter(it => is_met_year_by_year(it, network) and not is_met_year_by_year(it, drawn))
+    for goal in goals {
+      for leg in Leg.all {
+        plan = Plan { goal, leg }
+        expect plan.forecast(network, from, to) == modeled_forecast(plan, network, from, to)
+      }
+    }
+  }
+}
+
+test "a link does what was forecast, and spoils what was warned of, year by year" (sky: SmallSky) {
+  goals = Wish.all.map(wish => Goal { ..first_two, wish })
+  for from in 0..6 { compare_with_model(goals, sky.network(), from) }
+}
+
+test "so it does in attempts at a chapter and a made-up sky" (seed: Int) {
+  var rng = random.new(seed)
+  for puzzle in [chapters[rng.below(chapters.size)].puzzle, uncharted(rng.below(1_000_000))] {
+    network = attempt_at(puzzle.solution, edit rng)
+    compare_with_model(puzzle.goals, network, rng.below(network.stars.size))
+  }
 }
