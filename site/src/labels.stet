@@ -1,4 +1,5 @@
-// Where each link's length is written. This works in pixels, as a label's size is fixed in those.
+// Where each link's length is written, and each loss is marked. This works in pixels, as a label's
+// size is fixed in those.
 import page { Rect }
 import ./chart { Chart, Footprint, Point }
 import ./rules/network { Link }
@@ -64,6 +65,29 @@ pub fn labels_for(chart: Chart, links: [Link]) -> Map<Link, Label> {
   labels
 }
 
+// In the chart's units, a cross stands this far short of its star, clear of its light.
+const cross_gap = 34.0
+
+// This is in pixels, and allows for a message's keeping to one side of its link.
+const cross_size = 14.0
+
+// How far along a link to mark a loss, from 0 to 1. Where the cross would be hidden, it goes
+// further back, or else in between the star and its name.
+pub fn cross_along(chart: Chart, labels: Map<Link, Label>, from: Size, to: Size) -> F64 {
+  (start, star) = (chart.points[from].scaled(chart.scale()), chart.points[to].scaled(chart.scale()))
+  length = start.distance_to(star)
+  covers = chart.footprints().flat_map(it => [it.name, it.years])
+    + labels.values().map(label => box_at(label.middle.scaled(chart.scale())))
+  var gap = cross_gap * chart.scale()
+  while gap < length / 2.0 {
+    cross = box_round(star.toward(start, gap / length), cross_size, cross_size)
+    if not covers.any(cover => cover.overlaps(cross)) { return 1.0 - gap / length }
+    gap += 2.0
+  }
+
+  1.0 - cross_size / length
+}
+
 fn line_of(chart: Chart, link: Link) -> Line {
   Line {
     start: chart.points[link.a].scaled(chart.scale()),
@@ -90,13 +114,10 @@ fn foot_of_stem(line: Line, spot: Point, stars: [Footprint]) -> Point? {
   bare.min_by(point => point.distance_to(spot)) else line.nearest_to(spot)
 }
 
-fn box_at(spot: Point) -> Rect {
-  Rect {
-    x: spot.x - label_width / 2.0,
-    y: spot.y - label_height / 2.0,
-    width: label_width,
-    height: label_height,
-  }
+fn box_at(spot: Point) -> Rect { box_round(spot, label_width, label_height) }
+
+fn box_round(middle: Point, width: F64, height: F64) -> Rect {
+  Rect { x: middle.x - width / 2.0, y: middle.y - height / 2.0, width, height }
 }
 
 fn is_clear(box: Rect, taken: [Rect], map: Rect) -> Bool {

@@ -10,7 +10,9 @@
 .frame { position: relative; display: grid; place-items: center; margin-block: 14px 6px; container-type: size; }
 
 .chart {
+  --plate: #0b0e21;
   position: relative;
+  isolation: isolate;
   width: min(100cqw, 100cqh * var(--aspect));
   aspect-ratio: var(--aspect);
   outline: none;
@@ -26,8 +28,10 @@ line { vector-effect: non-scaling-stroke; stroke-linecap: round; }
 .hint { stroke: var(--primary); stroke-opacity: 0.25; stroke-width: 9; }
 .draft { stroke: var(--primary); stroke-width: 1.5; stroke-dasharray: 2 6; }
 
-.star, .length { position: absolute; translate: -50% -50%; padding: 0; cursor: pointer; }
-.star { width: 48px; height: 48px; border-radius: 50%; background: none; touch-action: none; }
+.star, .length { position: absolute; padding: 0; cursor: pointer; }
+
+/* A margin centers it, since `translate` would keep its lettering under the next star's rays. */
+.star { width: 48px; height: 48px; margin: -24px; border-radius: 50%; background: none; touch-action: none; }
 .star[aria-pressed="true"] { box-shadow: 0 0 0 1.5px currentColor; }
 
 .orb {
@@ -54,7 +58,7 @@ line { vector-effect: non-scaling-stroke; stroke-linecap: round; }
 .unborn .orb, .gone .orb { scale: 0.7; background: #070917; box-shadow: 0 0 0 2px currentColor; opacity: 0.6; }
 .gone .orb { background: #4d5170; box-shadow: none; }
 .unborn .orb::before, .unborn .orb::after, .gone .orb::before, .gone .orb::after { content: none; }
-.unborn .name { opacity: 0.65; }
+.unborn .name { color: color-mix(in srgb, currentColor 65%, var(--plate)); }
 .gone .name { color: #8488a8; }
 
 /* Until the first link is drawn, the stars call out to nobody. */
@@ -75,13 +79,17 @@ line { vector-effect: non-scaling-stroke; stroke-linecap: round; }
 
 .name, .years, .distance {
   position: absolute;
+  z-index: 1;
   left: 50%;
   translate: -50% 0;
   white-space: nowrap;
-  text-shadow: 0 0 3px #070917, 0 0 6px #070917, 0 0 9px #070917;
 }
 
-.name { top: 44px; font: 1.1rem/1.1 var(--font-heading); }
+/* Lettering lies on a solid plate, over every line, ray and ring. */
+.name, .years { border-radius: 3px; background: var(--plate); box-shadow: -3px 0 2px var(--plate), 3px 0 2px var(--plate); }
+.years { box-shadow: -3px 0 2px var(--plate), 3px 0 2px var(--plate), 0 1px 2px 1px var(--plate); }
+
+.name { z-index: 2; top: 44px; font: 1.1rem/1.1 var(--font-heading); }
 .years { top: 63px; color: var(--muted-foreground); font-size: 0.75rem; line-height: 1.1; }
 
 @container (min-width: 860px) and (min-height: 400px) {
@@ -92,7 +100,7 @@ line { vector-effect: non-scaling-stroke; stroke-linecap: round; }
   bottom: 48px;
   padding: 0 7px;
   border-radius: 1rem;
-  background: #1c2142e0;
+  background: #1c2142;
   color: var(--foreground);
   font-size: 0.75rem;
   line-height: 1.6;
@@ -100,6 +108,8 @@ line { vector-effect: non-scaling-stroke; stroke-linecap: round; }
 
 /* labels.stet keeps room for this size. */
 .length {
+  z-index: 3;
+  translate: -50% -50%;
   width: auto;
   min-width: 42px;
   min-height: 24px;

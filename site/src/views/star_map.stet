@@ -62,7 +62,9 @@ pub view StarMap(game: game) {
             (start, end) = (@chart.points[link.a], @chart.points[link.b])
             <line class="hint" x1={start.x} y1={start.y} x2={end.x} y2={end.y}/>
           }
-          if game.clock.year is some(year) { <Traffic game={game} chart={@chart} year={year}/> }
+          if game.clock.year is some(year) {
+            <Traffic game={game} chart={@chart} numbers={@numbers} year={year}/>
+          }
           if @hand.line is some((start, end)) {
             <line class="draft" x1={start.x} y1={start.y} x2={end.x} y2={end.y}/>
           }

@@ -142,3 +142,16 @@ test "a number with no room on its link is tied to it by a stem, and still remov
   tab.click(css(".length", text: left.remove(at)))
   expect lengths(tab) == left and tab.count(css(".stem")) == 0
 }
+
+// In each of these, a greeting is lost at a star that it comes to from below.
+test "the cross that marks a loss isn't hidden by lettering or a number" {
+  (chapter, pair, width) =
+    each((5, (0, 4), 360), (10, (1, 5), 360), (7, (2, 4), 360), (4, (0, 3), 1280))
+  tab = open_with_links(chapter, links_of([pair]))
+  tab.resize(width, 740)
+  tab.click("Skip to the end")
+  covers = tab.bounding_boxes(css(".star .name, .years, .length"))
+  for cross in tab.bounding_boxes(css(".cross")) {
+    expect not covers.any(cover => cover.overlaps(cross))
+  }
+}

@@ -1,10 +1,12 @@
 // The messages on the map, as they are in one year.
 import ../chart { Chart, Point }
 import ../game { game }
+import ../labels { Label, cross_along }
 import ../rules/flights { Flight }
+import ../rules/network { Link }
 import ../signals { Signal }
 
-pub view Traffic(game: game, chart: Chart, year: F64) {
+pub view Traffic(game: game, chart: Chart, numbers: Map<Link, Label>, year: F64) {
   for at, signal in game.chatter if not game.featured.has(signal) key at {
     progress = signal.flight.progress(year) else continue
     spot = along(chart, signal.flight, progress)
@@ -22,7 +24,7 @@ pub view Traffic(game: game, chart: Chart, year: F64) {
         <Comet chart={chart} flight={signal.flight} progress={progress}/>
       } else {
         seconds = (year - F64(signal.flight.arrives)) / game.years_a_second
-        <Arrival chart={chart} flight={signal.flight} seconds_ago={seconds}/>
+        <Arrival chart={chart} numbers={numbers} flight={signal.flight} seconds_ago={seconds}/>
       }
     </g>
   }
@@ -36,8 +38,8 @@ view Comet(chart: Chart, flight: Flight, progress: F64) {
   <circle class="comet" cx={head.x} cy={head.y} r="5"/>
 }
 
-view Arrival(chart: Chart, flight: Flight, seconds_ago: F64) {
-  (start, star) = (chart.points[flight.from], chart.points[flight.to])
+view Arrival(chart: Chart, numbers: Map<Link, Label>, flight: Flight, seconds_ago: F64) {
+  star = chart.points[flight.to]
 
   if flight.fate == :heard {
     <Trail chart={chart} flight={flight} progress={1.0}/>
@@ -51,14 +53,18 @@ view Arrival(chart: Chart, flight: Flight, seconds_ago: F64) {
       />
     }
   } else {
-    // The cross stands short of the star, clear of its light.
-    short = 1.0 - 34.0 / start.distance_to(star)
-    spot = along(chart, flight, short)
-    <g class="lost">
-      <Trail chart={chart} flight={flight} progress={short}/>
-      <path class="cross" d="M {spot.x - 5.0} {spot.y - 5.0} l 10 10 m 0 -10 l -10 10"/>
-    </g>
+    <Loss chart={chart} numbers={numbers} flight={flight}/>
   }
+}
+
+view Loss(chart: Chart, numbers: Map<Link, Label>, flight: Flight) {
+  short = cross_along(chart, numbers, flight.from, flight.to)
+  spot = along(chart, flight, short)
+
+  <g class="lost">
+    <Trail chart={chart} flight={flight} progress={short}/>
+    <path class="cross" d="M {spot.x - 5.0} {spot.y - 5.0} l 10 10 m 0 -10 l -10 10"/>
+  </g>
 }
 
 view Trail(chart: Chart, flight: Flight, progress: F64) {
