@@ -2,11 +2,13 @@
 import extra/undo
 import widgets/toasts
 import ./narration { latest_news, narrate }
+import ./outlook { outlook_of }
 import ./place { Place }
 import ./playback { playback }
 import ./progress
 import ./rules/conversation { Pair, who_heard_whom }
 import ./rules/network { Link, Network }
+import ./rules/plan { Plan }
 import ./rules/puzzle { Goal, Puzzle, meets_all }
 import ./signals
 
@@ -24,6 +26,11 @@ pub helper game(place: Place, puzzle: Puzzle) {
   tested claim if @followed is some(goal) {
     @goals.has(goal) or @heard.any(it => it.pair == goal.pair and @clock.knows_of(it.heard()))
   }
+
+  // The goal that's followed while links are drawn. It's kept, but hidden, while the ages play.
+  var plan: Plan? = none
+
+  tested claim if @plan is some(plan) { @goals.has(plan.goal) }
 
   pub var hint: Link? = none
 
@@ -56,6 +63,10 @@ pub helper game(place: Place, puzzle: Puzzle) {
   live story = narrate(@stars, @watched, @featured)
   pub live latest_lines = latest_news(@story, @clock.whole_year else -1)
 
+  pub live is_drawing = @clock.year is none
+  pub live shown_plan = if @is_drawing { @plan } else { none }
+  pub live outlook = if @shown_plan is some(plan) { outlook_of(plan, @network) } else { none }
+
   // If another tab changes this sky, its links are taken up here, and aren't ours to undo.
   live saved = puzzle.with_links(progress.links_at(place))
 
@@ -77,6 +88,12 @@ pub helper game(place: Place, puzzle: Puzzle) {
     @followed = if @followed == goal { none } else { goal }
   }
 
+  pub fn press_goal(goal: Goal) {
+    if @is_drawing { plan_for(if @plan?.goal == goal { none } else { goal }) } else { follow(goal) }
+  }
+
+  pub fn plan_for(goal: Goal?) { @plan = goal.map(it => Plan { goal: it }) }
+
   pub fn give_hint() {
     if @is_solved {
       toasts.show("These links will do. Play the ages!", kind: :success)
@@ -88,6 +105,7 @@ pub helper game(place: Place, puzzle: Puzzle) {
   }
 
   pub fn back_to_drawing() {
+    if @followed is some(goal) and @goals.has(goal) { plan_for(goal) }
     (@chosen, @followed) = (none, none)
     @clock.reset()
   }

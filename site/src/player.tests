@@ -27,6 +27,18 @@ pub fn link(tab: BrowserTab, one: Str, other: Str) {
 // The length that's written on each link, in the order that they were drawn.
 pub fn lengths(tab: BrowserTab) -> List<Text> { tab.texts(css(".length")) }
 
+pub fn press_goal(tab: BrowserTab, goal: Str) { tab.click(css(".wish", text: goal)) }
+
+// The goals that are lit.
+pub fn planned(tab: BrowserTab) -> List<Text> { tab.texts(css(".goal[aria-pressed=true] .wish")) }
+
+// Each note on the map, after its star's name, as in "Halcyon: hears 823".
+pub fn notes(tab: BrowserTab) -> List<Text> {
+  texts = tab.texts(css(".note:not(:empty)"))
+  names = tab.texts(css(".star:has(.note:not(:empty)) .name"))
+  List.filled_by(texts.size, at => "{names[at]}: {texts[at]}")
+}
+
 pub fn year(tab: BrowserTab) -> Int {
   tab.texts(css(".year b")).join("").to_int() else panic("no year is shown")
 }

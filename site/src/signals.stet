@@ -39,12 +39,19 @@ fn answer_of(conversation: Conversation) -> List<Signal> {
 fn telling(network: Network, message: Message, star: Size, greeter: Size) -> List<Signal> {
   proved require keeps_the_rules(network, message)
 
-  all = all_signals(network, message, greeter).filter(it => it.flight.fate != :already_heard)
+  all = routes(network, message, greeter)
   is_heard = message.year_at(star) is not none
   last_legs = all.filter(it => it.flight.to == star and (it.flight.fate == :heard) == is_heard)
   if last_legs.is_empty() { return all }
   relays = last_legs.flat_map(it => route_to(network, message, it.flight.from))
   all.filter(it => it.flight.fate == :heard and relays.has(it.flight.to)) + last_legs
+}
+
+// Everywhere that a message is heard or lost.
+pub fn routes(network: Network, message: Message, greeter: Size) -> List<Signal> {
+  proved require keeps_the_rules(network, message)
+
+  all_signals(network, message, greeter).filter(it => it.flight.fate != :already_heard)
 }
 
 // The talk in the background, which is every greeting, and each answer that gets home.

@@ -73,5 +73,13 @@ fn years_out(flight: Flight, stars: [Star]) -> Int { stars[flight.to].years_out(
 
 // For a flight that found nobody listening, this is something like "12 years too early".
 pub fn lateness(flight: Flight, stars: [Star]) -> Text {
-  "{years_out(flight, stars).with_noun("year")} too {if flight.fate == :too_early { "early" } else { "late" }}"
+  "{years_out(flight, stars).with_noun("year")} too {early_or_late(flight)}"
 }
+
+// A note's words for an arrival, such as "1169, in time" or "777, 123 early".
+pub fn arrival_words(flight: Flight, stars: [Star]) -> Text {
+  if flight.fate == :heard { return "{flight.arrives}, in time" }
+  "{flight.arrives}, {years_out(flight, stars)} {early_or_late(flight)}"
+}
+
+fn early_or_late(flight: Flight) -> Str { if flight.fate == :too_early { "early" } else { "late" } }

@@ -10,7 +10,6 @@ li { margin: 0; }
   padding: 8px 12px;
   color: inherit;
   text-align: left;
-  opacity: 1;
   border: 1px solid var(--border);
   border-radius: var(--radius);
   background: var(--muted);
@@ -22,6 +21,5 @@ li { margin: 0; }
 .missed :global(svg) { color: var(--destructive); }
 .missed { border-color: #7a3c55; }
 .missed small { color: #e9c9d0; }
-.goal:disabled { cursor: default; }
-.goal:enabled:hover, .goal[aria-pressed="true"] { background: var(--accent); }
+.goal:hover, .goal[aria-pressed="true"] { background: var(--accent); }
 .goal[aria-pressed="true"] { border-color: var(--muted-foreground); }

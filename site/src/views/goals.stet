@@ -17,16 +17,18 @@ pub view Goals(game: game) {
 view GoalRow(game: game, goal: Goal) {
   live outcome = outcome_of(goal, game.network)
   live is_known = game.clock.knows_of(@outcome.year else game.last_year)
+  live is_planned = game.shown_plan?.goal == goal
 
   <button
     class="goal plain"
-    disabled={game.clock.year is none}
-    aria-pressed={game.followed == goal}
-    on.click={game.follow(goal)}
+    aria-pressed={@is_planned or game.followed == goal}
+    on.click={game.press_goal(goal)}
     class.met={@is_known and @outcome.is_met}
     class.missed={@is_known and not @outcome.is_met}
   >
-    if not @is_known {
+    if @is_planned {
+      <Icon name={icons.route}/>
+    } else if not @is_known {
       <Icon name={icons.circle_dashed}/>
     } else if @outcome.is_met {
       <Icon name={icons.circle_check}/> <span class="sr-only">"Met: "</span>

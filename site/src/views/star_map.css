@@ -77,7 +77,7 @@ line { vector-effect: non-scaling-stroke; stroke-linecap: round; }
 .lonely .star:nth-of-type(3n)::before { animation-delay: 3s; }
 @keyframes call { from { scale: 0.12; opacity: 0.7; } }
 
-.name, .years, .distance {
+.name, .years, .distance, .note {
   position: absolute;
   z-index: 1;
   left: 50%;
@@ -105,6 +105,21 @@ line { vector-effect: non-scaling-stroke; stroke-linecap: round; }
   font-size: 0.75rem;
   line-height: 1.6;
 }
+
+.note {
+  bottom: 49px;
+  padding: 0 5px;
+  border: 1px solid #4a5288;
+  border-radius: 4px;
+  background: #1c2142;
+  color: var(--foreground);
+  font-size: 0.75rem;
+  line-height: 1.25;
+}
+
+.note:empty { display: none; }
+.note.good { border-color: var(--success); background: #10302b; }
+.note.lost { border-color: var(--destructive); background: #351a2c; }
 
 /* labels.stet keeps room for this size. */
 .length {

@@ -9,7 +9,7 @@ import ../ruler { ruler }
 import ../rules/network { Link }
 import ./backdrop { Backdrop }
 import ./caption { Caption }
-import ./traffic { Traffic }
+import ./traffic { Routes, Traffic }
 
 // A phone has more room down than across.
 const upright_screen = "(max-width: 640px)"
@@ -65,6 +65,9 @@ pub view StarMap(game: game) {
           if game.clock.year is some(year) {
             <Traffic game={game} chart={@chart} numbers={@numbers} year={year}/>
           }
+          if game.outlook is some(outlook) {
+            <Routes game={game} chart={@chart} numbers={@numbers} signals={outlook.routes}/>
+          }
           if @hand.line is some((start, end)) {
             <line class="draft" x1={start.x} y1={start.y} x2={end.x} y2={end.y}/>
           }
@@ -81,6 +84,7 @@ pub view StarMap(game: game) {
 
 view StarButton(game: game, chart: Chart, hand: gesture, at: Size) {
   live star = game.stars[at]
+  live note = if game.outlook is some(outlook) { outlook.notes[at] } else { none }
 
   // When the ages are over, every star is lit again, to show the whole story.
   live year = if game.clock.is_at_end { none } else { game.clock.whole_year }
@@ -104,7 +108,10 @@ view StarButton(game: game, chart: Chart, hand: gesture, at: Size) {
     <span class="name">{@star.name.title}</span>
     <span id="about-{@star.name.name}">
       <span class="years">"{@star.dawn}–{@star.dusk}"</span>
-      if game.chosen is some(chosen) and chosen != at {
+      <span class="note" class.good={@note?.tone == :good} class.lost={@note?.tone == :lost}>
+        if @note is some(note) { {note.text} }
+      </span>
+      if game.outlook is none and game.chosen is some(chosen) and chosen != at {
         <span class="distance">{game.network.delay(chosen, at).with_noun("year")}</span>
       }
     </span>

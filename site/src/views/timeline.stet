@@ -15,10 +15,16 @@ pub view Timeline(game: game) {
       <svg aria-hidden="true">
         <Axis game={game}/>
         for at, star in game.stars key at { <Span game={game} star={star} at={at}/> }
-        if game.chosen is some(chosen) { <Reach game={game} from={chosen}/> }
+        if game.outlook is some(outlook) {
+          for at, signal in outlook.routes key at {
+            <Journey game={game} signal={signal} until={signal.flight.arrives}/>
+          }
+        } else if game.chosen is some(chosen) {
+          <Reach game={game} from={chosen}/>
+        }
         if game.clock.year is some(year) {
           for at, signal in game.featured if signal.flight.leaves <= game.clock.known_until key at {
-            <Journey game={game} signal={signal}/>
+            <Journey game={game} signal={signal} until={game.clock.known_until}/>
           }
           <line class="now" x1="{across(game, year)}%" x2="{across(game, year)}%" y1="0" y2="100%"/>
         }
@@ -109,9 +115,9 @@ view Reach(game: game, from: Size) {
 }
 
 // A flight is drawn as far as the years have been seen.
-view Journey(game: game, signal: Signal) {
+view Journey(game: game, signal: Signal, until: Int) {
   flight = signal.flight
-  seen_until = min(flight.arrives, game.clock.known_until)
+  seen_until = min(flight.arrives, until)
   progress = flight.progress(F64(seen_until)) else 1.0
   (top, bottom) = (down(game, flight.from), down(game, flight.to))
   (x, y) = (across(game, F64(seen_until)), top + (bottom - top) * progress)

@@ -1,4 +1,4 @@
-// The messages on the map, as they are in one year.
+// The messages on the map, as they are in one year, or as a plan has them.
 import ../chart { Chart, Point }
 import ../game { game }
 import ../labels { Label, cross_along }
@@ -25,6 +25,18 @@ pub view Traffic(game: game, chart: Chart, numbers: Map<Link, Label>, year: F64)
       } else {
         seconds = (year - F64(signal.flight.arrives)) / game.years_a_second
         <Arrival chart={chart} numbers={numbers} flight={signal.flight} seconds_ago={seconds}/>
+      }
+    </g>
+  }
+}
+
+pub view Routes(game: game, chart: Chart, numbers: Map<Link, Label>, signals: [Signal]) {
+  for at, signal in signals key at {
+    <g class.answer={signal.is_answer()} style.color={game.stars[signal.speaker].name.color}>
+      if signal.flight.fate == :heard {
+        <Trail chart={chart} flight={signal.flight} progress={1.0}/>
+      } else {
+        <Loss chart={chart} numbers={numbers} flight={signal.flight}/>
       }
     </g>
   }
