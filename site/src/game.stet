@@ -8,7 +8,7 @@ import ./playback { playback }
 import ./progress
 import ./rules/conversation { Pair, who_heard_whom }
 import ./rules/network { Link, Network }
-import ./rules/plan { Plan }
+import ./rules/plan { Leg, Plan, can_plan_answer }
 import ./rules/puzzle { Goal, Puzzle, meets_all }
 import ./signals
 
@@ -30,7 +30,10 @@ pub helper game(place: Place, puzzle: Puzzle) {
   // The goal that's followed while links are drawn. It's kept, but hidden, while the ages play.
   var plan: Plan? = none
 
-  tested claim if @plan is some(plan) { @goals.has(plan.goal) }
+  // A plan is for one of this sky's goals, and follows an answer only while there is one.
+  tested claim if @plan is some(plan) {
+    @goals.has(plan.goal) and (plan.leg == :greeting or @has_answer_to_plan)
+  }
 
   pub var hint: Link? = none
 
@@ -66,6 +69,7 @@ pub helper game(place: Place, puzzle: Puzzle) {
   pub live is_drawing = @clock.year is none
   pub live shown_plan = if @is_drawing { @plan } else { none }
   pub live outlook = if @shown_plan is some(plan) { outlook_of(plan, @network) } else { none }
+  pub live has_answer_to_plan = @plan is some(plan) and can_plan_answer(plan.goal, @network)
 
   // If another tab changes this sky, its links are taken up here, and aren't ours to undo.
   live saved = puzzle.with_links(progress.links_at(place))
@@ -92,7 +96,14 @@ pub helper game(place: Place, puzzle: Puzzle) {
     if @is_drawing { plan_for(if @plan?.goal == goal { none } else { goal }) } else { follow(goal) }
   }
 
-  pub fn plan_for(goal: Goal?) { @plan = goal.map(it => Plan { goal: it }) }
+  // A goal that's planned already keeps its message.
+  pub fn plan_for(goal: Goal?) {
+    if @plan?.goal != goal { @plan = goal.map(it => Plan { goal: it }) }
+  }
+
+  pub fn plan_leg(leg: Leg) {
+    if edit @plan is some(plan) { plan.leg = leg }
+  }
 
   pub fn give_hint() {
     if @is_solved {
@@ -183,6 +194,7 @@ pub helper game(place: Place, puzzle: Puzzle) {
 
   fn show_new_links() {
     back_to_drawing()
+    if not @has_answer_to_plan { plan_leg(:greeting) }
     if @hint is some(link) and (@network.links.has(link) or @is_solved) { @hint = none }
   }
 }

@@ -13,6 +13,11 @@ pub table wish_words(wish: Wish) -> Str {
   :unheard  => "is never heard by"
 }
 
+pub fn goal_words(goal: Goal, stars: [Star]) -> Text {
+  (greeter, hearer) = (stars[goal.pair.greeter], stars[goal.pair.hearer])
+  "{greeter.name.title} {wish_words(goal.wish)} {hearer.name.title}"
+}
+
 // How a goal turned out. `year` is when that was settled, if it was before the ages ended.
 pub data Outcome { is_met: Bool, year: Int?, reason: Text }
 

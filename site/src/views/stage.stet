@@ -10,6 +10,7 @@ import ./goals { Goals }
 import ./help { Help, Rules }
 import ./ledger { Ledger }
 import ./masthead { Masthead }
+import ./plan_bar { PlanBar }
 import ./sound { Sound }
 import ./star_map { StarMap }
 import ./timeline { Timeline }
@@ -56,6 +57,7 @@ pub view Stage(place: Place, chapter: Chapter) {
           if @play.clock.has_ended { <Verdict game={@play} place={place}/> }
           <Goals game={@play}/>
         </div>
+        <PlanBar game={@play}/>
         <div class="record">
           if @play.clock.year is none { <Rules/> } else { <Ledger game={@play}/> }
         </div>
