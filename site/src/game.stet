@@ -68,7 +68,7 @@ pub helper game(place: Place, puzzle: Puzzle) {
 
   pub live is_drawing = @clock.year is none
   pub live shown_plan = if @is_drawing { @plan } else { none }
-  pub live outlook = if @shown_plan is some(plan) { outlook_of(plan, @network) } else { none }
+  pub live outlook = if @shown_plan is some(plan) { outlook_of(plan, @network, @chosen) } else { none }
   pub live has_answer_to_plan = @plan is some(plan) and can_plan_answer(plan.goal, @network)
 
   // If another tab changes this sky, its links are taken up here, and aren't ours to undo.

@@ -1,5 +1,5 @@
 import test_tabs { BrowserTab, css, open_tab }
-import ./player { lengths, link, notes, open_with_links, planned, press_goal }
+import ./player { lengths, link, notes, number_in, open_with_links, planned, press_goal }
 import ./rules/network { links_of }
 
 with test_tabs
@@ -92,4 +92,90 @@ test "the ages play just as they do with no plan" {
     expect tab.screen() == plain.screen()
     expect tab.count(css("svg *")) == plain.count(css("svg *"))
   }
+}
+
+fn caption(tab: BrowserTab) -> Text { tab.texts(css(".caption"))[0] }
+
+// The year of one of the timeline's marks in the third chapter, which has 2800.
+fn year_of_mark(tab: BrowserTab, selector: Str) -> Int {
+  (28.0 * number_in(tab, css(selector), "cx")).round().to_int_clamped()
+}
+
+test "choosing a star that has the message shows what each new link would do with it" {
+  tab = open_tab("/?chapter=3")
+  press_goal(tab, "Lantern is heard by Nacre")
+  expect notes(tab) == ["Lantern: sends 0"]
+  tab.click("Lantern")
+  expect notes(tab)
+    == ["Lantern: sends 0", "Halcyon: 823, in time", "Tern: 581, in time", "Nacre: 777, 123 early"]
+  expect tab.count(css(".landing")) == 3 and tab.count(css(".landing.lost")) == 1
+  tab.click("Halcyon")
+  expect notes(tab) == ["Lantern: sends 0", "Halcyon: hears 823"]
+
+  tab.click("Halcyon")
+  expect notes(tab)
+    == ["Lantern: sends 0", "Halcyon: hears 823", "Tern: 1088, in time", "Nacre: 1169, in time"]
+  expect caption(tab) == "The notes say what a link from Halcyon would do with Lantern's greeting."
+  expect year_of_mark(tab, ".offers .landing:last-child") == 1169
+  expect tab.count(css(".landing")) == 3 and tab.count(css(".landing.lost, .distance")) == 0
+
+  // A screen reader gets the note as part of the star's description.
+  about = tab.attribute("Nacre", "aria-describedby") else panic("a star has no description")
+  expect tab.has_text(css("#{about}"), "1169, in time")
+
+  tab.press("escape")
+  tab.click("Tern")
+  expect caption(tab) == "Tern doesn't have Lantern's greeting."
+  expect notes(tab) == ["Lantern: 581 years", "Halcyon: 265 years", "Nacre: 271 years"]
+  expect tab.count(css(".reach")) == 0 and year_of_mark(tab, ".landing") == 823
+}
+
+test "an answer is planned home by another way, and the plan outlasts undo and redo" {
+  tab = open_tab("/?chapter=4")
+  press_goal(tab, "Vesper gets an answer from Marrow")
+  expect tab.is_disabled("Answer")
+  link(tab, "Vesper", "Ember")
+  link(tab, "Ember", "Marrow")
+  greeting: List<Text> = ["Vesper: sends 0", "Ember: hears 337", "Marrow: hears 833"]
+  expect notes(tab) == greeting
+  tab.click("Answer")
+  expect notes(tab) == ["Ember: 1329, 829 late", "Marrow: sends 833"]
+  tab.click("Marrow")
+  expect notes(tab) == [
+    "Vesper: 1523, in time",
+    "Quill: 1156, 356 late",
+    "Ember: 1329, 829 late",
+    "Tern: 1355, 855 late",
+    "Marrow: sends 833",
+  ]
+  tab.click("Vesper")
+  expect notes(tab)[0] == "Vesper: hears 1523"
+  tab.click("Undo")
+  tab.click("Undo")
+  expect notes(tab) == greeting[..2]
+  tab.click("Redo")
+  expect notes(tab) == greeting and tab.attribute("Greeting", "aria-pressed") == "true"
+}
+
+// The greeting goes round by Quill, so the answer leaves in 298 until the two are linked.
+test "a note allows for a link that makes the answer leave sooner" {
+  tab = open_with_links(1, links_of([(0, 2), (1, 2)]))
+  press_goal(tab, "Ember gets an answer from Vesper")
+  tab.click("Answer")
+  tab.click("Vesper")
+  expect notes(tab) == ["Ember: 200, in time", "Vesper: sends 298", "Quill: hears 415"]
+  expect caption(tab).ends_with("Vesper's answer. Some links would change when it leaves.")
+}
+
+// Vesper's greeting would be too early for Marrow by the shortcut, and Quill passes it on only
+// once.
+test "a link that would leave no answer to send gives no year for it" {
+  tab = open_with_links(8, links_of([(1, 2), (0, 2), (0, 3)]))
+  press_goal(tab, "Vesper gets an answer from Marrow")
+  tab.click("Answer")
+  tab.click("Quill")
+  expect notes(tab).has("Vesper: never sent")
+  tab.click("Vesper")
+  tab.click("Skip to the end")
+  expect tab.count(css(".who", text: "Marrow heard Vesper")) == 0
 }

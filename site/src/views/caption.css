@@ -20,3 +20,8 @@ q { font-style: italic; }
 @media (max-width: 900px) {
   .caption { height: 5.5rem; padding-bottom: 0; overflow-y: auto; font-size: 1rem; }
 }
+
+/* A plan has more to say, and the map mustn't shrink under a drag to make room. */
+@media (width > 900px) {
+  .planning { contain: size; padding-bottom: 0; overflow-y: auto; font-size: 0.95rem; line-height: 1.2; }
+}

@@ -1,9 +1,13 @@
 // The line at the foot of the map, which tells the story or says what to do next.
 import ../game { game }
+import ../outlook { Outlook }
+import ../rules/plan { Plan }
 
 pub view Caption(game: game) {
-  <p class="caption" role="status">
-    if game.clock.year is none {
+  <p class="caption" class.planning={game.shown_plan is not none} role="status">
+    if game.shown_plan is some(plan) and game.outlook is some(outlook) {
+      {plan_prompt(game, plan, outlook)}
+    } else if game.clock.year is none {
       {prompt(game)}
     } else if game.clock.is_at_end {
       "The ages are over, with {game.score}. Drag along the timeline to look back."
@@ -32,4 +36,18 @@ fn prompt(game: game) -> Text {
   } else {
     "Every link is drawn. Play the ages, and see who hears."
   }
+}
+
+fn plan_prompt(game: game, plan: Plan, outlook: Outlook) -> Text {
+  message = "{game.stars[outlook.message.sender].name.title}'s {plan.leg.name}"
+  chosen = game.chosen else {
+    if game.hint is not none or game.network.links_left() == 0 { return prompt(game) }
+    return "The notes follow {message}. Choose a star that has it, to see what each link would do."
+  }
+
+  name = game.stars[chosen].name.title
+  year = outlook.message.year_at(chosen) else return "{name} doesn't have {message}."
+  advice = "The notes say what a link from {name} would do with {message}."
+  if outlook.offers.all(flight => flight.leaves == year) { return advice }
+  "{advice} Some links would change when it leaves."
 }

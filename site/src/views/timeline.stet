@@ -19,6 +19,11 @@ pub view Timeline(game: game) {
           for at, signal in outlook.routes key at {
             <Journey game={game} signal={signal} until={signal.flight.arrives}/>
           }
+          <g class="offers" style.color={game.stars[outlook.message.sender].name.color}>
+            for flight in outlook.offers key flight.to {
+              <Offer game={game} from={flight.from} to={flight.to} leaves={flight.leaves}/>
+            }
+          </g>
         } else if game.chosen is some(chosen) {
           <Reach game={game} from={chosen}/>
         }
@@ -94,24 +99,24 @@ view Reach(game: game, from: Size) {
 
   <g style.color={star.name.color}>
     for to in 0..game.stars.size if to != from {
-      arrives = star.dawn + game.network.delay(from, to)
-      (x, y) = (across(game, F64(arrives)), down(game, to))
-      <line
-        class="reach"
-        x1="{across(game, F64(star.dawn))}%"
-        y1="{down(game, from)}%"
-        x2="{x}%"
-        y2="{y}%"
-      />
-      <circle
-        class="landing"
-        class.lost={not game.stars[to].is_listening(arrives)}
-        cx="{x}%"
-        cy="{y}%"
-        r="3.5"
-      />
+      <Offer game={game} from={from} to={to} leaves={star.dawn}/>
     }
   </g>
+}
+
+// Where a message would land, by a link that may not be drawn yet.
+view Offer(game: game, from: Size, to: Size, leaves: Int) {
+  arrives = leaves + game.network.delay(from, to)
+  (x, y) = (across(game, F64(arrives)), down(game, to))
+
+  <line class="reach" x1="{across(game, F64(leaves))}%" y1="{down(game, from)}%" x2="{x}%" y2="{y}%"/>
+  <circle
+    class="landing"
+    class.lost={not game.stars[to].is_listening(arrives)}
+    cx="{x}%"
+    cy="{y}%"
+    r="3.5"
+  />
 }
 
 // A flight is drawn as far as the years have been seen.
