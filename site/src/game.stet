@@ -8,7 +8,7 @@ import ./playback { playback }
 import ./progress
 import ./rules/conversation { Pair, who_heard_whom }
 import ./rules/network { Link, Network }
-import ./rules/plan { Leg, Plan, can_plan_answer }
+import ./rules/plan { Leg, Plan, can_plan_answer, is_new_link, spoiled_by }
 import ./rules/puzzle { Goal, Puzzle, meets_all }
 import ./signals
 
@@ -70,6 +70,15 @@ pub helper game(place: Place, puzzle: Puzzle) {
   pub live shown_plan = if @is_drawing { @plan } else { none }
   pub live outlook = if @shown_plan is some(plan) { outlook_of(plan, @network, @chosen) } else { none }
   pub live has_answer_to_plan = @plan is some(plan) and can_plan_answer(plan.goal, @network)
+
+  // For each star, the goals that a link from the chosen one would break. Only a plan warns of them.
+  pub live spoils: List<List<Goal>> = List.filled_by(@stars.size, star => {
+    if @shown_plan is not none and @chosen is some(chosen) and is_new_link(@network, chosen, star) {
+      spoiled_by(@goals, @network, chosen, star)
+    } else {
+      []
+    }
+  })
 
   // If another tab changes this sky, its links are taken up here, and aren't ours to undo.
   live saved = puzzle.with_links(progress.links_at(place))

@@ -15,6 +15,17 @@ pub helper gesture(game: game, chart: Chart) {
   // This stays true after the drag, since the browser may follow it with a click.
   var has_dragged = false
 
+  var focused: Size? = none
+  var is_focus_newer = false
+
+  // The stars that are pointed at or focused, the latest first. In a drag, only the pointer counts.
+  pub live regarded: List<Size> = {
+    pointed = if @pointer is some(tip) { chart.star_near(tip) } else { none }
+    focused_too = if @hold is not none and @has_dragged { none } else { @focused }
+    in_turn = if @is_focus_newer { [focused_too, pointed] } else { [pointed, focused_too] }
+    in_turn.filter_map(star => star)
+  }
+
   // The link that's being drawn, from the chosen star to the pointer or a star that's near it.
   pub live line = if game.chosen is some(star) and @pointer is some(tip) {
     some(
@@ -36,6 +47,7 @@ pub helper gesture(game: game, chart: Chart) {
   pub fn move(event: PointerEvent) {
     if is_second_finger(event) { return }
     @pointer = on_chart(event)
+    @is_focus_newer = false
     held = @hold else return
     has_left = chart.star_near(on_chart(event)) != held.star
     if not @has_dragged and has_left and held.start.distance_to(in_window(event)) > wobble {
@@ -63,6 +75,8 @@ pub helper gesture(game: game, chart: Chart) {
   }
 
   pub fn leave() { @pointer = none }
+
+  pub fn focus(star: Size?) { (@focused, @is_focus_newer) = (star, true) }
 
   // A click that comes from the keyboard has a count of 0.
   pub fn click(star: Size, event: PointerEvent) {

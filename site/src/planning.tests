@@ -1,5 +1,5 @@
 import test_tabs { BrowserTab, css, open_tab }
-import ./player { lengths, link, notes, number_in, open_with_links, planned, press_goal }
+import ./player { caption, lengths, link, notes, number_in, open_with_links, planned, press_goal }
 import ./rules/network { links_of }
 
 with test_tabs
@@ -94,8 +94,6 @@ test "the ages play just as they do with no plan" {
   }
 }
 
-fn caption(tab: BrowserTab) -> Text { tab.texts(css(".caption"))[0] }
-
 // The year of one of the timeline's marks in the third chapter, which has 2800.
 fn year_of_mark(tab: BrowserTab, selector: Str) -> Int {
   (28.0 * number_in(tab, css(selector), "cx")).round().to_int_clamped()
@@ -125,7 +123,7 @@ test "choosing a star that has the message shows what each new link would do wit
 
   tab.press("escape")
   tab.click("Tern")
-  expect caption(tab) == "Tern doesn't have Lantern's greeting."
+  expect caption(tab) == "Tern doesn't have Lantern's greeting. Pick a star to link it to."
   expect notes(tab) == ["Lantern: 581 years", "Halcyon: 265 years", "Nacre: 271 years"]
   expect tab.count(css(".reach")) == 0 and year_of_mark(tab, ".landing") == 823
 }

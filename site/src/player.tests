@@ -34,10 +34,11 @@ pub fn planned(tab: BrowserTab) -> List<Text> { tab.texts(css(".goal[aria-presse
 
 // Each note on the map, after its star's name, as in "Halcyon: hears 823".
 pub fn notes(tab: BrowserTab) -> List<Text> {
-  texts = tab.texts(css(".note:not(:empty)"))
-  names = tab.texts(css(".star:has(.note:not(:empty)) .name"))
+  (names, texts) = (tab.texts(css(".star:has(.note) .name")), tab.texts(css(".note")))
   List.filled_by(texts.size, at => "{names[at]}: {texts[at]}")
 }
+
+pub fn caption(tab: BrowserTab) -> Text { tab.texts(css(".caption"))[0] }
 
 pub fn year(tab: BrowserTab) -> Int {
   tab.texts(css(".year b")).join("").to_int() else panic("no year is shown")

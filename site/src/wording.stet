@@ -52,10 +52,14 @@ pub fn answer_words(conversation: Conversation) -> Text {
 }
 
 fn by_way_of(route: [Size], stars: [Star]) -> Text {
-  relays = route[1..route.size - 1].map(at => stars[at].name.title)
-  last = relays.last() else return ""
-  others = relays[..relays.size - 1].join(", ")
-  if others.is_empty() { ", by way of {last}" } else { ", by way of {others} and {last}" }
+  relays = route[1..route.size - 1].map(at => "{stars[at].name.title}")
+  if relays.is_empty() { "" } else { ", by way of {listed(relays)}" }
+}
+
+// As in "one, two and three".
+pub fn listed(items: [Text]) -> Text {
+  last = items.last() else return ""
+  if items.size == 1 { last } else { "{items[..items.size - 1].join(", ")} and {last}" }
 }
 
 // Gives the nearest miss at the star itself, or else the last place where the message was lost.
@@ -87,4 +91,6 @@ pub fn arrival_words(flight: Flight, stars: [Star]) -> Text {
   "{flight.arrives}, {years_out(flight, stars)} {early_or_late(flight)}"
 }
 
-fn early_or_late(flight: Flight) -> Str { if flight.fate == :too_early { "early" } else { "late" } }
+fn early_or_late(flight: Flight) -> Str {
+  if flight.fate == :too_early { "early" } else { "late" }
+}

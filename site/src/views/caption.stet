@@ -2,11 +2,15 @@
 import ../game { game }
 import ../outlook { Outlook }
 import ../rules/plan { Plan }
+import ../wording { goal_words, listed }
 
-pub view Caption(game: game) {
+// `regarded` has the stars that are pointed at or focused.
+pub view Caption(game: game, regarded: [Size]) {
+  live threat = regarded.first_where(star => not game.spoils[star].is_empty())
+
   <p class="caption" class.planning={game.shown_plan is not none} role="status">
     if game.shown_plan is some(plan) and game.outlook is some(outlook) {
-      {plan_prompt(game, plan, outlook)}
+      {plan_prompt(game, plan, outlook, @threat)}
     } else if game.clock.year is none {
       {prompt(game)}
     } else if game.clock.is_at_end {
@@ -38,7 +42,7 @@ fn prompt(game: game) -> Text {
   }
 }
 
-fn plan_prompt(game: game, plan: Plan, outlook: Outlook) -> Text {
+fn plan_prompt(game: game, plan: Plan, outlook: Outlook, threat: Size?) -> Text {
   message = "{game.stars[outlook.message.sender].name.title}'s {plan.leg.name}"
   chosen = game.chosen else {
     if game.hint is not none or game.network.links_left() == 0 { return prompt(game) }
@@ -46,8 +50,18 @@ fn plan_prompt(game: game, plan: Plan, outlook: Outlook) -> Text {
   }
 
   name = game.stars[chosen].name.title
-  year = outlook.message.year_at(chosen) else return "{name} doesn't have {message}."
+  warning = threat.map(star => warning_of(game, star))
+  year = outlook.message.year_at(chosen) else {
+    return "{name} doesn't have {message}. {warning else "Pick a star to link it to."}"
+  }
+
+  if warning is some(words) { return words }
   advice = "The notes say what a link from {name} would do with {message}."
   if outlook.offers.all(flight => flight.leaves == year) { return advice }
   "{advice} Some links would change when it leaves."
+}
+
+fn warning_of(game: game, star: Size) -> Text {
+  goals = listed(game.spoils[star].map(goal => "“{goal_words(goal, game.stars)}”"))
+  "A link to {game.stars[star].name.title} would spoil {goals}."
 }

@@ -77,7 +77,7 @@ line { vector-effect: non-scaling-stroke; stroke-linecap: round; }
 .lonely .star:nth-of-type(3n)::before { animation-delay: 3s; }
 @keyframes call { from { scale: 0.12; opacity: 0.7; } }
 
-.name, .years, .distance, .note {
+.name, .years, .distance, .tag {
   position: absolute;
   z-index: 1;
   left: 50%;
@@ -106,18 +106,11 @@ line { vector-effect: non-scaling-stroke; stroke-linecap: round; }
   line-height: 1.6;
 }
 
-.note {
-  bottom: 49px;
-  padding: 0 5px;
-  border: 1px solid #4a5288;
-  border-radius: 4px;
-  background: #1c2142;
-  color: var(--foreground);
-  font-size: 0.75rem;
-  line-height: 1.25;
-}
-
-.note:empty { display: none; }
+/* A tag holds a star's note and its warning. */
+.tag { bottom: 49px; display: grid; justify-items: center; font-size: 0.75rem; line-height: 1.25; }
+.note, .spoils { padding: 0 4px; border-radius: 3px; }
+.note { border: 1px solid #4a5288; background: #1c2142; color: var(--foreground); }
+.spoils { background: var(--destructive); color: var(--background); font-weight: 600; }
 .note.good { border-color: var(--success); background: #10302b; }
 .note.lost { border-color: var(--destructive); background: #351a2c; }
 

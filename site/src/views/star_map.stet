@@ -78,7 +78,7 @@ pub view StarMap(game: game) {
         <Lengths game={game} chart={@chart} numbers={@numbers}/>
       </div>
     </div>
-    <Caption game={game}/>
+    <Caption game={game} regarded={@hand.regarded}/>
   </section>
 }
 
@@ -103,13 +103,16 @@ view StarButton(game: game, chart: Chart, hand: gesture, at: Size) {
     // With this, the star follows a pointer that leaves it, and the moves bubble to the chart.
     on.pointermove={}
     on.click={hand.click(at, event)}
+    on.focus={hand.focus(at)}
+    on.blur={hand.focus(none)}
   >
     <span class="orb"></span>
     <span class="name">{@star.name.title}</span>
     <span id="about-{@star.name.name}">
       <span class="years">"{@star.dawn}–{@star.dusk}"</span>
-      <span class="note" class.good={@note?.tone == :good} class.lost={@note?.tone == :lost}>
-        if @note is some(note) { {note.text} }
+      <span class="tag">
+        if @note is some(note) { <span class="note {note.tone.name}">{note.text}</span> }
+        if not game.spoils[at].is_empty() { <span class="spoils">"spoils"</span> }
       </span>
       if game.outlook is none and game.chosen is some(chosen) and chosen != at {
         <span class="distance">{game.network.delay(chosen, at).with_noun("year")}</span>

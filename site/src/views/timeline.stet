@@ -109,7 +109,13 @@ view Offer(game: game, from: Size, to: Size, leaves: Int) {
   arrives = leaves + game.network.delay(from, to)
   (x, y) = (across(game, F64(arrives)), down(game, to))
 
-  <line class="reach" x1="{across(game, F64(leaves))}%" y1="{down(game, from)}%" x2="{x}%" y2="{y}%"/>
+  <line
+    class="reach"
+    x1="{across(game, F64(leaves))}%"
+    y1="{down(game, from)}%"
+    x2="{x}%"
+    y2="{y}%"
+  />
   <circle
     class="landing"
     class.lost={not game.stars[to].is_listening(arrives)}

@@ -1,0 +1,112 @@
+import test_tabs { BrowserTab, css }
+import ./player {
+  caption, lengths, link, notes, open_sky_with_links, open_with_links, planned, press_goal,
+}
+import ./rules/network { links_of }
+import ./rules/uncharted { uncharted }
+
+with test_tabs
+
+fn spoilers(tab: BrowserTab) -> List<Text> { tab.texts(css(".star:has(.spoils) .name")) }
+
+const warning_of_nacre = "A link to Nacre would spoil “Tern is heard by Halcyon”."
+
+// Chapter 5 with every link drawn, from Tern by way of Ember, Nacre and Lantern to Halcyon.
+fn the_long_way() -> BrowserTab {
+  tab = open_with_links(5, links_of([(0, 1), (1, 2), (2, 3), (3, 4)]))
+  press_goal(tab, "Tern is heard by Halcyon")
+  tab
+}
+
+test "a shortcut is marked as spoiling a detour, even with no links left" {
+  tab = the_long_way()
+  expect notes(tab).last() == "Halcyon: hears 1205" and spoilers(tab) == []
+  tab.click("Tern")
+  expect notes(tab)[2..]
+    == ["Nacre: 584, in time", "Lantern: 569, in time", "Halcyon: 849, 351 early"]
+  expect spoilers(tab) == ["Nacre", "Lantern"] and tab.texts(css(".spoils")) == ["spoils", "spoils"]
+  expect tab.has_text(css("#about-nacre"), "spoils") and not caption(tab).contains("spoil")
+  tab.focus("Nacre")
+  expect caption(tab) == warning_of_nacre
+  tab.press("enter")
+  expect tab.is_visible("You have no links left. To remove one, press its number.")
+  expect lengths(tab).size == 4 and spoilers(tab) == []
+
+  // With no plan, there are no warnings.
+  press_goal(tab, "Tern is heard by Halcyon")
+  tab.click("Tern")
+  expect spoilers(tab) == [] and tab.count(css(".distance")) == 4
+}
+
+test "the caption warns of whichever star was last pointed at or focused" {
+  tab = the_long_way()
+  tab.click("Tern")
+  tab.hover("Nacre")
+  expect caption(tab) == warning_of_nacre
+  tab.focus("Lantern")
+  expect caption(tab).starts_with("A link to Lantern would spoil")
+  tab.point_at("Nacre", 20.0, 20.0)
+  expect caption(tab) == warning_of_nacre
+  tab.focus("Hint")
+  tab.hover("Halcyon")
+  expect not caption(tab).contains("spoil")
+}
+
+test "the caption warns while a drag snaps to the star, by mouse or by finger" {
+  tab = the_long_way()
+  tab.focus("Lantern")
+  by_finger = each(false, true)
+  if by_finger {
+    tab.finger_down("Tern", 24.0, 24.0)
+  } else {
+    tab.point_at("Tern", 24.0, 24.0)
+    tab.pointer_down()
+  }
+
+  for (star, warns) in [("Nacre", true), ("Halcyon", false), ("Nacre", true)] {
+    if by_finger { tab.finger_move(star, 60.0, 24.0) } else { tab.point_at(star, 60.0, 24.0) }
+    expect if warns { caption(tab) == warning_of_nacre } else { not caption(tab).contains("spoil") }
+  }
+}
+
+test "a link that would give a secret away is marked from either end, and can still be drawn" {
+  tab = open_with_links(6, links_of([(1, 2)]))
+  press_goal(tab, "Marrow is heard by Nacre")
+  tab.click("Sable")
+  expect notes(tab) == [
+    "Lantern: 1233, 633 late",
+    "Marrow: sends 0",
+    "Sable: hears 834",
+    "Quill: 1189, in time",
+    "Nacre: 1662, in time",
+  ]
+  expect spoilers(tab) == ["Nacre"]
+  tab.hover("Nacre")
+  expect caption(tab) == "A link to Nacre would spoil “Nacre is never heard by Sable”."
+
+  tab.press("escape")
+  tab.click("Nacre")
+  expect spoilers(tab) == ["Sable"]
+  tab.hover("Sable")
+  expect caption(tab)
+    == "Nacre doesn't have Marrow's greeting. A link to Sable would spoil “Nacre is never heard by Sable”."
+  tab.click("Sable")
+  tab.click("Skip to the end")
+  expect tab.texts(css(".goal.missed .wish")).has("Nacre is never heard by Sable")
+  press_goal(tab, "Nacre is never heard by Sable")
+  tab.click("Try again")
+  expect planned(tab) == ["Nacre is never heard by Sable"]
+  expect notes(tab) == ["Marrow: 2862, 1762 late", "Sable: hears 2028", "Nacre: sends 1200"]
+}
+
+test "a warning names every goal that would be spoiled, and doesn't shrink the map" {
+  tab = open_sky_with_links(29, uncharted(29).solution.links)
+  tab.resize(each(901, 1200), 620)
+  before = tab.bounding_box(css(".chart")).height
+  press_goal(tab, "Marrow is heard by Lantern")
+  tab.press_in("Marrow", "enter")
+  tab.focus("Nacre")
+  expect caption(tab)
+    == "A link to Nacre would spoil “Marrow is heard by Lantern” and “Marrow is heard by Halcyon”."
+  expect tab.bounding_box(css(".chart")).height == before
+}
