@@ -14,20 +14,30 @@ pub fn Point.scaled(self, factor: F64) -> Point { Point { x: @x * factor, y: @y 
 
 // The map as it is on the screen, in pixels from its top left corner.
 pub data Layout { width: F64, stars: List<Footprint> }
-pub data Footprint { body: Rect, name: Rect, years: Rect }
+pub data Footprint { body: Rect, name: Rect, years: Rect, tag: Extent = Extent {} }
+pub data Extent { width: F64 = 0.0, height: F64 = 0.0 }
 
 // A point that's within this many pixels of a name or its years counts as on them.
 const lettering_edge = 3.0
 
 pub fn Footprint.has_lettering_at(self, pixel: Point) -> Bool {
-  [@name, @years].any(box => {
-    box.x - lettering_edge <= pixel.x <= box.x + box.width + lettering_edge
-      and box.y - lettering_edge <= pixel.y <= box.y + box.height + lettering_edge
-  })
+  is_on(pixel, @name) or is_on(pixel, @years)
 }
 
-// `points` has the place of each star. There's no layout until the map has been measured.
-pub data Chart { width: F64, height: F64, points: List<Point>, layout: Layout? = none }
+fn is_on(pixel: Point, box: Rect) -> Bool {
+  box.x - lettering_edge <= pixel.x <= box.x + box.width + lettering_edge
+    and box.y - lettering_edge <= pixel.y <= box.y + box.height + lettering_edge
+}
+
+// `points` has the place of each star. There's no layout until the map has been measured, and then
+// `tags` has the box of each star's note, in pixels.
+pub data Chart {
+  width: F64,
+  height: F64,
+  points: List<Point>,
+  layout: Layout? = none,
+  tags: Map<Size, Rect> = Map(),
+}
 
 // The room round the outermost stars, for their names.
 const margin = 72.0
@@ -58,6 +68,10 @@ fn middle_and_extent(values: [F64]) -> (F64, F64) {
 // The pixels in one of the drawing's units.
 pub fn Chart.scale(self) -> F64 { max(@layout?.width else @width, 1.0) / @width }
 
+pub fn Chart.bounds(self) -> Rect {
+  Rect { x: 0.0, y: 0.0, width: @width * @scale(), height: @height * @scale() }
+}
+
 pub fn Chart.footprints(self) -> List<Footprint> { @layout?.stars else [] }
 
 pub fn Chart.percent_across(self, point: Point) -> F64 { 100.0 * point.x / @width }
@@ -67,10 +81,14 @@ pub fn Chart.percent_down(self, point: Point) -> F64 { 100.0 * point.y / @height
 // A link that's dragged to within this distance of a star snaps to it.
 const reach = 64.0
 
-// A star's name and years count as part of it, even where another star is nearer.
+// A star's name, years and note count as part of it, even where another star is nearer.
 pub fn Chart.star_near(self, point: Point) -> Size? {
   pixel = point.scaled(@scale())
   if @footprints().find_where(star => star.has_lettering_at(pixel)) is some(at) { return at }
+  for at, tag in @tags {
+    if is_on(pixel, tag) { return at }
+  }
+
   nearest = try @points.min_by(star => star.distance_to(point))
   if nearest.distance_to(point) <= reach { @points.find(nearest) } else { none }
 }

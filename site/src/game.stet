@@ -68,10 +68,17 @@ pub helper game(place: Place, puzzle: Puzzle) {
 
   pub live is_drawing = @clock.year is none
   pub live shown_plan = if @is_drawing { @plan } else { none }
-  pub live outlook = if @shown_plan is some(plan) { outlook_of(plan, @network, @chosen) } else { none }
+
+  pub live outlook = if @shown_plan is some(plan) {
+    outlook_of(plan, @network, @chosen)
+  } else {
+    none
+  }
+
   pub live has_answer_to_plan = @plan is some(plan) and can_plan_answer(plan.goal, @network)
 
-  // For each star, the goals that a link from the chosen one would break. Only a plan warns of them.
+  // For each star, the goals that a link from the chosen one would break. Only a plan warns of
+  // them.
   pub live spoils: List<List<Goal>> = List.filled_by(@stars.size, star => {
     if @shown_plan is not none and @chosen is some(chosen) and is_new_link(@network, chosen, star) {
       spoiled_by(@goals, @network, chosen, star)
@@ -102,7 +109,11 @@ pub helper game(place: Place, puzzle: Puzzle) {
   }
 
   pub fn press_goal(goal: Goal) {
-    if @is_drawing { plan_for(if @plan?.goal == goal { none } else { goal }) } else { follow(goal) }
+    if @is_drawing {
+      plan_for(if @plan?.goal == goal { none } else { goal })
+    } else {
+      follow(goal)
+    }
   }
 
   // A goal that's planned already keeps its message.

@@ -47,7 +47,7 @@ fn Line.spots(self, aside: F64) -> List<Point> {
 // The shortest links have the least room, so they choose first, in whatever order they were drawn.
 pub fn labels_for(chart: Chart, links: [Link]) -> Map<Link, Label> {
   scale = chart.scale()
-  map = Rect { x: 0.0, y: 0.0, width: chart.width * scale, height: chart.height * scale }
+  map = chart.bounds()
   in_turn = links.sorted_by(link => (line_of(chart, link).length(), link.a, link.b))
   var taken = chart.footprints().flat_map(star => [star.body, star.name, star.years])
   var labels = Map<Link, Label>()
@@ -77,7 +77,8 @@ pub fn cross_along(chart: Chart, labels: Map<Link, Label>, from: Size, to: Size)
   (start, star) = (chart.points[from].scaled(chart.scale()), chart.points[to].scaled(chart.scale()))
   length = start.distance_to(star)
   covers = chart.footprints().flat_map(it => [it.name, it.years])
-    + labels.values().map(label => box_at(label.middle.scaled(chart.scale())))
+    + chart.tags.values()
+    + labels.values().map(label => box_of(chart, label))
   var gap = cross_gap * chart.scale()
   while gap < length / 2.0 {
     cross = box_round(star.toward(start, gap / length), cross_size, cross_size)
@@ -116,11 +117,13 @@ fn foot_of_stem(line: Line, spot: Point, stars: [Footprint]) -> Point? {
 
 fn box_at(spot: Point) -> Rect { box_round(spot, label_width, label_height) }
 
-fn box_round(middle: Point, width: F64, height: F64) -> Rect {
+pub fn box_of(chart: Chart, label: Label) -> Rect { box_at(label.middle.scaled(chart.scale())) }
+
+pub fn box_round(middle: Point, width: F64, height: F64) -> Rect {
   Rect { x: middle.x - width / 2.0, y: middle.y - height / 2.0, width, height }
 }
 
-fn is_clear(box: Rect, taken: [Rect], map: Rect) -> Bool {
+pub fn is_clear(box: Rect, taken: [Rect], map: Rect) -> Bool {
   0.0 <= box.x <= map.width - box.width
     and 0.0 <= box.y <= map.height - box.height
     and not taken.any(other => other.overlaps(box))

@@ -17,7 +17,7 @@ test "two links that cross at their middles have their labels apart, and away fr
 }
 
 // A chart that's this many pixels wide, with lettering that's larger than most fonts make it.
-fn laid_out(stars: [Star], is_upright: Bool, width: F64) -> Chart {
+pub fn laid_out(stars: [Star], is_upright: Bool, width: F64) -> Chart {
   chart = Chart.of(stars, is_upright)
   footprints = chart.points.map(point => {
     at = point.scaled(width / chart.width)

@@ -12,8 +12,8 @@ pub type Tone = quiet | good | lost
 
 pub data Note { text: Text, tone: Tone }
 
-// `notes` has a place for each star. `offers` are the flights that the chosen star's new links would
-// carry.
+// `notes` has a place for each star. `offers` are the flights that the chosen star's new links
+// would carry.
 pub data Outlook {
   message: Message,
   routes: List<Signal>,

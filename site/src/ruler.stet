@@ -2,7 +2,7 @@
 // only the browser knows how much room a star takes up.
 import browser
 import page { Rect }
-import ./chart { Footprint, Layout }
+import ./chart { Extent, Footprint, Layout }
 
 // Measuring takes a real browser, so a test of many runs puts its own ruler in this one's place.
 pub port Ruler {
@@ -17,12 +17,14 @@ pub BrowserRuler is Ruler {
     map = try document.query_selector(".chart")
     (bodies, names, years) =
       (boxes_in(map, ".star"), boxes_in(map, ".name"), boxes_in(map, ".years"))
+    tags = boxes_in(map, ".tag")
     Layout {
       width: map.get_bounding_client_rect().width,
       stars: List.filled_by(bodies.size, at => Footprint {
         body: bodies[at],
         name: names[at],
         years: years[at],
+        tag: Extent { width: tags[at].width, height: tags[at].height },
       }),
     }
   }
@@ -44,6 +46,6 @@ pub helper ruler() {
     if @layout is none { return }
     observer = ResizeObserver(_ => @layout = Ruler.measure_map())
     observer.observe(map)
-    for lettering in map.query_selector_all(".name, .years") { observer.observe(lettering) }
+    for lettering in map.query_selector_all(".name, .years, .tag") { observer.observe(lettering) }
   }
 }

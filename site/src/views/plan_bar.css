@@ -1,8 +1,8 @@
 .plan-bar { margin-top: -10px; }
 p { margin: 0; color: var(--muted-foreground); font-size: 0.85rem; line-height: 1.3; }
-.segmented { display: flex; width: 100%; }
+.segmented { display: flex; width: 100%; background: var(--background); }
 .segmented button { flex: 1; }
-.segmented [aria-pressed="true"] { font-weight: 600; }
+.segmented [aria-pressed="true"] { background: var(--accent); box-shadow: 0 0 0 1px var(--muted-foreground); font-weight: 600; }
 
 @media (width > 900px) {
   select, .idle, .above { display: none; }

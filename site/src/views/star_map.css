@@ -24,6 +24,7 @@ svg { position: absolute; inset: 0; width: 100%; height: 100%; overflow: visible
 line { vector-effect: non-scaling-stroke; stroke-linecap: round; }
 .beam { stroke: #aab4ee; stroke-opacity: 0.55; stroke-width: 1.5; }
 .stem { stroke: #d5daf7; stroke-dasharray: 1 3; }
+.tether { stroke: #d5daf7; }
 .foot { fill: #d5daf7; }
 .hint { stroke: var(--primary); stroke-opacity: 0.25; stroke-width: 9; }
 .draft { stroke: var(--primary); stroke-width: 1.5; stroke-dasharray: 2 6; }
@@ -87,7 +88,7 @@ line { vector-effect: non-scaling-stroke; stroke-linecap: round; }
 
 /* Lettering lies on a solid plate, over every line, ray and ring. */
 .name, .years { border-radius: 3px; background: var(--plate); box-shadow: -3px 0 2px var(--plate), 3px 0 2px var(--plate); }
-.years { box-shadow: -3px 0 2px var(--plate), 3px 0 2px var(--plate), 0 1px 2px 1px var(--plate); }
+.years { box-shadow: -3px 0 2px var(--plate), 3px 0 2px var(--plate), 0 -3px var(--plate), 0 2px 2px var(--plate); }
 
 .name { z-index: 2; top: 44px; font: 1.1rem/1.1 var(--font-heading); }
 .years { top: 63px; color: var(--muted-foreground); font-size: 0.75rem; line-height: 1.1; }
@@ -106,8 +107,17 @@ line { vector-effect: non-scaling-stroke; stroke-linecap: round; }
   line-height: 1.6;
 }
 
-/* A tag holds a star's note and its warning. */
-.tag { bottom: 49px; display: grid; justify-items: center; font-size: 0.75rem; line-height: 1.25; }
+/* A tag holds a star's note and its warning, and tags.stet finds it a place. */
+.tag {
+  bottom: 100%;
+  display: grid;
+  justify-items: center;
+  width: max-content;
+  translate: calc(var(--x) - 50%) var(--y);
+  font-size: 0.75rem;
+  line-height: 1.25;
+}
+
 .note, .spoils { padding: 0 4px; border-radius: 3px; }
 .note { border: 1px solid #4a5288; background: #1c2142; color: var(--foreground); }
 .spoils { background: var(--destructive); color: var(--background); font-weight: 600; }

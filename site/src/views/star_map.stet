@@ -1,12 +1,13 @@
 // The map. Lines are SVG, and the stars and the links' lengths are buttons that lie on top.
 import browser
 import page { Window }
-import ../chart { Chart }
+import ../chart { Chart, Point }
 import ../game { game }
 import ../gesture { gesture }
 import ../labels { Label, labels_for }
 import ../ruler { ruler }
 import ../rules/network { Link }
+import ../tags { tags_for, tether_end }
 import ./backdrop { Backdrop }
 import ./caption { Caption }
 import ./traffic { Routes, Traffic }
@@ -25,8 +26,9 @@ task follow_the_screen {
 
 pub view StarMap(game: game) {
   live measure = ruler()
-  live chart = Chart { ..Chart.of(game.stars, @is_upright), layout: @measure.layout }
-  live numbers = labels_for(@chart, game.network.links)
+  live measured = Chart { ..Chart.of(game.stars, @is_upright), layout: @measure.layout }
+  live numbers = labels_for(@measured, game.network.links)
+  live chart = Chart { ..@measured, tags: tags_for(@measured, @numbers) }
   live hand = gesture(game, @chart)
 
   <section class="sky" aria-label="Star map">
@@ -68,6 +70,10 @@ pub view StarMap(game: game) {
           if game.outlook is some(outlook) {
             <Routes game={game} chart={@chart} numbers={@numbers} signals={outlook.routes}/>
           }
+          for at, tag in @chart.tags key at {
+            (start, end) = (@chart.points[at], tether_end(@chart, at, tag) else continue)
+            <line class="tether" x1={start.x} y1={start.y} x2={end.x} y2={end.y}/>
+          }
           if @hand.line is some((start, end)) {
             <line class="draft" x1={start.x} y1={start.y} x2={end.x} y2={end.y}/>
           }
@@ -85,6 +91,7 @@ pub view StarMap(game: game) {
 view StarButton(game: game, chart: Chart, hand: gesture, at: Size) {
   live star = game.stars[at]
   live note = if game.outlook is some(outlook) { outlook.notes[at] } else { none }
+  live shift = shift_of(chart, at)
 
   // When the ages are over, every star is lit again, to show the whole story.
   live year = if game.clock.is_at_end { none } else { game.clock.whole_year }
@@ -110,7 +117,7 @@ view StarButton(game: game, chart: Chart, hand: gesture, at: Size) {
     <span class="name">{@star.name.title}</span>
     <span id="about-{@star.name.name}">
       <span class="years">"{@star.dawn}–{@star.dusk}"</span>
-      <span class="tag">
+      <span class="tag" style.--x="{@shift.x}px" style.--y="{@shift.y}px">
         if @note is some(note) { <span class="note {note.tone.name}">{note.text}</span> }
         if not game.spoils[at].is_empty() { <span class="spoils">"spoils"</span> }
       </span>
@@ -119,6 +126,13 @@ view StarButton(game: game, chart: Chart, hand: gesture, at: Size) {
       }
     </span>
   </button>
+}
+
+// How far a tag is from its usual place, just above its star.
+fn shift_of(chart: Chart, at: Size) -> Point {
+  tag = chart.tags.get(at) else return Point { x: 0.0, y: 0.0 }
+  body = chart.footprints()[at].body
+  Point { x: tag.x + tag.width / 2.0 - body.x - body.width / 2.0, y: tag.y + tag.height - body.y }
 }
 
 view Lengths(game: game, chart: Chart, numbers: Map<Link, Label>) {

@@ -1,0 +1,73 @@
+// Where each star's tag goes, which holds its note and its warning. This works in pixels.
+import page { Rect }
+import ./chart { Chart, Extent, Point }
+import ./labels { Label, box_of, box_round, is_clear }
+import ./rules/network { Link }
+
+// A tag keeps this far from everything else.
+const padding = 1.0
+
+// Each search for a place goes this much further from the star than the last.
+const step = 3.0
+
+// The ways to lie against a star, the best first. Each is a side of it, and then how far the tag
+// slides along that side, where 1 would be the corner.
+const sides: List<(F64, F64)> = [(0.0, -1.0), (1.0, 0.0), (-1.0, 0.0), (0.0, 1.0)]
+
+const slides: List<F64> = [
+  0.0, 0.15, -0.15, 0.3, -0.3, 0.45, -0.45, 0.6, -0.6, 0.75, -0.75, 0.9, -0.9,
+]
+
+// Every tag tries each place before any tries a worse one, so none takes the spot above another
+// star. A star has no box here if its tag is empty, or if the whole map has no room for it.
+pub fn tags_for(chart: Chart, labels: Map<Link, Label>) -> Map<Size, Rect> {
+  stars = chart.footprints()
+  var taken = stars.flat_map(star => [star.body, star.name, star.years])
+    + labels.values().map(label => box_of(chart, label))
+  var tags = Map<Size, Rect>()
+  wanted = stars.count(star => star.tag.width > 0.0)
+  var gap = 0.0
+  while tags.size < wanted and gap < chart.bounds().width {
+    for slide in slides {
+      for side in sides {
+        for at, star in stars {
+          if star.tag.width == 0.0 or tags.has(at) { continue }
+          middle = beside(star.body, star.tag, side, slide, gap)
+          room = box_round(middle, star.tag.width + padding, star.tag.height + padding)
+          if not is_clear(room, taken, chart.bounds()) { continue }
+          taken.push(room)
+          tags[at] = box_round(middle, star.tag.width, star.tag.height)
+        }
+      }
+    }
+
+    gap += step
+  }
+
+  tags
+}
+
+// The middle of a tag that's on one side of a star.
+fn beside(body: Rect, tag: Extent, side: (F64, F64), slide: F64, gap: F64) -> Point {
+  across = (body.width + tag.width) / 2.0 + padding + gap
+  down = (body.height + tag.height) / 2.0 + padding + gap
+  Point {
+    x: body.x + body.width / 2.0 + across * if side.0 == 0.0 { slide } else { side.0 },
+    y: body.y + body.height / 2.0 + down * if side.1 == 0.0 { slide } else { side.1 },
+  }
+}
+
+// Where a line from the star meets its tag, in the chart's units. A tag that sits squarely on top
+// of its star needs no line.
+pub fn tether_end(chart: Chart, at: Size, tag: Rect) -> Point? {
+  star = chart.points[at].scaled(chart.scale())
+  is_centered = (tag.x + tag.width / 2.0 - star.x).abs() < 1.0
+  is_on_top = (chart.footprints()[at].body.y - tag.y - tag.height).abs() < step
+  if is_centered and is_on_top { return none }
+  end = Point {
+    x: star.x.clamp(tag.x, tag.x + tag.width),
+    y: star.y.clamp(tag.y, tag.y + tag.height),
+  }
+
+  end.scaled(1.0 / chart.scale())
+}

@@ -1,0 +1,95 @@
+import random
+import ./chart { Footprint, Layout }
+import ./labels { labels_for, laid_out }
+import ./outlook { outlook_of }
+import ./rules/chapters { chapters }
+import ./rules/conversation { attempt_at }
+import ./rules/network { Network }
+import ./rules/plan { Leg, Plan, is_new_link, spoiled_by }
+import ./rules/puzzle { Goal, Puzzle }
+import ./rules/uncharted { uncharted }
+
+// The size of each star's tag, in lettering that's wider than most fonts make it.
+fn tag_sizes(goals: [Goal], plan: Plan, network: Network, chosen: Size?) -> List<Extent>? {
+  notes = (try outlook_of(plan, network, chosen)).notes
+  List.filled_by(notes.size, star => {
+    note = notes[star] else return Extent {}
+    spoils = chosen is some(from)
+      and is_new_link(network, from, star)
+      and not spoiled_by(goals, network, from, star).is_empty()
+    Extent { width: 10.0 + 6.5 * F64(note.text.size), height: if spoils { 32.0 } else { 17.0 } }
+  })
+}
+
+// Checks that every tag is in the clear, whatever is planned and chosen, and gives the furthest
+// that any is from the middle of its star.
+fn furthest_tag(puzzle: Puzzle, network: Network, is_upright: Bool, width: F64) -> F64 {
+  bare = laid_out(network.stars, is_upright, width)
+  labels = labels_for(bare, network.links)
+  numbers = labels.values().map(it => box_round(it.middle.scaled(bare.scale()), 42.0, 24.0))
+  var furthest = 0.0
+  for sizes in all_tag_sizes(puzzle, network) {
+    stars = List.filled_by(sizes.size, at => Footprint { ..bare.footprints()[at], tag: sizes[at] })
+    tags = tags_for(Chart { ..bare, layout: Layout { width, stars } }, labels)
+    expect tags.size == sizes.count(size => size.width > 0.0)
+    var taken = stars.flat_map(star => [star.body, star.name, star.years]) + numbers
+    for at, tag in tags {
+      expect (tag.width, tag.height) == (sizes[at].width, sizes[at].height)
+      expect not taken.any(other => other.overlaps(tag))
+      expect 0.0 <= tag.x <= width - tag.width
+      expect 0.0 <= tag.y <= width * bare.height / bare.width - tag.height
+      taken.push(tag)
+      if tether_end(bare, at, tag) is some(end) {
+        furthest = max(furthest, end.distance_to(bare.points[at]) * bare.scale())
+      }
+    }
+  }
+
+  furthest
+}
+
+fn all_tag_sizes(puzzle: Puzzle, network: Network) -> List<List<Extent>> {
+  var all = List<List<Extent>>()
+  for goal in puzzle.goals {
+    for leg in Leg.all {
+      for star in 0..=network.stars.size {
+        chosen = if star < network.stars.size { some(star) } else { none }
+        sizes = tag_sizes(puzzle.goals, Plan { goal, leg }, network, chosen) else continue
+        if not all.has(sizes) { all.push(sizes) }
+      }
+    }
+  }
+
+  all
+}
+
+fn part_of(puzzle: Puzzle, bits: Int) -> Network {
+  links = puzzle.solution.links
+  puzzle.with_links(links.filter(link => (bits >> (links.find(link) else 0)) & 1 == 1))
+}
+
+// These are the widths of the map, from the narrowest that each way up has.
+test "with any part of a chapter's solution drawn, every note is in the clear" {
+  set_time_limit(120s)
+  puzzle = chapters[each(0..chapters.size)].puzzle
+  (is_upright, width) = each((true, 360.0), (true, 390.0), (false, 530.0), (false, 641.0))
+  for bits in 0..(1 << puzzle.solution.links.size) {
+    furthest = furthest_tag(puzzle, part_of(puzzle, bits), is_upright, width)
+
+    // On a map with a little more room, every note touches its star.
+    if width == 390.0 or width == 641.0 { expect furthest < 26.0 }
+  }
+}
+
+test "whatever else is drawn, every note is in the clear" (seed: Int) {
+  var rng = random.new(seed)
+  puzzle = if rng.chance(0.5) {
+    chapters[rng.below(chapters.size)].puzzle
+  } else {
+    uncharted(rng.below(1_000_000))
+  }
+
+  is_upright = rng.chance(0.5)
+  width = F64(rng.below(200) + if is_upright { 320 } else { 500 })
+  _ = furthest_tag(puzzle, attempt_at(puzzle.solution, edit rng), is_upright, width)
+}

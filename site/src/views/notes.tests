@@ -1,0 +1,95 @@
+// Where the notes really are, in Chromium.
+import test_tabs { BoundingBox, BrowserTab, css }
+import ../player { notes, open_with_links }
+import ../rules/chapters { chapters }
+import ../rules/network { links_of }
+
+with test_tabs
+
+// How many notes and warnings are off the map, or lie on anything else.
+fn notes_in_the_way(tab: BrowserTab) -> Int {
+  boxes = tab.bounding_boxes(css(".chart, .star, .star .name, .years, .length, .note, .spoils"))
+  (map, everything) = (boxes[0], boxes[1..])
+  tab.bounding_boxes(css(".note, .spoils")).count(box => {
+    not is_within(box, map) or everything.count(other => other.overlaps(shrunk(box))) > 1
+  })
+}
+
+// A warning touches its own note.
+fn shrunk(box: BoundingBox) -> BoundingBox {
+  BoundingBox { ..box, y: box.y + 0.1, height: box.height - 0.2 }
+}
+
+fn is_within(box: BoundingBox, map: BoundingBox) -> Bool {
+  map.x <= box.x <= map.x + map.width - box.width
+    and map.y <= box.y <= map.y + map.height - box.height
+}
+
+test "on a phone, the last chapter's notes all fit, and the map and the timeline stay put" {
+  tab = open_with_links(10, links_of([(0, 1), (2, 3), (6, 5), (3, 4), (5, 4), (2, 1)]))
+  tab.resize(360, 740)
+  tab.scroll_by(css("h1"), 0.0, tab.bounding_box(css(".plan-bar")).y)
+  before = tab.bounding_boxes(css(".plan-bar, .chart, .timeline, .length"))
+  expect before[..2].all(box => is_within(box, BoundingBox {
+    x: 0.0,
+    y: -1.0,
+    width: 360.0,
+    height: 740.0,
+  }))
+
+  tab.type("Planned goal", "Halcyon is heard by Nacre")
+  tab.tap("Quill")
+  expect notes(tab) == [
+    "Ember: has it already",
+    "Halcyon: has it already",
+    "Vesper: has it already",
+    "Marrow: has it already",
+    "Tern: has it already",
+    "Lantern: hears 2419",
+    "Quill: hears 2639",
+    "Nacre: 2910, in time",
+  ]
+  expect tab.count(css(".spoils")) == 0 and notes_in_the_way(tab) == 0
+  expect tab.bounding_boxes(css(".plan-bar, .chart, .timeline, .length")) == before
+}
+
+test "on the smallest maps, no note of a solution is in the way, whichever star is chosen" {
+  set_time_limit(120s)
+  chapter = each(1..=chapters.size)
+  puzzle = chapters[chapter - 1].puzzle
+  tab = open_with_links(chapter, puzzle.solution.links)
+  tab.click(css("li:first-child > .goal"))
+  for (width, height) in [(360, 740), (901, 620)] {
+    tab.resize(width, height)
+    expect notes_in_the_way(tab) == 0
+    for star in puzzle.solution.stars {
+      tab.press_in(star.name.title, "enter")
+      expect (width, star.name, notes_in_the_way(tab)) == (width, star.name, 0)
+      tab.press("escape")
+    }
+  }
+}
+
+test "a note that's beside its star is tied to it, and a press or a drag on it links that star" {
+  tab = open_with_links(10, links_of([(0, 1)]))
+  tab.resize(360, 740)
+  tab.type("Planned goal", "Ember gets an answer from Halcyon")
+  expect tab.count(css(".tether")) == 0
+  tab.point_at("Ember", 24.0, 24.0)
+  tab.pointer_down()
+  tab.point_at("Quill", 24.0, 24.0)
+  note = css(".star[aria-label=Nacre] .note")
+  box = tab.bounding_box(note)
+  expect box.x > tab.bounding_box("Nacre").x + 48.0 and tab.count(css(".tether")) > 0
+  if each(false, true) {
+    tab.point_at(note, box.width - 2.0, box.height - 2.0)
+    tab.pointer_up()
+  } else {
+    tab.point_at(css(".chart"), 10.0, 10.0)
+    tab.pointer_up()
+    tab.click("Ember")
+    tab.click(note)
+  }
+
+  expect tab.is_visible("Remove the link of 521 years between Ember and Nacre")
+}
