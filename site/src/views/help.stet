@@ -28,7 +28,14 @@ pub view Help(on.close) {
       </p>
       <p>
         "The timeline has a bar for each star, and a message has to land on the bar. While a star is "
-        "chosen, it shows where that star's greeting would land by a direct link."
+        "chosen, it shows where that star's greeting would land by a direct link, or in a plan, where the "
+        "planned message would."
+      </p>
+      <p>
+        "While drawing, press a goal to plan it. Each star then notes when it hears that goal's message, or "
+        "how narrowly it misses. Choose a star that has the message, and the others say what a link to them "
+        "would do. One is marked “spoils” if that link would break a goal that's met. A goal that asks for "
+        "an answer has a switch to follow that too. Press the goal again to stop."
       </p>
       <p>
         "As the ages play, a solid line is a greeting and a dotted one is an answer. A red mark is where "
