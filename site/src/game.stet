@@ -118,10 +118,14 @@ pub helper game(place: Place, puzzle: Puzzle) {
 
   // A goal that's planned already keeps its message.
   pub fn plan_for(goal: Goal?) {
+    claim never uses Storage
+
     if @plan?.goal != goal { @plan = goal.map(it => Plan { goal: it }) }
   }
 
   pub fn plan_leg(leg: Leg) {
+    claim never uses Storage
+
     if edit @plan is some(plan) { plan.leg = leg }
   }
 

@@ -3,8 +3,9 @@
 import ./conversation { Conversation }
 import ./flights { Fate, Flight, flights_of }
 import ./network { Link, Network }
-import ./puzzle { Goal }
+import ./puzzle { Goal, Wish, meets_all }
 import ./relay { Message, keeps_the_rules }
+import ./stars { Star }
 
 pub type Leg = greeting | answer
 
@@ -13,12 +14,43 @@ pub data Plan { goal: Goal, leg: Leg = :greeting }
 // It's none for an answer to a greeting that isn't heard.
 pub fn Plan.message(self, network: Network) -> Message? {
   require @goal.pair.is_in(network)
+  claim if result is some(message) { keeps_the_rules(network, message) }
+
+  // It's the message that the ages would play, whatever the order of the links.
+  claim every played: Conversation {
+    if played.network.is_drawn_like(network) and played.pair == @goal.pair {
+      are_heard_alike(result, leg_of(played, @leg))
+    }
+  }
 
   conversation = Conversation(network, @goal.pair)
+  prove every played: Conversation {
+    if played.network.is_drawn_like(network) and played.pair == @goal.pair {
+      are_heard_alike(leg_of(conversation, @leg), leg_of(played, @leg))
+    }
+  } by {
+    relay.rules_settle_every_year(network, conversation.greeting, played.network, played.greeting)
+    if conversation.answer is some(answer) and played.answer is some(retold) {
+      relay.rules_settle_every_year(network, answer, played.network, retold)
+    }
+  }
+
   match @leg {
     :greeting => conversation.greeting
     :answer => conversation.answer
   }
+}
+
+spec fn leg_of(conversation: Conversation, leg: Leg) -> Message? {
+  if leg == :greeting { conversation.greeting } else { conversation.answer }
+}
+
+spec fn are_heard_alike(one: Message?, other: Message?) -> Bool {
+  first = one else return other is none
+  second = other else return false
+  first.sender == second.sender
+    and first.hearings.size == second.hearings.size
+    and every star in 0..first.hearings.size { first.year_at(star) == second.year_at(star) }
 }
 
 pub fn can_plan_answer(goal: Goal, network: Network) -> Bool {
@@ -32,10 +64,30 @@ pub fn standing_at(network: Network, message: Message, star: Size) -> Standing? 
   proved require keeps_the_rules(network, message)
   require star < network.stars.size
 
+  spec flights = flights_of(network, message)
+  claim match result {
+    some(:sends(year)) => star == message.sender and year == message.sent
+    some(:hears(year)) => star != message.sender and message.year_at(star) == year
+    some(:misses(nearest)) => message.year_at(star) is none
+      and nearest.to == star
+      and flights.has(nearest)
+      and every other in flights {
+        other.to != star or is_as_near(network.stars[star], nearest.arrives, other.arrives)
+      }
+    none => message.year_at(star) is none and every flight in flights { flight.to != star }
+  }
+
   if star == message.sender { return :sends(message.sent) }
   if message.year_at(star) is some(year) { return :hears(year) }
   misses = flights_of(network, message).filter(flight => flight.to == star)
   :misses(try misses.min_by(it => (network.stars[star].years_out(it.arrives), it.arrives)))
+}
+
+// Both years miss the span. The first misses by less, or by as much and is no later.
+spec fn is_as_near(star: Star, year: Int, other: Int) -> Bool {
+  miss = if year < star.dawn { star.dawn - year } else { year - star.dusk }
+  other_miss = if other < star.dawn { star.dawn - other } else { other - star.dusk }
+  not star.is_listening(year) and (miss < other_miss or (miss == other_miss and year <= other))
 }
 
 pub type Forecast = flies(Flight) | has_it_already | never_sent
@@ -64,6 +116,77 @@ pub fn Plan.forecast(self, network: Network, from: Size, to: Size) -> Forecast {
   :flies(Flight { from, to, leaves, arrives, fate })
 }
 
+// Whatever is forecast is what happens, when that link is drawn and the ages are played.
+pub proof fn forecasts_come_true(
+  plan: Plan,
+  network: Network,
+  from: Size,
+  to: Size,
+  played: Conversation,
+) {
+  require plan.goal.pair.is_in(network) and is_new_link(network, from, to)
+  require has_just_gained(played.network, network, from, to) and played.pair == plan.goal.pair
+  claim comes_true(plan.forecast(network, from, to), network, leg_of(played, plan.leg), from, to)
+}
+
+// This is what `Network.add` makes of a network, but with any limit on its links.
+spec fn has_just_gained(drawn: Network, network: Network, one: Size, other: Size) -> Bool {
+  one != other
+    and drawn.stars == network.stars
+    and drawn.links == network.links + [Link.between(one, other)]
+}
+
+// `network` has the old links, and `played` is the message with the new one too.
+spec fn comes_true(
+  forecast: Forecast,
+  network: Network,
+  played: Message?,
+  from: Size,
+  to: Size,
+) -> Bool {
+  message = played else return forecast == :never_sent
+  leaves = message.year_at(from) else return forecast == :never_sent
+  (star, arrives) = (network.stars[to], leaves + network.delay(from, to))
+  has_it_anyway = message.year_at(to) is some(year)
+    and (year < arrives or (year == arrives and has_a_link_for(year, network, message, to)))
+  match forecast {
+    :never_sent => false
+    :has_it_already => has_it_anyway
+    :flies(flight) => not has_it_anyway
+      and (flight.from, flight.to) == (from, to)
+      and flight.leaves == leaves
+      and flight.arrives == arrives
+      and match flight.fate {
+        :heard => message.year_at(to) == arrives
+        :too_early => arrives < star.dawn
+        :too_late => arrives > star.dusk and message.year_at(to) is none
+        :already_heard => false
+      }
+  }
+}
+
+spec fn has_a_link_for(year: Int, network: Network, message: Message, star: Size) -> Bool {
+  any other in 0..network.stars.size {
+    network.joins(other, star) and message.year_at(other) == year - network.delay(other, star)
+  }
+}
+
+// Nobody is told "in time" of the very star that a goal is waiting on, and then misses that goal.
+pub proof fn in_time_meets_the_goal(plan: Plan, network: Network, from: Size, drawn: Network) {
+  spec (wish, pair) = (plan.goal.wish, plan.goal.pair)
+  spec to = if plan.leg == :greeting { pair.hearer } else { pair.greeter }
+
+  require pair.is_in(network) and is_new_link(network, from, to)
+  require has_just_gained(drawn, network, from, to)
+  require wish == if plan.leg == :greeting { Wish.heard } else { Wish.answered }
+
+  claim if plan.forecast(network, from, to) is :flies(flight) and flight.fate == :heard {
+    plan.goal.is_met(drawn)
+  }
+
+  forecasts_come_true(plan, network, from, to, Conversation(drawn, pair))
+}
+
 pub fn is_new_link(network: Network, from: Size, to: Size) -> Bool {
   from < network.stars.size
     and to < network.stars.size
@@ -73,6 +196,9 @@ pub fn is_new_link(network: Network, from: Size, to: Size) -> Bool {
 
 // Whether one of this network's links brings the message to the star in this very year.
 fn is_brought_in(year: Int, network: Network, message: Message, star: Size) -> Bool {
+  require message.hearings.size == network.stars.size and star < network.stars.size
+  claim result == has_a_link_for(year, network, message, star)
+
   for from, found in message.hearings {
     hearing = found else continue
     if network.joins(from, star) and hearing.year + network.delay(from, star) == year {
@@ -89,4 +215,25 @@ pub fn spoiled_by(goals: [Goal], network: Network, one: Size, other: Size) -> Li
 
   drawn = network.supposing(Link.between(one, other))
   goals.filter(goal => goal.is_met(network) and not goal.is_met(drawn))
+}
+
+// A warning names just the goals that drawing the link loses. So a link with none never undoes a
+// win.
+pub proof fn warnings_come_true(
+  goals: [Goal],
+  network: Network,
+  one: Size,
+  other: Size,
+  drawn: Network,
+) {
+  require goals.all(goal => goal.pair.is_in(network)) and is_new_link(network, one, other)
+  require has_just_gained(drawn, network, one, other)
+
+  spec warned = spoiled_by(goals, network, one, other)
+  claim every goal in warned { goals.has(goal) }
+  claim every goal in goals {
+    warned.has(goal) == (goal.is_met(network) and not goal.is_met(drawn))
+  }
+
+  claim if warned.is_empty() and meets_all(goals, network) { meets_all(goals, drawn) }
 }
