@@ -21,7 +21,8 @@ pub view Rules() {
 pub view Help(on.close) {
   <dialog.Dialog aria-labelledby="help-heading" on.close={on.close()}>
     <div class="help">
-      <h2 id="help-heading">"How to play"</h2>
+      // The focus starts here, or a small window would open at the button, below the words.
+      <h2 id="help-heading" tabindex="-1" autofocus>"How to play"</h2>
       <p>
         "Drag between two stars to link them, or press one and then the other. The years under a star "
         "are when someone is there to listen. If a greeting would come too early, send it the long way round."

@@ -15,6 +15,13 @@ test "the help opens from its button or its key, and keeps the game's keys while
   expect tab.count(role(:dialog)) == 0 and lengths(tab) == ["100"]
 }
 
+test "on a phone, the help opens at its top" {
+  tab = open_tab("/")
+  tab.resize(360, 740)
+  tab.click("How to play")
+  expect tab.bounding_box(css("#help-heading")).y > tab.bounding_box(role(:dialog)).y
+}
+
 test "a hint shows one link that's missing, until it's drawn" {
   tab = open_tab("/?chapter=3")
   tab.click("Hint")
