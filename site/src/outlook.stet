@@ -13,12 +13,13 @@ pub type Tone = quiet | good | lost
 pub data Note { text: Text, tone: Tone }
 
 // `notes` has a place for each star. `offers` are the flights that the chosen star's new links
-// would carry.
+// would carry. `can_shift` is true if one of those links would change when that star has the message.
 pub data Outlook {
   message: Message,
   routes: List<Signal>,
   notes: List<Note?>,
   offers: List<Flight> = [],
+  can_shift: Bool = false,
 }
 
 // It's none for an answer to a greeting that isn't heard.
@@ -37,7 +38,14 @@ pub fn outlook_of(plan: Plan, network: Network, chosen: Size?) -> Outlook? {
     } else if is_new_link(network, from, to) {
       forecast = plan.forecast(network, from, to)
       outlook.notes[to] = forecast_note(forecast, network.stars)
-      if forecast is :flies(flight) { outlook.offers.push(flight) }
+      match forecast {
+        :flies(flight) => {
+          outlook.offers.push(flight)
+          if message.year_at(from) != flight.leaves { outlook.can_shift = true }
+        }
+        :never_sent => outlook.can_shift = true
+        :has_it_already => {}
+      }
     }
   }
 

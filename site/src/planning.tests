@@ -162,7 +162,7 @@ test "a note allows for a link that makes the answer leave sooner" {
   tab.click("Answer")
   tab.click("Vesper")
   expect notes(tab) == ["Ember: 200, in time", "Vesper: sends 298", "Quill: hears 415"]
-  expect caption(tab).ends_with("Vesper's answer. Some links would change when it leaves.")
+  expect caption(tab).ends_with("Vesper's answer. Some would change when it leaves, or stop it.")
 }
 
 // Vesper's greeting would be too early for Marrow by the shortcut, and Quill passes it on only
@@ -172,7 +172,7 @@ test "a link that would leave no answer to send gives no year for it" {
   press_goal(tab, "Vesper gets an answer from Marrow")
   tab.click("Answer")
   tab.click("Quill")
-  expect notes(tab).has("Vesper: never sent")
+  expect notes(tab).has("Vesper: never sent") and caption(tab).ends_with("or stop it.")
   tab.click("Vesper")
   tab.click("Skip to the end")
   expect tab.count(css(".who", text: "Marrow heard Vesper")) == 0

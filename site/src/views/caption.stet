@@ -51,14 +51,13 @@ fn plan_prompt(game: game, plan: Plan, outlook: Outlook, threat: Size?) -> Text 
 
   name = game.stars[chosen].name.title
   warning = threat.map(star => warning_of(game, star))
-  year = outlook.message.year_at(chosen) else {
+  if outlook.message.year_at(chosen) is none {
     return "{name} doesn't have {message}. {warning else "Pick a star to link it to."}"
   }
 
   if warning is some(words) { return words }
   advice = "The notes say what a link from {name} would do with {message}."
-  if outlook.offers.all(flight => flight.leaves == year) { return advice }
-  "{advice} Some links would change when it leaves."
+  if outlook.can_shift { "{advice} Some would change when it leaves, or stop it." } else { advice }
 }
 
 fn warning_of(game: game, star: Size) -> Text {

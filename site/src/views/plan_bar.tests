@@ -43,6 +43,17 @@ test "a plan returns to the greeting when that stops being heard, however the li
   expect message(tab) == ["Greeting"] and tab.is_enabled("Answer")
 }
 
+test "the keys go on working when Answer is disabled under the focus" {
+  tab = open_tab("/")
+  press_goal(tab, "Ember gets an answer from Vesper")
+  link(tab, "Ember", "Vesper")
+  tab.press_in("Answer", "enter")
+  tab.press("ctrl+z")
+  expect tab.is_disabled("Answer")
+  tab.press("ctrl+shift+z")
+  expect message(tab) == ["Greeting"] and notes(tab) == ["Ember: sends 0", "Vesper: hears 100"]
+}
+
 // How far down the page the map and the timeline are, and how large.
 fn places(tab: BrowserTab) -> List<(F64, F64)> {
   boxes = tab.bounding_boxes(css(".stage, .chart, .timeline"))
