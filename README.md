@@ -39,7 +39,7 @@ Where SPEC.md is silent, the page decides this:
 - The ages end a century after the last listener, even with a message in flight.
 - A hint stays until its link is drawn, or the links win some other way. If the links already win, Hint says so.
 - A picked line lets go when the timeline goes back and takes it off the list. A picked goal stays picked, and so does a line that's the same as a goal. A line shows a greeting and its answer, so it's the same as a goal that asks for that answer, but not as one that asks only to be heard.
-- A drag that ends on a star's name or years ends on that star, and the line snaps there first. One that ends in empty sky draws nothing.
+- A drag that ends on a star's name, years or note ends on that star, and the line snaps there first. One that ends in empty sky draws nothing.
 - A link's number keeps clear of the stars, their names and years, and the other numbers. It lies on its link, away from other links if it can, and near the middle. If its link has no clear place, it takes the nearest one to the side, and a dotted stem ties it to the link.
 - On a phone, or in any window up to 900 pixels wide, the timeline stays at one distance from the map. The verdict and the goals come straight after it, and then the list. The caption has room for four lines, and scrolls if it needs more.
 - A finger moves the year by tapping the timeline or sliding along it, and not by scrolling the page from it.
@@ -58,7 +58,7 @@ Where SPEC.md is silent, the page decides this:
 - If the chosen star lacks the message, the caption says so, and the map shows distances in place of notes.
 - Whichever star is chosen, another is marked "spoils" if linking the two would break a goal that the present links meet. The caption names those goals while a drag snaps to that star, or it's pointed at or focused. The link can still be drawn. Notes and warnings show even with no links left.
 - The plan is hidden while the ages play, and returns with the drawing. A goal that's picked at that moment becomes the plan. If it was the plan already, it keeps its message. A picked line that isn't the same as a goal changes nothing.
-- A note goes above its star, or else in the nearest clear place round it, where a thin line ties it to the star. It keeps off the stars, their lettering, the links' numbers and the other notes. A drag that ends on it ends on its star.
+- A note goes above its star, or else in the nearest clear place round it, where a thin line ties it to the star. It keeps off the stars, their lettering, the links' numbers and the other notes.
 - In a window up to 900 pixels wide, a bar just above the map changes the planned goal and its message. Planning moves neither the map nor the timeline.
 
 ## What's proved
@@ -85,6 +85,16 @@ These hold for every sky and every choice of links. The claims are in site/src/r
 - A goal is met just if, by those rules, its greeting is heard, answered or never heard, as it asks. Links meet a sky's goals just if they miss none.
 - An address's `sky` and `chapter` values are read as the sky that they name, or as none, and never as another. No two skies save their links under the same name. Finding those values in the address, and what the page then opens, are only tested.
 
+**Plans**
+
+- A plan follows the very message that the ages would play. A star is found to send it, hear it or miss it just if it does, in that year, and a miss is its nearest, the earlier on a tie.
+- The forecast for a new link is what happens once it's drawn: the year that the message leaves and arrives, and whether that's in time, early or late, or else that the star has it already, or that it's never sent. That holds for an answer too, even where the link changes the greeting's route.
+- If a greeting is forecast to be in time at the star that must hear it, or an answer at the star that must get it, drawing that link meets the goal.
+- The goals that a link is found to spoil are just those that are met without it and missed with it. So a link that spoils none never undoes a win.
+- The two functions that set the plan never touch the browser's storage.
+
+Which stars are given a forecast or a warning, and how those are worded, are only tested.
+
 The helpers that these claims share with the code have claims of their own, which are worded apart from the code. Those are a link's delay, whether a year is in a span, and whether two stars are linked.
 
 The proofs stop at values. None says what the page does with them, or what the browser stores. Working out the list, the flights and the links to load always ends, and never panics. Working out a route always ends, but isn't proved not to panic.
@@ -101,27 +111,32 @@ Every sky can be solved with the links that it allows. That's checked each time 
 - That the page marks a sky as solved only when the ages end with every goal met.
 - That the list, the goals, the caption, the map and the timeline show no event before its year, and that the caption leaves out none of its story. Once the ages have ended, the list, the goals and the timeline stay filled in.
 - Which flights are drawn, which loss explains a missed goal, and all else that the page says and draws.
-- That a hint is only for a missing link, on a sky that isn't won, and that whatever is picked is among the goals or in the list. Those are checked after every event of every page test.
+- That a plan's notes and warnings on the page are what the ages then show, and that planning changes no link, saves nothing and solves nothing. The forecasts are also compared with the year-by-year model.
+- That a hint is only for a missing link, on a sky that isn't won, that whatever is picked is among the goals or in the list, and that a plan follows an answer only while there is one. Those are checked after every event of every page test.
 - That damage to saved progress loses only what's damaged.
 - That no number covers anything. Each chapter's solution is measured in Chromium, in eleven sizes of window. Random links are tried on a model of the lettering.
+- That no note covers anything or is cut off. Every part of every chapter's solution, with every plan and chosen star, is tried on a model of the lettering, and so are random links. Each whole solution is measured in Chromium on the two smallest maps, with its first goal planned.
 - That the map and the timeline stay put on a phone.
 - Dragging, scrolling by touch, undo, playback, a hidden tab, saving, and two tabs on one sky.
 - Which chimes ring, and that none starts while the sound is off. One that's ringing dies away by itself.
 
-Nothing checks how the chimes sound.
+Nothing checks how the chimes sound. That no line shows through lettering or a note has only been checked by eye, and no real screen reader has been tried.
 
 ## Known limits
 
 - Among links that aren't a chapter's known solution, a number on a small map may stand well off its link, or lie where another link crosses it. If the whole map had no clear place, the number would go at its link's middle. The tests go down to a window 320 pixels wide, and haven't met that.
+- Notes are placed by the same rule whatever is drawn. On a crowded map or with large lettering, one may stand well off its star, at the end of its line, and any note may cover part of a link. If the whole map had no clear place, it would go above its star and overlap what's there. The tests go down to a map 320 pixels wide, and haven't met that.
+- A phone on its side may be too short to show the whole map at once, with or without the bar that plans a goal.
 - All progress is saved as one value. If two tabs save within a few milliseconds, one change may be lost.
 
 ## The code
 
-In site/src/, rules/ has no vars or views, and rules/lemmas/ has the parts of its proofs that no caller needs. game.stet, playback.stet, gesture.stet and progress.stet have the state, and views/ draws it. The files between them choose what to draw and say: chart.stet, labels.stet, signals.stet, wording.stet and narration.stet.
+In site/src/, rules/ has no vars or views, and rules/lemmas/ has the parts of its proofs that no caller needs. game.stet, playback.stet, gesture.stet and progress.stet have the state, and views/ draws it. The files between them choose what to draw and say: chart.stet, labels.stet, tags.stet, signals.stet, outlook.stet, wording.stet and narration.stet.
 
-ruler.stet measures the map's lettering, which moves a page test into Chromium. A test of many runs that needs no layout can say `with Ruler = NoRuler {}`, and stay in the simulated browser.
+ruler.stet measures the map's lettering and notes, which moves a page test into Chromium. A test of many runs that needs no layout can say `with Ruler = NoRuler {}`, and stay in the simulated browser.
 
-The page uses Stet's look, icons, dialog, toasts, tooltips, shortcuts and extra/undo. It leaves two parts that might fit:
+The page uses Stet's look, icons, dialog, toasts, tooltips, shortcuts and extra/undo. It leaves three parts that might fit:
 
 - **extra/data_table.** Who heard whom is a list that grows in the order of its years, and whose lines open to show what was said. It has no columns to sort or filter.
 - **extra/zoomable.** The map always fits its frame, and a drag on it draws a link.
+- **widgets/tabs.** Greeting and Answer change what the map and the timeline show, and have no panel of their own. They use the look's segmented buttons.
