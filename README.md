@@ -89,7 +89,7 @@ These hold for every sky and every choice of links. The claims are in site/src/r
 
 - A plan follows the very message that the ages would play. A star is found to send it, hear it or miss it just if it does, in that year, and a miss is its nearest, the earlier on a tie.
 - The forecast for a new link is what happens once it's drawn: the year that the message leaves and arrives, and whether that's in time, early or late, or else that the star has it already, or that it's never sent. That holds for an answer too, even where the link changes the greeting's route.
-- If a greeting is forecast to be in time at the star that must hear it, or an answer at the star that must get it, drawing that link meets the goal.
+- An "is heard by" goal is met by a link that's forecast to bring the greeting to its hearer in time. So is a "gets an answer" goal, by one that's forecast to bring the answer home in time.
 - The goals that a link is found to spoil are just those that are met without it and missed with it. So a link that spoils none never undoes a win.
 - The two functions that set the plan never touch the browser's storage.
 
