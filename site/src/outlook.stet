@@ -13,7 +13,8 @@ pub type Tone = quiet | good | lost
 pub data Note { text: Text, tone: Tone }
 
 // `notes` has a place for each star. `offers` are the flights that the chosen star's new links
-// would carry. `can_shift` is true if one of those links would change when that star has the message.
+// would carry. `can_shift` is true if one of those links would change when that star has the
+// message.
 pub data Outlook {
   message: Message,
   routes: List<Signal>,
