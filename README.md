@@ -2,7 +2,7 @@
 
 A puzzle about being late on purpose. Each star has a few centuries in which someone is there to listen, and you have a few links to draw between them. A greeting that comes too early is lost, so it often has to go the long way round.
 
-Drag from one star to another to link them, or press one and then the other. Press a link's number to remove it. Then play the ages, and read who heard whom and who got an answer. You can drag along the timeline to look back, and press a goal or a line of the list to see it by itself. It works by mouse, touch or keyboard, and `?` lists the keys.
+Drag from one star to another to link them, or press one and then the other. Press a link's number to remove it. With no links left, a new link replaces your newest. Then play the ages, and read who heard whom and who got an answer. You can drag along the timeline to look back, and press a goal or a line of the list to see it by itself. It works by mouse, touch or keyboard, and `?` lists the keys.
 
 While you're drawing, press a goal to plan it. The map then follows that goal's message, and choosing a star shows what each link from it would do.
 
@@ -23,6 +23,8 @@ It's written in Stet, whose pages are experimental. It has only been tried in Ch
 4. There are never more links than the sky allows.
 5. What a plan says is exactly what happens when that link is drawn and the ages are played: each year, each loss and each spoiled goal.
 6. Planning by itself never changes the links or saved progress, and never solves a sky.
+7. A replacement removes the newest link, adds the one that was drawn, and touches no other.
+8. One Undo of a replacement brings back exactly the links that there were, with the same one newest.
 
 Where SPEC.md is silent, the page decides this:
 
@@ -48,6 +50,13 @@ Where SPEC.md is silent, the page decides this:
 - Made-up skies use Stet's own random generator. The pinned skies, below, are what guards shared addresses.
 - No line shows through a star's name, its years or its note. The cross that marks a loss moves along its link, to stay in sight.
 
+### Replacing a link
+
+- With no links left, linking two stars that aren't linked yet replaces the newest link. That's the one drawn most recently of those on the map, in whichever tab, and it's the same after a reload. The new link is then the newest. While a link is left, nothing is marked or replaced.
+- A notice says what was done, as in "Linked Halcyon and Nacre, in place of Halcyon and Tern." Each pair is in the order of the timeline's rows.
+- While a star is chosen or dragged from with no links left, the link that would go is dashed, and its number is struck through. A screen reader gets that as the number's description.
+- A replacement is one change, to save, undo or redo.
+
 ### Planning
 
 - While drawing, even with no links, pressing a goal plans it, and pressing it again stops. There's one plan at a time, and it always shows the present links. It isn't saved or undone, and each sky opens with none.
@@ -57,6 +66,7 @@ Where SPEC.md is silent, the page decides this:
 - A link can change when the greeting is heard, and so when the answer leaves. By rule 5, its note gives the year that would really come of it. If the chosen star would then have no answer to pass on, the note is "never sent".
 - If the chosen star lacks the message, the caption says so, and the map shows distances in place of notes.
 - Whichever star is chosen, another is marked "spoils" if linking the two would break a goal that the present links meet. The caption names those goals while a drag snaps to that star, or it's pointed at or focused. The link can still be drawn. Notes and warnings show even with no links left.
+- With no links left, rule 5 means that the notes and warnings for a new link allow for the one that it would replace. So a star is marked "spoils" if losing that link would break a goal, and its note is "never sent" if the chosen star would no longer get the message. The routes, and the notes of the chosen star and those linked to it, still show the present links.
 - The plan is hidden while the ages play, and returns with the drawing. A goal that's picked at that moment becomes the plan. If it was the plan already, it keeps its message. A picked line that isn't the same as a goal changes nothing.
 - A note goes above its star, or else in the nearest clear place round it, where a thin line ties it to the star. It keeps off the stars, their lettering, the links' numbers and the other notes.
 - In a window up to 900 pixels wide, a bar just above the map changes the planned goal and its message. Planning moves neither the map nor the timeline.
