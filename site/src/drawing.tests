@@ -33,13 +33,14 @@ test "a link can't be drawn twice" {
   expect tab.is_visible("Those two are linked already. To remove a link, press its number.")
 }
 
-test "a link over the limit is refused until another is removed" {
+test "a link over the limit replaces the newest, unless another is removed first" {
   tab = open_tab("/")
   link(tab, "Ember", "Vesper")
   link(tab, "Vesper", "Quill")
   link(tab, "Ember", "Quill")
-  expect lengths(tab) == ["100", "117"]
-  expect tab.is_visible("You have no links left. To remove one, press its number.")
+  expect lengths(tab) == ["100", "181"]
+  expect tab.is_visible("Linked Ember and Quill, in place of Vesper and Quill.")
+  tab.click("Undo")
   tab.click("Remove the link of 100 years between Ember and Vesper")
   link(tab, "Ember", "Quill")
   expect lengths(tab) == ["117", "181"]

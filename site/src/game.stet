@@ -11,6 +11,7 @@ import ./rules/network { Link, Network }
 import ./rules/plan { Leg, Plan, can_plan_answer, is_new_link, spoiled_by }
 import ./rules/puzzle { Goal, Puzzle, meets_all }
 import ./signals
+import ./wording { link_words }
 
 pub helper game(place: Place, puzzle: Puzzle) {
   pub var network = puzzle.with_links(progress.links_at(place))
@@ -177,14 +178,17 @@ pub helper game(place: Place, puzzle: Puzzle) {
   pub fn join(one: Size, other: Size) {
     let_go()
     if one == other { return }
-    var next = copy @network
-    if next.add(Link.between(one, other)) {
-      change_to(next)
-    } else if next.joins(one, other) {
+    if @network.joins(one, other) {
       toasts.show("Those two are linked already. To remove a link, press its number.")
-    } else {
-      toasts.show("You have no links left. To remove one, press its number.", kind: :warning)
+      return
     }
+
+    link = Link.between(one, other)
+    if @network.link_to_replace() is some(newest) {
+      toasts.show("Linked {link_words(link, @stars)}, in place of {link_words(newest, @stars)}.")
+    }
+
+    change_to(@network.after_drawing(link))
   }
 
   pub fn remove(link: Link) {

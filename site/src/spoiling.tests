@@ -29,7 +29,7 @@ test "a shortcut is marked as spoiling a detour, even with no links left" {
   tab.focus("Nacre")
   expect caption(tab) == warning_of_nacre
   tab.press("enter")
-  expect tab.is_visible("You have no links left. To remove one, press its number.")
+  expect tab.is_visible("Linked Tern and Nacre, in place of Lantern and Halcyon.")
   expect lengths(tab).size == 4 and spoilers(tab) == []
 
   // With no plan, there are no warnings.

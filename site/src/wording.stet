@@ -1,10 +1,15 @@
-// What the page says about goals, and about what became of each message.
+// What the page says about links and goals, and about what became of each message.
 import ./rules/conversation { Conversation }
 import ./rules/flights { Flight, flights_of }
-import ./rules/network { Network }
+import ./rules/network { Link, Network }
 import ./rules/puzzle { Goal, Wish }
 import ./rules/relay { Message, keeps_the_rules }
 import ./rules/stars { Star }
+
+// A link's stars are named in the order of the timeline's rows.
+pub fn link_words(link: Link, stars: [Star]) -> Text {
+  "{stars[link.a].name.title} and {stars[link.b].name.title}"
+}
 
 // A goal is said as the greeter, these words, and the hearer.
 pub table wish_words(wish: Wish) -> Str {

@@ -1,4 +1,4 @@
-// The stars of one sky, and the links that the player has drawn between them.
+// The stars of one sky, and the links that the player has drawn between them, the newest last.
 import json { Json }
 import ./stars { Star, is_delay_between }
 
@@ -71,6 +71,39 @@ pub fn Network.add(edit self, link: Link) -> Bool {
   if link.b >= @stars.size or @links.has(link) or @links_left() == 0 { return false }
   @links.push(link)
   true
+}
+
+// The link that a new one would replace. It's none while there's one left to draw.
+pub fn Network.link_to_replace(self) -> Link? {
+  claim result == if @links.size < @budget { none } else { @links.last() }
+
+  if @links_left() == 0 { @links.last() } else { none }
+}
+
+// The sky without the link that a new one would replace.
+pub fn Network.with_room(self) -> Network {
+  require @budget > 0
+  claim result.stars == @stars and result.budget == @budget
+  claim result.links == @links[..min(@links.size, @budget - 1)]
+
+  var network = copy self
+  if network.links_left() == 0 { _ = network.links.pop() }
+  network
+}
+
+// The sky once the player has drawn this link, which replaces the newest if there are none left.
+pub fn Network.after_drawing(self, link: Link) -> Network {
+  require @budget > 0 and link.b < @stars.size and not @links.has(link)
+  claim result.stars == @stars and result.budget == @budget
+  spec kept = if @links.size < @budget { @links[..] } else { @links[..@links.size - 1] }
+  claim result.links == kept + [link]
+
+  // Nobody loses a link but the one that they were warned of, or keeps that one.
+  claim every earlier in @links { result.links.has(earlier) == (@link_to_replace() != earlier) }
+
+  var network = @with_room()
+  network.links.push(link)
+  network
 }
 
 // The sky as it would be with this link too, whether or not there's one left to draw.

@@ -28,6 +28,14 @@ test "a link that's removed can be spent again" {
   expect network.add(Link.between(0, 2))
 }
 
+test "a new link replaces the newest, but only when there are none left" {
+  one = triangle(2).with_links(links_of([(1, 2)]))
+  two = one.after_drawing(Link.between(0, 1))
+  expect one.link_to_replace() is none and two.links == links_of([(1, 2), (0, 1)])
+  expect two.link_to_replace() == Link.between(0, 1)
+  expect two.after_drawing(Link.between(0, 2)).links == links_of([(1, 2), (0, 2)])
+}
+
 test "repeats, unknown stars and links over the budget are left out" {
   network = triangle(2).with_links(links_of([(0, 1), (1, 0), (0, 3), (1, 2), (0, 2)]))
   expect network.links == links_of([(0, 1), (1, 2)])

@@ -8,6 +8,7 @@ import ../labels { Label, labels_for }
 import ../ruler { ruler }
 import ../rules/network { Link }
 import ../tags { tags_for, tether_end }
+import ../wording { link_words }
 import ./backdrop { Backdrop }
 import ./caption { Caption }
 import ./traffic { Routes, Traffic }
@@ -139,10 +140,9 @@ view Lengths(game: game, chart: Chart, numbers: Map<Link, Label>) {
   for link in game.network.links key (link.a, link.b) {
     label = numbers.get(link) else panic("every link has a label")
     years = game.network.delay(link.a, link.b)
-    ends = "{game.stars[link.a].name.title} and {game.stars[link.b].name.title}"
     <button
       class="length plain"
-      aria-label="Remove the link of {years} years between {ends}"
+      aria-label="Remove the link of {years} years between {link_words(link, game.stars)}"
       style.left="{chart.percent_across(label.middle)}%"
       style.top="{chart.percent_down(label.middle)}%"
       on.click={game.remove(link)}
