@@ -20,6 +20,9 @@ pub helper game(place: Place, puzzle: Puzzle) {
   // The star that the next link will start from.
   pub var chosen: Size? = none
 
+  // The link that one from the chosen star would replace.
+  pub live at_stake = if @chosen is none { none } else { @network.link_to_replace() }
+
   // A goal or a conversation that the player has picked out, to be shown by itself.
   pub var followed: Goal? = none
 

@@ -7,6 +7,15 @@ with test_tabs
 // These are in a live region, which a screen reader announces.
 fn notices(tab: BrowserTab) -> List<Text> { tab.texts(css("[aria-live] .toast > :first-child")) }
 
+// The number of each link that's marked to go. Its line is marked too.
+fn marked(tab: BrowserTab) -> List<Text> {
+  numbers = tab.texts(css(".length.at-stake"))
+  expect tab.count(css(".beam.at-stake")) == numbers.size
+  expect tab.count(css(".beam.at-stake + .beam")) == 0
+  expect tab.texts(css(".length[aria-description]")) == numbers
+  numbers
+}
+
 // Chapter 3 allows two links.
 fn by_way_of_tern() -> BrowserTab {
   tab = open_tab("/?chapter=3")
@@ -17,15 +26,25 @@ fn by_way_of_tern() -> BrowserTab {
 
 test "a new link replaces the newest, and the page says so" {
   tab = by_way_of_tern()
-  expect notices(tab) == []
+  expect notices(tab) == [] and marked(tab) == []
   tab.click("Nacre")
+  expect marked(tab) == ["265"]
   tab.click("Halcyon")
-  expect lengths(tab) == ["823", "346"] and tab.is_visible("0 links left")
+  expect lengths(tab) == ["823", "346"] and tab.is_visible("0 links left") and marked(tab) == []
   expect notices(tab) == ["Linked Halcyon and Nacre, in place of Halcyon and Tern."]
   expect tab.count(css(".verdict, .stop.solved")) == 0
   tab.click("Skip to the end")
   expect tab.texts(css(".entry")).any(line => line.starts_with("1169 Nacre heard Lantern"))
   expect tab.texts(css(".stop.solved")) == ["3"]
+}
+
+test "the mark goes with the chosen star, however that's let go" {
+  tab = by_way_of_tern()
+  tab.press_in("Nacre", "enter")
+  expect tab.attribute(css(".length.at-stake"), "aria-description")
+    == "A new link would replace this one."
+  tab.press(each("escape", "enter", "h", "e"))
+  expect marked(tab) == [] and lengths(tab) == ["823", "265"]
 }
 
 test "each replacement is one step to undo or redo" {
@@ -65,8 +84,9 @@ test "a link that's there already, or a drag into empty sky, replaces nothing" {
   tab.point_at("Nacre", 24.0, 24.0)
   tab.pointer_down()
   tab.point_at(css(".chart"), 400.0, 20.0)
+  expect marked(tab) == ["265"]
   tab.pointer_up()
-  expect lengths(tab) == ["823", "265"] and notices(tab) == []
+  expect lengths(tab) == ["823", "265"] and notices(tab) == [] and marked(tab) == []
   tab.click("Undo")
   expect lengths(tab) == ["823"]
 }
@@ -78,9 +98,11 @@ test "a link that's drawn again is the newest, and the keyboard can replace it" 
   link(tab, "Vesper", "Quill")
   tab.click("Remove the link of 337 years between Vesper and Ember")
   tab.click("Vesper")
+  expect marked(tab) == []
   tab.click("Ember")
   expect lengths(tab) == ["496", "793", "337"] and notices(tab) == []
   tab.press_in("Vesper", "enter")
+  expect marked(tab) == ["337"]
   tab.press_in("Marrow", "enter")
   expect lengths(tab) == ["496", "793", "690"] and tab.is_focused("Marrow")
   expect notices(tab) == ["Linked Vesper and Marrow, in place of Vesper and Ember."]

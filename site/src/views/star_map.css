@@ -23,6 +23,7 @@
 svg { position: absolute; inset: 0; width: 100%; height: 100%; overflow: visible; }
 line { vector-effect: non-scaling-stroke; stroke-linecap: round; }
 .beam { stroke: #aab4ee; stroke-opacity: 0.55; stroke-width: 1.5; }
+.beam.at-stake { stroke: var(--destructive); stroke-opacity: 1; stroke-width: 2.5; stroke-dasharray: 9 8; }
 .stem { stroke: #d5daf7; stroke-dasharray: 1 3; }
 .tether { stroke: #d5daf7; }
 .foot { fill: #d5daf7; }
@@ -143,7 +144,9 @@ line { vector-effect: non-scaling-stroke; stroke-linecap: round; }
 /* The messages show through as they pass. */
 .playing .length { opacity: 0.4; }
 
-.length:hover, .length:focus-visible {
+.length.at-stake { border-style: dashed; }
+
+.length:hover, .length:focus-visible, .length.at-stake {
   border-color: var(--destructive);
   color: var(--destructive);
   text-decoration: line-through;
