@@ -5,6 +5,7 @@ import ./player { NoRuler, lengths, notes, open_with_links }
 import ./ruler { Ruler }
 import ./rules/chapters { chapters }
 import ./rules/conversation { attempt_at }
+import ./rules/network { Link }
 
 with test_tabs
 with Ruler = NoRuler {}
@@ -32,8 +33,15 @@ test "what a plan says of a link is what the ages then show" (seed: Int) {
 
   // The last link of an attempt is the one to ask about.
   [.., last] = attempt.links else return
-  earlier = attempt.links[..attempt.links.size - 1]
+  var earlier: List<Link> = copy attempt.links[..attempt.links.size - 1]
   if earlier.is_empty() { return }
+
+  // Half the time, the links that are left are spent too, so that it replaces one.
+  if rng.chance(0.5) {
+    others = puzzle.solution.links + attempt_at(puzzle.solution, edit rng).links
+    earlier += others.filter(link => link != last)
+  }
+
   ends = rng.sample([last.a, last.b], 2).map(at => attempt.stars[at].name.title)
   tab = open_with_links(chapter, earlier)
   met_before = goals_met(tab)
@@ -54,6 +62,10 @@ test "what a plan says of a link is what the ages then show" (seed: Int) {
 
   // The list has every greeting that's heard, and the goal tells of the answer that gets home.
   greeter = attempt.stars[puzzle.goals[at].pair.greeter].name.title
+  if said == "never sent" and not follows_answer {
+    expect not tab.texts(css(".who")).has("{ends[0]} heard {greeter}")
+  }
+
   (year, rest) = said.cut(',')
   if rest is none { return }
   came = if follows_answer {

@@ -177,3 +177,20 @@ test "a link that would leave no answer to send gives no year for it" {
   tab.click("Skip to the end")
   expect tab.count(css(".who", text: "Marrow heard Vesper")) == 0
 }
+
+test "with no links left, the notes allow for the link that would be replaced" {
+  tab = open_with_links(3, links_of([(0, 1), (1, 2)]))
+  press_goal(tab, "Lantern is heard by Nacre")
+  tab.click("Halcyon")
+  expect notes(tab)
+    == ["Lantern: sends 0", "Halcyon: hears 823", "Tern: hears 1088", "Nacre: 1169, in time"]
+
+  // Tern has the greeting only by the newest link, so it would have none to pass on to Nacre.
+  tab.press("escape")
+  tab.click("Tern")
+  expect notes(tab)
+    == ["Lantern: has it already", "Halcyon: hears 823", "Tern: hears 1088", "Nacre: never sent"]
+  expect caption(tab).ends_with("or stop it.") and tab.count(css(".offers .landing")) == 0
+  tab.click("Nacre")
+  expect notes(tab) == ["Lantern: sends 0", "Halcyon: hears 823"]
+}

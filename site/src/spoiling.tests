@@ -24,7 +24,10 @@ test "a shortcut is marked as spoiling a detour, even with no links left" {
   tab.click("Tern")
   expect notes(tab)[2..]
     == ["Nacre: 584, in time", "Lantern: 569, in time", "Halcyon: 849, 351 early"]
-  expect spoilers(tab) == ["Nacre", "Lantern"] and tab.texts(css(".spoils")) == ["spoils", "spoils"]
+
+  // A link to Halcyon is no shortcut, but it would replace the detour's last leg.
+  expect spoilers(tab) == ["Nacre", "Lantern", "Halcyon"]
+  expect tab.texts(css(".spoils")) == ["spoils", "spoils", "spoils"]
   expect tab.has_text(css("#about-nacre"), "spoils") and not caption(tab).contains("spoil")
   tab.focus("Nacre")
   expect caption(tab) == warning_of_nacre
@@ -38,6 +41,21 @@ test "a shortcut is marked as spoiling a detour, even with no links left" {
   expect spoilers(tab) == [] and tab.count(css(".distance")) == 4
 }
 
+// Chapter 1 is won by Ember–Vesper and either other link.
+test "with no links left, a link is marked just if a goal can't do without the one it replaces" {
+  (older, newest, marked) = each(((0, 1), (1, 2), 0), ((1, 2), (0, 1), 1))
+  tab = open_with_links(1, links_of([older, newest]))
+  press_goal(tab, "Ember is heard by Quill")
+  tab.click("Ember")
+  tab.hover("Quill")
+  expect notes(tab).last() == "Quill: 181, in time" and spoilers(tab).size == marked
+  expect (caption(tab) == "A link to Quill would spoil “Ember gets an answer from Vesper”.")
+    == (marked == 1)
+  tab.click("Quill")
+  tab.click("Skip to the end")
+  expect tab.count(css(".goal.missed")) == marked
+}
+
 test "the caption warns of whichever star was last pointed at or focused" {
   tab = the_long_way()
   tab.click("Tern")
@@ -48,7 +66,7 @@ test "the caption warns of whichever star was last pointed at or focused" {
   tab.point_at("Nacre", 20.0, 20.0)
   expect caption(tab) == warning_of_nacre
   tab.focus("Hint")
-  tab.hover("Halcyon")
+  tab.hover("Ember")
   expect not caption(tab).contains("spoil")
 }
 
@@ -63,7 +81,7 @@ test "the caption warns while a drag snaps to the star, by mouse or by finger" {
     tab.pointer_down()
   }
 
-  for (star, warns) in [("Nacre", true), ("Halcyon", false), ("Nacre", true)] {
+  for (star, warns) in [("Nacre", true), ("Ember", false), ("Nacre", true)] {
     if by_finger { tab.finger_move(star, 60.0, 24.0) } else { tab.point_at(star, 60.0, 24.0) }
     expect if warns { caption(tab) == warning_of_nacre } else { not caption(tab).contains("spoil") }
   }

@@ -18,20 +18,34 @@ const slides: List<F64> = [
   0.0, 0.15, -0.15, 0.3, -0.3, 0.45, -0.45, 0.6, -0.6, 0.75, -0.75, 0.9, -0.9,
 ]
 
-// Every tag tries each place before any tries a worse one, so none takes the spot above another
-// star. A star has no box here if its tag is empty, or if the whole map has no room for it.
+// A tag that the others crowd out gets to choose before them. A star has no box here if its tag is
+// empty, or if there's still no room for it.
 pub fn tags_for(chart: Chart, labels: Map<Link, Label>) -> Map<Size, Rect> {
   stars = chart.footprints()
-  var taken = stars.flat_map(star => [star.body, star.name, star.years])
+  fixed = stars.flat_map(star => [star.body, star.name, star.years])
     + labels.values().map(label => box_of(chart, label))
-  var tags = Map<Size, Rect>()
-  wanted = stars.count(star => star.tag.width > 0.0)
+  var early = List<Size>()
+  var rest = List.filled_by(stars.size, at => Size(at)).filter(at => stars[at].tag.width > 0.0)
+  loop {
+    var taken = copy fixed, tags = Map<Size, Rect>()
+    for at in reverse early { place(chart, [at], edit taken, edit tags) }
+    place(chart, rest, edit taken, edit tags)
+    crowded_out = rest.find_where(at => not tags.has(at)) else return tags
+    early.push(rest.remove(crowded_out))
+  }
+}
+
+// Each of these tags tries each place before any tries a worse one, so none takes the spot above
+// another's star.
+fn place(chart: Chart, waiting: [Size], edit taken: List<Rect>, edit tags: Map<Size, Rect>) {
+  stars = chart.footprints()
   var gap = 0.0
-  while tags.size < wanted and gap < chart.bounds().width {
+  while not waiting.all(at => tags.has(at)) and gap < chart.bounds().width {
     for slide in slides {
       for side in sides {
-        for at, star in stars {
-          if star.tag.width == 0.0 or tags.has(at) { continue }
+        for at in waiting {
+          if tags.has(at) { continue }
+          star = stars[at]
           middle = beside(star.body, star.tag, side, slide, gap)
           room = box_round(middle, star.tag.width + padding, star.tag.height + padding)
           if not is_clear(room, taken, chart.bounds()) { continue }
@@ -43,8 +57,6 @@ pub fn tags_for(chart: Chart, labels: Map<Link, Label>) -> Map<Size, Rect> {
 
     gap += step
   }
-
-  tags
 }
 
 // The middle of a tag that's on one side of a star.

@@ -73,11 +73,19 @@ test "with any part of a chapter's solution drawn, every note is in the clear" {
   set_time_limit(120s)
   puzzle = chapters[each(0..chapters.size)].puzzle
   (is_upright, width) = each((true, 360.0), (true, 390.0), (false, 530.0), (false, 641.0))
-  for bits in 0..(1 << puzzle.solution.links.size) {
+  (links, is_roomy) = (puzzle.solution.links, width == 390.0 or width == 641.0)
+  for bits in 0..(1 << links.size) - 1 {
     furthest = furthest_tag(puzzle, part_of(puzzle, bits), is_upright, width)
 
     // On a map with a little more room, every note touches its star.
-    if width == 390.0 or width == 641.0 { expect furthest < 26.0 }
+    if is_roomy { expect furthest < 26.0 }
+  }
+
+  // With all of it drawn, the notes depend on the newest link, and nearly every one has a warning.
+  for newest in links {
+    whole = puzzle.with_links(links.filter(link => link != newest) + [newest])
+    furthest = furthest_tag(puzzle, whole, is_upright, width)
+    if is_roomy { expect furthest < 101.0 }
   }
 }
 

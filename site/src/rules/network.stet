@@ -80,17 +80,6 @@ pub fn Network.link_to_replace(self) -> Link? {
   if @links_left() == 0 { @links.last() } else { none }
 }
 
-// The sky without the link that a new one would replace.
-pub fn Network.with_room(self) -> Network {
-  require @budget > 0
-  claim result.stars == @stars and result.budget == @budget
-  claim result.links == @links[..min(@links.size, @budget - 1)]
-
-  var network = copy self
-  if network.links_left() == 0 { _ = network.links.pop() }
-  network
-}
-
 // The sky once the player has drawn this link, which replaces the newest if there are none left.
 pub fn Network.after_drawing(self, link: Link) -> Network {
   require @budget > 0 and link.b < @stars.size and not @links.has(link)
@@ -101,17 +90,10 @@ pub fn Network.after_drawing(self, link: Link) -> Network {
   // Nobody loses a link but the one that they were warned of, or keeps that one.
   claim every earlier in @links { result.links.has(earlier) == (@link_to_replace() != earlier) }
 
-  var network = @with_room()
+  var network = copy self
+  if network.links_left() == 0 { _ = network.links.pop() }
   network.links.push(link)
   network
-}
-
-// The sky as it would be with this link too, whether or not there's one left to draw.
-pub fn Network.supposing(self, link: Link) -> Network {
-  require link.b < @stars.size and not @links.has(link)
-  claim result.stars == @stars and result.links == @links + [link]
-
-  Network { stars: @stars, budget: @links.size + 1, links: @links + [link] }
 }
 
 pub fn Network.remove(edit self, link: Link) {

@@ -4,8 +4,8 @@ pub fn links_of(pairs: [(Int, Int)]) -> List<Link> {
   pairs.map(((one, other)) => Link.between(one, other))
 }
 
-pub fn network_of(stars: [Star], pairs: [(Int, Int)]) -> Network {
-  Network(stars, pairs.size).with_links(links_of(pairs))
+pub fn network_of(stars: [Star], pairs: [(Int, Int)], links_left: Size = 0) -> Network {
+  Network(stars, pairs.size + links_left).with_links(links_of(pairs))
 }
 
 fn triangle(budget: Size) -> Network {

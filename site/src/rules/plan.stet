@@ -1,5 +1,5 @@
 // A goal that's followed while links are drawn: what has become of its message at each star, and
-// what one more link would do.
+// what a new link would do.
 import ./conversation { Conversation }
 import ./flights { Fate, Flight, flights_of }
 import ./network { Link, Network }
@@ -94,14 +94,16 @@ pub type Forecast = flies(Flight) | has_it_already | never_sent
 
 // What a new link would do with the message. It's read from the sky that has that link, since the
 // link may change the greeting's route, and so when the answer leaves, or whether it does at all.
+// It may also replace a link that the message goes by.
 pub fn Plan.forecast(self, network: Network, from: Size, to: Size) -> Forecast {
   require @goal.pair.is_in(network) and is_new_link(network, from, to)
 
-  message = @message(network.supposing(Link.between(from, to))) else return :never_sent
+  drawn = network.after_drawing(Link.between(from, to))
+  message = @message(drawn) else return :never_sent
   leaves = message.year_at(from) else return :never_sent
   arrives = leaves + network.delay(from, to)
   if message.year_at(to) is some(year) and year <= arrives {
-    if year < arrives or is_brought_in(year, network, message, to) { return :has_it_already }
+    if year < arrives or is_brought_in(year, drawn, message, to, from) { return :has_it_already }
   }
 
   star = network.stars[to]
@@ -126,17 +128,28 @@ pub proof fn forecasts_come_true(
 ) {
   require plan.goal.pair.is_in(network) and is_new_link(network, from, to)
   require has_just_gained(played.network, network, from, to) and played.pair == plan.goal.pair
-  claim comes_true(plan.forecast(network, from, to), network, leg_of(played, plan.leg), from, to)
+  claim comes_true(
+    plan.forecast(network, from, to),
+    played.network,
+    leg_of(played, plan.leg),
+    from,
+    to,
+  )
 }
 
-// This is what `Network.add` makes of a network, but with any limit on its links.
+// The player has drawn this link, and if there were none left, has lost the newest for it.
 spec fn has_just_gained(drawn: Network, network: Network, one: Size, other: Size) -> Bool {
+  links = network.links
   one != other
     and drawn.stars == network.stars
-    and drawn.links == network.links + [Link.between(one, other)]
+    and if links.size < network.budget {
+      drawn.links == links + [Link.between(one, other)]
+    } else {
+      links.size > 0 and drawn.links == links[..links.size - 1] + [Link.between(one, other)]
+    }
 }
 
-// `network` has the old links, and `played` is the message with the new one too.
+// `network` has the new link, and `played` is the message as it then goes.
 spec fn comes_true(
   forecast: Forecast,
   network: Network,
@@ -148,7 +161,7 @@ spec fn comes_true(
   leaves = message.year_at(from) else return forecast == :never_sent
   (star, arrives) = (network.stars[to], leaves + network.delay(from, to))
   has_it_anyway = message.year_at(to) is some(year)
-    and (year < arrives or (year == arrives and has_a_link_for(year, network, message, to)))
+    and (year < arrives or (year == arrives and has_a_link_for(year, network, message, to, from)))
   match forecast {
     :never_sent => false
     :has_it_already => has_it_anyway
@@ -165,9 +178,17 @@ spec fn comes_true(
   }
 }
 
-spec fn has_a_link_for(year: Int, network: Network, message: Message, star: Size) -> Bool {
+spec fn has_a_link_for(
+  year: Int,
+  network: Network,
+  message: Message,
+  star: Size,
+  besides: Size,
+) -> Bool {
   any other in 0..network.stars.size {
-    network.joins(other, star) and message.year_at(other) == year - network.delay(other, star)
+    besides != other
+      and network.joins(other, star)
+      and message.year_at(other) == year - network.delay(other, star)
   }
 }
 
@@ -187,21 +208,25 @@ pub proof fn in_time_meets_the_goal(plan: Plan, network: Network, from: Size, dr
   forecasts_come_true(plan, network, from, to, Conversation(drawn, pair))
 }
 
+// Whether the player can draw this link, if need be in place of another.
 pub fn is_new_link(network: Network, from: Size, to: Size) -> Bool {
-  from < network.stars.size
+  network.budget > 0
+    and from < network.stars.size
     and to < network.stars.size
     and from != to
     and not network.joins(from, to)
 }
 
-// Whether one of this network's links brings the message to the star in this very year.
-fn is_brought_in(year: Int, network: Network, message: Message, star: Size) -> Bool {
+// Whether any link but the one from `besides` brings the message to the star in this very year.
+fn is_brought_in(year: Int, network: Network, message: Message, star: Size, besides: Size) -> Bool {
   require message.hearings.size == network.stars.size and star < network.stars.size
-  claim result == has_a_link_for(year, network, message, star)
+  claim result == has_a_link_for(year, network, message, star, besides)
 
   for from, found in message.hearings {
     hearing = found else continue
-    if network.joins(from, star) and hearing.year + network.delay(from, star) == year {
+    if from != besides
+        and network.joins(from, star)
+        and hearing.year + network.delay(from, star) == year {
       return true
     }
   }
@@ -209,11 +234,11 @@ fn is_brought_in(year: Int, network: Network, message: Message, star: Size) -> B
   false
 }
 
-// The goals that are met now, and wouldn't be with a new link between these stars.
+// The goals that are met now, and wouldn't be once a new link is drawn between these stars.
 pub fn spoiled_by(goals: [Goal], network: Network, one: Size, other: Size) -> List<Goal> {
   require goals.all(goal => goal.pair.is_in(network)) and is_new_link(network, one, other)
 
-  drawn = network.supposing(Link.between(one, other))
+  drawn = network.after_drawing(Link.between(one, other))
   goals.filter(goal => goal.is_met(network) and not goal.is_met(drawn))
 }
 

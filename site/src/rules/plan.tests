@@ -44,14 +44,14 @@ test "of two misses, the nearer counts, and the earlier on a tie" {
 
 test "a star has it already if it hears in the very year that the new link would bring it" {
   sky = [star_at(0, 0), star_at(each(100, 500), 0), star_at(300, 0), star_at(600, 0)]
-  network = network_of(sky, [(0, 1), (0, 2), (each(1, 2), 3)])
+  network = network_of(sky, [(0, 1), (0, 2), (each(1, 2), 3)], links_left: 1)
   from = if network.joins(1, 3) { 2 } else { 1 }
   expect Plan { goal: first_two }.forecast(network, from, 3) == :has_it_already
 }
 
 test "a link that comes too early is lost, even at a star that hears later by another way" {
   sky = [star_at(0, 0), star_at(0, 300), star_at(400, 0, dawn: 500)]
-  expect Plan { goal: first_two }.forecast(network_of(sky, [(0, 1), (1, 2)]), 0, 2)
+  expect Plan { goal: first_two }.forecast(network_of(sky, [(0, 1), (1, 2)], links_left: 1), 0, 2)
     == :flies(Flight { from: 0, to: 2, leaves: 0, arrives: 400, fate: :too_early })
 }
 
@@ -59,13 +59,27 @@ test "a link that comes too early is lost, even at a star that hears later by an
 test "a link that hastens the greeting hastens the answer" {
   answer = Plan { goal: first_two, leg: :answer }
   sky = [star_at(0, 0), star_at(300, 0), star_at(0, 400)]
-  expect answer.forecast(network_of(sky, [(0, 2), (2, 1)]), 1, 0)
+  expect answer.forecast(network_of(sky, [(0, 2), (2, 1)], links_left: 1), 1, 0)
     == :flies(Flight { from: 1, to: 0, leaves: 300, arrives: 600, fate: :heard })
 }
 
+// Both ways to star 3 take 600 years, and the newest link is the last leg of one of them.
+test "a star doesn't have it already by the link that would be replaced" {
+  sky = [star_at(0, 0), star_at(100, 0), star_at(300, 0), star_at(600, 0)]
+  network = network_of(sky, [(0, 1), (0, 2), (1, 3)])
+  expect Plan { goal: first_two }.forecast(network, 2, 3)
+    == :flies(Flight { from: 2, to: 3, leaves: 300, arrives: 600, fate: :heard })
+}
+
 // The model. It draws the link by hand, and steps through the years with it and without it.
+fn pairs_kept(network: Network) -> List<(Int, Int)> {
+  var pairs = network.links.map(it => (Int(it.a), Int(it.b)))
+  if pairs.size == network.budget { _ = pairs.pop() }
+  pairs
+}
+
 fn with_link(network: Network, one: Size, other: Size) -> Network {
-  network_of(network.stars, network.links.map(it => (Int(it.a), Int(it.b))) + [(one, other)])
+  network_of(network.stars, pairs_kept(network) + [(one, other)])
 }
 
 fn greeting_years(network: Network, pair: Pair) -> List<Int?> {
@@ -80,7 +94,8 @@ fn modeled_forecast(plan: Plan, network: Network, from: Size, to: Size) -> Forec
     (pair.hearer, greeting_years(drawn, pair)[pair.hearer] else return :never_sent)
   }
 
-  (with_it, without) = (year_by_year(drawn, sender, sent), year_by_year(network, sender, sent))
+  with_it = year_by_year(drawn, sender, sent)
+  without = year_by_year(network_of(network.stars, pairs_kept(network)), sender, sent)
   leaves = with_it[from] else return :never_sent
   arrives = leaves + network.delay(from, to)
   if without[to] is some(year) and year <= arrives { return :has_it_already }
@@ -100,7 +115,14 @@ fn is_met_year_by_year(goal: Goal, network: Network) -> Bool {
   year_by_year(network, goal.pair.hearer, heard)[goal.pair.greeter] is not none
 }
 
+// These links are tried with one left to draw, and with none.
 fn compare_with_model(goals: [Goal], network: Network, from: Size) {
+  for budget in max(network.links.size, 1)..=network.links.size + 1 {
+    compare_each_link(goals, Network(network.stars, budget).with_links(network.links), from)
+  }
+}
+
+fn compare_each_link(goals: [Goal], network: Network, from: Size) {
   for to in 0..network.stars.size {
     if to == from or network.joins(from, to) { continue }
     drawn = with_link(network, from, to)
