@@ -25,7 +25,8 @@ pub view Help(on.close) {
       <h2 id="help-heading" tabindex="-1" autofocus>"How to play"</h2>
       <p>
         "Drag between two stars to link them, or press one and then the other. The years under a star "
-        "are when someone is there to listen. If a greeting would come too early, send it the long way round."
+        "are when someone is there to listen. If a greeting would come too early, send it the long way round. "
+        "With no links left, a new link replaces your newest, which is dashed while a star is chosen."
       </p>
       <p>
         "The timeline has a bar for each star, and a message has to land on the bar. While a star is "

@@ -10,6 +10,7 @@ test "the help opens from its button or its key, and keeps the game's keys while
   if each(true, false) { tab.click("How to play") } else { tab.press("?") }
   expect tab.has_text(role(:dialog), "Play or pause the ages")
   expect tab.has_text(role(:dialog), "While drawing, press a goal to plan it.")
+  expect tab.has_text(role(:dialog), "With no links left, a new link replaces your newest")
   tab.press("ctrl+z")
   tab.click("Back to the stars")
   expect tab.count(role(:dialog)) == 0 and lengths(tab) == ["100"]
