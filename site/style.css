@@ -34,3 +34,8 @@ h1, h2 { font-weight: 500; letter-spacing: 0; }
 
 /* Toasts keep to the left, clear of the map and its controls. */
 .toasts { --toasts-inset: auto auto 1rem 1rem; }
+
+/* Here they can't, and a pile of them from quick replacements would hide the lowest stars. */
+@media (max-width: 900px) {
+  .toast[data-kind=info] ~ .toast[data-kind=info] { display: none; }
+}

@@ -120,3 +120,18 @@ test "a replacement goes back to drawing, and a solved chapter keeps its mark" {
   expect lengths(tab) == ["823", "777"] and tab.count(css(".verdict, .year")) == 0
   expect tab.texts(css(".stop.solved")) == ["3"]
 }
+
+test "on a phone, quick replacements leave only the latest notice, clear of the stars" {
+  tab = by_way_of_tern()
+  tab.resize(360, 740)
+  tab.scroll_by(css("h1"), 0.0, tab.bounding_box(css(".plan-bar")).y)
+  for star in ["Halcyon", "Tern", "Lantern"] {
+    tab.tap("Nacre")
+    tab.tap(star)
+  }
+
+  expect lengths(tab) == ["823", "777"]
+  expect notices(tab) == ["Linked Lantern and Nacre, in place of Tern and Nacre."]
+  notice = tab.bounding_box(css(".toast"))
+  expect not tab.bounding_boxes(css(".star, .years")).any(box => box.overlaps(notice))
+}
