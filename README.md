@@ -53,7 +53,7 @@ Where SPEC.md is silent, the page decides this:
 ### Replacing a link
 
 - With no links left, linking two stars that aren't linked yet replaces the newest link. That's the one drawn most recently of those on the map, in whichever tab, and it's the same after a reload. The new link is then the newest. While a link is left, nothing is marked or replaced.
-- A notice says what was done, as in "Linked Halcyon and Nacre, in place of Halcyon and Tern." Each pair is in the order of the timeline's rows.
+- A notice says what was done, as in "Linked Halcyon and Nacre, in place of Halcyon and Tern." Each pair is in the order of the timeline's rows. In a window up to 900 pixels wide, only the latest notice about drawing shows, so that they don't pile up over the map.
 - While a star is chosen or dragged from with no links left, the link that would go is dashed, and its number is struck through. A screen reader gets that as the number's description.
 - A replacement is one change, to save, undo or redo.
 
@@ -68,7 +68,7 @@ Where SPEC.md is silent, the page decides this:
 - Whichever star is chosen, another is marked "spoils" if linking the two would break a goal that the present links meet. The caption names those goals while a drag snaps to that star, or it's pointed at or focused. The link can still be drawn. Notes and warnings show even with no links left.
 - With no links left, rule 5 means that the notes and warnings for a new link allow for the one that it would replace. So a star is marked "spoils" if losing that link would break a goal, and its note is "never sent" if the chosen star would no longer get the message. The routes, and the notes of the chosen star and those linked to it, still show the present links.
 - The plan is hidden while the ages play, and returns with the drawing. A goal that's picked at that moment becomes the plan. If it was the plan already, it keeps its message. A picked line that isn't the same as a goal changes nothing.
-- A note goes above its star, or else in the nearest clear place round it, where a thin line ties it to the star. It keeps off the stars, their lettering, the links' numbers and the other notes.
+- A note goes above its star, or else in the nearest clear place round it, where a thin line ties it to the star. It keeps off the stars, their lettering, the links' numbers and the other notes. One that the others would crowd out chooses its place first.
 - In a window up to 900 pixels wide, a bar just above the map changes the planned goal and its message. Planning moves neither the map nor the timeline.
 
 ## What's proved
@@ -78,8 +78,10 @@ These hold for every sky and every choice of links. The claims are in site/src/r
 **Links**
 
 - A link's delay is its length rounded up, is at least a year, and is the same both ways.
-- A sky never has more links than it allows, or the same link twice. A new link is refused only for one of those reasons, or because the sky has no such star. Removing a link changes no other.
-- A list of saved links gives the first of them that can be drawn, up to the limit, and no others. So a list that the player drew on that sky comes back exactly.
+- A sky never has more links than it allows, or the same link twice. Removing a link changes no other.
+- Any two of a sky's stars that aren't linked can be, if it allows links at all. The new link is the newest. With none left, the one that was newest goes, and otherwise none does. The rest stay, in their order.
+- The link that's found to be next to go is just the one that then goes.
+- A list of saved links gives the first of them that can be drawn, up to the limit, and no others. So a list that the player drew on that sky comes back exactly, with the same link newest.
 
 **Messages**
 
@@ -98,9 +100,9 @@ These hold for every sky and every choice of links. The claims are in site/src/r
 **Plans**
 
 - A plan follows the very message that the ages would play. A star is found to send it, hear it or miss it just if it does, in that year, and a miss is its nearest, the earlier on a tie.
-- The forecast for a new link is what happens once it's drawn: the year that the message leaves and arrives, and whether that's in time, early or late, or else that the star has it already, or that it's never sent. That holds for an answer too, even where the link changes the greeting's route.
+- The forecast for a new link is what happens once it's drawn: the year that the message leaves and arrives, and whether that's in time, early or late, or else that the star has it already, or that it's never sent. That holds for an answer too, even where the link changes the greeting's route, and for a link that replaces another.
 - An "is heard by" goal is met by a link that's forecast to bring the greeting to its hearer in time. So is a "gets an answer" goal, by one that's forecast to bring the answer home in time.
-- The goals that a link is found to spoil are just those that are met without it and missed with it. So a link that spoils none never undoes a win.
+- The goals that a link is found to spoil are just those that are met now and missed once it's drawn, in place of the newest if none are left. So a link that spoils none never undoes a win.
 - The two functions that set the plan never touch the browser's storage.
 
 Which stars are given a forecast or a warning, and how those are worded, are only tested.
@@ -120,12 +122,13 @@ Every sky can be solved with the links that it allows. That's checked each time 
 - That chapters 2 to 8 have one solution each, and that making up a sky comes to an end. A made-up sky may have several solutions, or one with fewer links.
 - That the page marks a sky as solved only when the ages end with every goal met.
 - That the list, the goals, the caption, the map and the timeline show no event before its year, and that the caption leaves out none of its story. Once the ages have ended, the list, the goals and the timeline stay filled in.
+- That the page marks, replaces and names the newest link, and that one Undo brings back the links in their order. Random runs of drawing, removing, undoing, redoing and reloading, in two tabs, are compared with a plain model.
 - Which flights are drawn, which loss explains a missed goal, and all else that the page says and draws.
 - That a plan's notes and warnings on the page are what the ages then show, and that planning changes no link, saves nothing and solves nothing. The forecasts are also compared with the year-by-year model.
 - That a hint is only for a missing link, on a sky that isn't won, that whatever is picked is among the goals or in the list, and that a plan follows an answer only while there is one. Those are checked after every event of every page test.
 - That damage to saved progress loses only what's damaged.
 - That no number covers anything. Each chapter's solution is measured in Chromium, in eleven sizes of window. Random links are tried on a model of the lettering.
-- That no note covers anything or is cut off. Every part of every chapter's solution, with every plan and chosen star, is tried on a model of the lettering, and so are random links. Each whole solution is measured in Chromium on the two smallest maps, with its first goal planned.
+- That no note covers anything or is cut off. Every part of every chapter's solution, with every plan and chosen star, is tried on a model of the lettering, and so are the whole solution with each link as the newest, and random links. Each whole solution is measured in Chromium on the two smallest maps, with its first goal planned.
 - That the map and the timeline stay put on a phone.
 - Dragging, scrolling by touch, undo, playback, a hidden tab, saving, and two tabs on one sky.
 - Which chimes ring, and that none starts while the sound is off. One that's ringing dies away by itself.
@@ -135,7 +138,8 @@ Nothing checks how the chimes sound. That no line shows through lettering or a n
 ## Known limits
 
 - Among links that aren't a chapter's known solution, a number on a small map may stand well off its link, or lie where another link crosses it. If the whole map had no clear place, the number would go at its link's middle. The tests go down to a window 320 pixels wide, and haven't met that.
-- Notes are placed by the same rule whatever is drawn. On a crowded map or with large lettering, one may stand well off its star, at the end of its line, and any note may cover part of a link. If the whole map had no clear place, it would go above its star and overlap what's there. The tests go down to a map 320 pixels wide, and haven't met that.
+- Notes are placed by the same rule whatever is drawn. On a crowded map or with large lettering, one may stand well off its star, at the end of its line, and any note may cover part of a link. That's likeliest with no links left, when most stars may be marked "spoils". If no clear place were found, it would go above its star and overlap what's there. The tests go down to a map 320 pixels wide, and haven't met that. With the model's large lettering it does happen in chapter 10 on a sideways map under 510 pixels wide, but the narrowest that Chromium gave was 535.
+- On a phone, a notice lies over the foot of the window for five seconds, or until it's dismissed, and may cover a control or a star there.
 - A phone on its side may be too short to show the whole map at once, with or without the bar that plans a goal.
 - All progress is saved as one value. If two tabs save within a few milliseconds, one change may be lost.
 
