@@ -54,7 +54,14 @@ pub view StarMap(game: game) {
         >
           for link in game.network.links key (link.a, link.b) {
             (start, end) = (@chart.points[link.a], @chart.points[link.b])
-            <line class="beam" class.at-stake={game.at_stake == link} x1={start.x} y1={start.y} x2={end.x} y2={end.y}/>
+            <line
+              class="beam"
+              class.at-stake={game.at_stake == link}
+              x1={start.x}
+              y1={start.y}
+              x2={end.x}
+              y2={end.y}
+            />
           }
           for link, label in @numbers key (link.a, link.b) {
             foot = label.foot else continue
@@ -144,7 +151,9 @@ view Lengths(game: game, chart: Chart, numbers: Map<Link, Label>) {
       class="length plain"
       class.at-stake={game.at_stake == link}
       aria-label="Remove the link of {years} years between {link_words(link, game.stars)}"
-      aria-description={if game.at_stake == link { some("A new link would replace this one.") } else { none }}
+      aria-description={
+        if game.at_stake == link { some("A new link would replace this one.") } else { none }
+      }
       style.left="{chart.percent_across(label.middle)}%"
       style.top="{chart.percent_down(label.middle)}%"
       on.click={game.remove(link)}
