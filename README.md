@@ -73,43 +73,43 @@ Where SPEC.md is silent, the page decides this:
 
 ## What's proved
 
-These hold for every sky and every choice of links. The claims are in site/src/rules/ and site/src/place.stet.
+The proofs cover what the game works out, for every sky and every choice of links. That takes in rules 1 to 5 and 7, and a part of rule 6. Rule 8, on Undo, is only tested. So is all that the page does with the answers: which link a press or a drag draws, what's shown, and what the browser saves and reads back.
 
 **Links**
 
 - A link's delay is its length rounded up, is at least a year, and is the same both ways.
 - A sky never has more links than it allows, or the same link twice. Removing a link changes no other.
-- Any two of a sky's stars that aren't linked can be, if it allows links at all. The new link is the newest. With none left, the one that was newest goes, and otherwise none does. The rest stay, in their order.
-- The link that's found to be next to go is just the one that then goes.
-- A list of saved links gives the first of them that can be drawn, up to the limit, and no others. So a list that the player drew on that sky comes back exactly, with the same link newest.
+- Linking two stars that aren't linked yet adds that link as the newest. With no links left, the one that was newest goes, and otherwise none does. The rest stay, in their order.
+- The link that the game picks to mark is the one that a new link then replaces.
+- Loading a list of links keeps those that can be drawn, in their order, up to the sky's limit. So if the browser gives back the list that the player drew, the links are the same, with the same one newest.
 
 **Messages**
 
 - A star hears a message only while it's listening, and exactly one delay after a linked star sent or heard it. It misses no arrival within its span, and the one that it hears is the first.
-- Those rules leave no year open, and the order in which the links were drawn changes none. Working the years out always comes to an end.
+- The same links always give the same years, in whatever order they were drawn.
 - The routes of a greeting and its answer are made of real links, whose delays add up to the years that they took. Each star on a route had the message from the one before. Which of two routes is given, when they arrive together, is left open.
-- A star that has a message makes one flight down each of its links but the one that it came by. Each leaves in the year that the star sent or heard it, takes its link's delay, and is rightly marked as heard, heard already, too early or too late.
-- A greeting has an answer just if it was heard, and the answer leaves in that year. If it gets home, that's later still, and before the greeter has gone.
+- A star that has a message sends it once down each of its links, except the one that it came by. Each such flight leaves in the year that the star sent or heard it, takes its link's delay, and is rightly marked as heard, heard already, too early or too late.
+- A star answers a greeting only if it hears it, and then always does, in that year. If the answer gets home, that's later still, and while the greeter is listening.
 - The list of who heard whom has one line for each star that heard each greeting, and no others, in the order of their years.
 
 **Goals and addresses**
 
-- A goal is met just if, by those rules, its greeting is heard, answered or never heard, as it asks. Links meet a sky's goals just if they miss none.
+- A goal counts as met exactly when its greeting is heard, answered or never heard, as it asks. Links win exactly when they meet every goal.
 - An address's `sky` and `chapter` values are read as the sky that they name, or as none, and never as another. No two skies save their links under the same name. Finding those values in the address, and what the page then opens, are only tested.
 
 **Plans**
 
-- A plan follows the very message that the ages would play. A star is found to send it, hear it or miss it just if it does, in that year, and a miss is its nearest, the earlier on a tie.
+- A plan follows the very message that the ages would play. It has the right year for each star that sends it, hears it or misses it. Of several misses it gives the nearest, and the earlier on a tie.
 - The forecast for a new link is what happens once it's drawn: the year that the message leaves and arrives, and whether that's in time, early or late, or else that the star has it already, or that it's never sent. That holds for an answer too, even where the link changes the greeting's route, and for a link that replaces another.
 - An "is heard by" goal is met by a link that's forecast to bring the greeting to its hearer in time. So is a "gets an answer" goal, by one that's forecast to bring the answer home in time.
-- The goals that a link is found to spoil are just those that are met now and missed once it's drawn, in place of the newest if none are left. So a link that spoils none never undoes a win.
-- The two functions that set the plan never touch the browser's storage.
+- A link is said to spoil exactly the goals that are met now and would be missed once it's drawn. That allows for any link that it replaces. So a link that spoils none never undoes a win.
+- Setting a plan's goal or its message saves nothing. The rest of rule 6, that planning changes no link and solves no sky, is only tested.
 
-Which stars are given a forecast or a warning, and how those are worded, are only tested.
+Which stars are given a forecast or a warning is only tested. So are their words, including the count of years in "123 early".
 
-The helpers that these claims share with the code have claims of their own, which are worded apart from the code. Those are a link's delay, whether a year is in a span, and whether two stars are linked.
+Working out the years, the goals, the list, the flights and the links to load always ends, and never crashes. Working out a route always ends too. It isn't proved that routes, plans or drawing a link can never crash.
 
-The proofs stop at values. None says what the page does with them, or what the browser stores. Working out the list, the flights and the links to load always ends, and never panics. Working out a route always ends, but isn't proved not to panic.
+The claims are in site/src/rules/, place.stet and game.stet. They rest on a link's delay, whether a year is in a span, and whether two stars are linked. Each of those has a claim of its own, worded apart from the code.
 
 ## What's checked as it runs
 
