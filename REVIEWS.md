@@ -36,3 +36,42 @@ All of it was on the built page in Chromium, by mouse, keyboard and emulated tou
 - 22 odd addresses, up to and past the largest sky, and 1,500 presses of New sky. The slowest took about 0.1 s.
 
 A tap within a second or so of a fast emulated flick was often lost. Chromium does the same on a page with just one button, so that isn't counted.
+
+## 2027-01-09, second review, of 309d55c
+
+The code is the same as in the review above, so its two bugs stand. This one looked elsewhere, and found two more. Both hide numbers that a player needs. No wrong year, link or verdict was worked out.
+
+### Bugs, worst first
+
+**1. With larger text in the browser, every star's name covers its years.**
+
+- Input: set Chromium's font size to Very large, which is 24 pixels. That's the setting, and not zoom. Open chapter 3 at 1366 by 768, and draw nothing.
+- Right: each star's years can be read, as "listens 900–1500" under Nacre. The puzzle turns on them, and nothing else on the page gives the spans in figures. Known limits allows for large lettering only in where notes go.
+- Seen: each name's plate hides about the top half of the figures beneath it. Nacre's 900 can't be told from Tern's 300, and Halcyon's 300 and 1900 are both cut. It's so for all four stars, and at 390 by 844 too. At Large, which is 20 pixels, the tops of the figures are already cut off.
+- Also: at Very large and 1024 by 700, draw Lantern–Halcyon and skip to the end. The page becomes 1114 pixels wide, and Replay and Skip to the end run off its right edge. At Large that happens at 920 by 700.
+
+**2. On a narrow phone, one star's distance and another's years cover each other.**
+
+- Input: `/?sky=38` at 320 by 640, with the usual text size, no links and no plan. Choose Vesper.
+- Right: Marrow shows "648 years", and every star's years can still be read. They're what a player chooses a link by, and 320 pixels is a width that README.md says is tested.
+- Seen: Halcyon's "900–1600" lies over the 648, which can't be read. It goes the other way too. In `/?sky=57` with Halcyon chosen, Quill's distance makes Nacre's "300–700" read as "300–70". In `/?sky=158` with Nacre chosen, Vesper's hides the start of Tern's "1000–1400".
+- No link's number is involved, so it isn't the first review's bug 1. At 320 pixels, some such overlap was in 9 of skies 1 to 200, and in chapter 9, where only the word "years" is cut. At 360 it was in one sky, and hid no figure.
+
+### For the owner to decide
+
+- **With a light high-contrast theme, the stars can't be seen.** With forced colors emulated, each star that isn't chosen is a black ring on the night sky. Its name still shows, and it can be pressed. With a dark theme the rings show, but a solved chapter's mark is only a bolder digit.
+- **A drag that ends on a star's distance may draw nothing.** In chapter 3 at 320 by 640, drag from Tern to the figures of Nacre's "271 years", and no link is drawn. At 360 that's so only at the label's end, and at 390 it links. README.md promises this for a name, years or note, and doesn't mention a distance.
+- **Clear can't be undone after a look at another chapter.** Clear chapter 3, open chapter 4 and go back: the links are gone, and Undo is off. README.md doesn't say how long Undo lasts.
+- **A save that can't be read at all costs every sky.** README.md allows that for text that isn't JSON, such as a save cut short. It also happens to JSON that names one sky twice. Only outside damage gave either, and the old text stays in storage as `progress.unread`.
+
+### What was tried
+
+All of it was on the released page in Chromium, by mouse, keyboard, emulated touch and script. No real phone, screen reader or high-contrast desktop was tried.
+
+- The ages as they unfold, in 219 random games on chapters and made-up skies, of which 67 won. Each was stopped in the year of every arrival and the year before, some 13,000 stops. The list, the goals' marks, routes and reasons, the verdict and the saved mark matched a model written apart from the code. No hearing or loss in the caption was false or early.
+- The lettering and distances of every chapter and of skies 1 to 200, in four windows. That found bug 2. Nothing overlapped at 915 by 412 or 1280 by 600.
+- Three sizes of text, which found bug 1, and forced colors.
+- Eleven kinds of damaged save, and a save of 3,000 skies, which loaded and took a link in about 0.1 s each.
+- 300 replacements, all undone. Back after Next chapter, leaving a chapter while it plays, and when chimes start.
+- The keys, with the focus on the timeline, on the list of goals, and on a control that's then removed or disabled.
+- A second finger, a right click and a turn of the phone, each during a drag, and a long press. A double tap on a number removed just one link, even where another number moved under the finger.
