@@ -68,24 +68,37 @@ fn part_of(puzzle: Puzzle, bits: Int) -> Network {
   puzzle.with_links(links.filter(link => (bits >> (links.find(link) else 0)) & 1 == 1))
 }
 
+// A note that's within this many pixels of the middle of its star touches it.
+const touching = 26.0
+
+// With a whole solution drawn, these have too many warnings for every note to touch its star.
+table furthest_allowed(chapter: Int, is_upright: Bool) -> F64 {
+  5  | false => 44.0
+  7  | true  => 28.5
+  10 | true  => 100.5
+  10 | false => 58.5
+  _  | _     => touching
+}
+
 // These are the widths of the map, from the narrowest that each way up has.
 test "with any part of a chapter's solution drawn, every note is in the clear" {
   set_time_limit(120s)
-  puzzle = chapters[each(0..chapters.size)].puzzle
+  chapter = each(1..=chapters.size)
+  puzzle = chapters[chapter - 1].puzzle
   (is_upright, width) = each((true, 360.0), (true, 390.0), (false, 530.0), (false, 641.0))
   (links, is_roomy) = (puzzle.solution.links, width == 390.0 or width == 641.0)
   for bits in 0..(1 << links.size) - 1 {
     furthest = furthest_tag(puzzle, part_of(puzzle, bits), is_upright, width)
 
     // On a map with a little more room, every note touches its star.
-    if is_roomy { expect furthest < 26.0 }
+    if is_roomy { expect furthest < touching }
   }
 
   // With all of it drawn, the notes depend on the newest link, and nearly every one has a warning.
   for newest in links {
     whole = puzzle.with_links(links.filter(link => link != newest) + [newest])
     furthest = furthest_tag(puzzle, whole, is_upright, width)
-    if is_roomy { expect furthest < 101.0 }
+    if is_roomy { expect furthest < furthest_allowed(chapter, is_upright) }
   }
 }
 
