@@ -1,6 +1,6 @@
 // What the page tests have in common.
 import json
-import test_tabs { BrowserTab, css, open_blank_tab }
+import test_tabs { BoundingBox, BrowserTab, css, open_blank_tab }
 import ./chart { Layout }
 import ./ruler { Ruler }
 import ./rules/network { Link }
@@ -48,6 +48,11 @@ pub fn year(tab: BrowserTab) -> Int {
 pub fn number_in(tab: BrowserTab, target: Str, name: Str) -> F64 {
   text = tab.attribute(target, name) else panic("there's no such attribute")
   text.replace("%", "").to_float() else panic("the attribute isn't a number")
+}
+
+pub fn is_within(box: BoundingBox, map: BoundingBox) -> Bool {
+  map.x <= box.x <= map.x + map.width - box.width
+    and map.y <= box.y <= map.y + map.height - box.height
 }
 
 pub fn solve_first_chapter(tab: BrowserTab) {

@@ -1,6 +1,6 @@
 // Where the notes really are, in Chromium.
 import test_tabs { BoundingBox, BrowserTab, css }
-import ../player { notes, open_with_links }
+import ../player { is_within, notes, open_with_links }
 import ../rules/chapters { chapters }
 import ../rules/network { links_of }
 
@@ -18,11 +18,6 @@ fn notes_in_the_way(tab: BrowserTab) -> Int {
 // A warning touches its own note.
 fn shrunk(box: BoundingBox) -> BoundingBox {
   BoundingBox { ..box, y: box.y + 0.1, height: box.height - 0.2 }
-}
-
-fn is_within(box: BoundingBox, map: BoundingBox) -> Bool {
-  map.x <= box.x <= map.x + map.width - box.width
-    and map.y <= box.y <= map.y + map.height - box.height
 }
 
 test "on a phone, the last chapter's notes all fit, and the map and the timeline stay put" {

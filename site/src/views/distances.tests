@@ -1,0 +1,59 @@
+// Where the distances from a chosen star really are, in Chromium.
+import test_tabs { BrowserTab, css, open_blank_tab }
+import ../player { is_within, lengths, link, open_with_links }
+import ../rules/chapters { chapters }
+
+with test_tabs
+
+// Each distance, after its star's name, as in "Lantern: 231 years".
+fn distances(tab: BrowserTab) -> List<Text> {
+  (names, texts) = (tab.texts(css(".star:has(.distance) .name")), tab.texts(css(".distance")))
+  List.filled_by(texts.size, at => "{names[at]}: {texts[at]}")
+}
+
+// The distances that are off the map, or lie on a star, its lettering, a number or each other.
+fn distances_in_the_way(tab: BrowserTab) -> List<Text> {
+  boxes = tab.bounding_boxes(css(".chart, .star, .star .name, .years, .length, .distance"))
+  (map, everything) = (boxes[0], boxes[1..])
+  var found = List<Text>()
+  for at, box in tab.bounding_boxes(css(".distance")) {
+    if not is_within(box, map) or everything.count(other => other.overlaps(box)) > 1 {
+      found.push(distances(tab)[at])
+    }
+  }
+
+  found
+}
+
+test "on a phone, no number hides a distance, and a tap on its figures links its star" {
+  tab = open_blank_tab()
+  tab.add_touch_screen()
+  tab.resize(390, 844)
+  tab.visit("/?chapter=9")
+  for star in ["Lantern", "Tern", "Ember"] { link(tab, "Halcyon", star) }
+  numbers = tab.bounding_boxes(css(".length"))
+  tab.tap("Tern")
+  expect tab.bounding_boxes(css(".length")) == numbers
+  expect distances(tab) == [
+    "Lantern: 231 years", "Halcyon: 524 years", "Marrow: 553 years", "Ember: 355 years",
+    "Nacre: 395 years", "Vesper: 640 years",
+  ]
+  expect distances_in_the_way(tab) == []
+  tab.finger_down(css(".distance", text: "231 years"), 16.0, 10.0)
+  tab.finger_up()
+  expect lengths(tab) == ["303", "524", "663", "231"]
+}
+
+test "on a laptop, no number hides a distance in the last chapter, whichever star is chosen" {
+  (width, height) = each((1024, 700), (1366, 768))
+  solution = chapters[9].puzzle.solution
+  tab = open_with_links(10, solution.links)
+  tab.resize(width, height)
+  tab.click("Marrow")
+  expect distances(tab).has("Ember: 445 years") and lengths(tab).has("774")
+  for star in solution.stars {
+    tab.press("escape")
+    tab.click(star.name.title)
+    expect distances(tab).size == 7 and distances_in_the_way(tab) == []
+  }
+}
