@@ -1,6 +1,6 @@
 // Where the distances from a chosen star really are, in Chromium.
 import test_tabs { BrowserTab, css, open_blank_tab }
-import ../player { is_within, lengths, link, open_with_links }
+import ../player { is_within, lengths, link, open_sky_with_links, open_with_links }
 import ../rules/chapters { chapters }
 
 with test_tabs
@@ -56,4 +56,18 @@ test "on a laptop, no number hides a distance in the last chapter, whichever sta
     tab.click(star.name.title)
     expect distances(tab).size == 7 and distances_in_the_way(tab) == []
   }
+}
+
+test "on a narrow phone, distances and years keep off each other" {
+  (sky, star, figures): (Int, Text, List<Text>) = each(
+    (38, "Vesper", ["Marrow: 648 years"]),
+    (57, "Halcyon", ["Quill: 323 years", "Sable: 282 years"]),
+    (158, "Nacre", ["Vesper: 735 years"]),
+  )
+
+  tab = open_sky_with_links(sky, [])
+  tab.resize(320, 640)
+  tab.click(star)
+  expect figures.all(figure => distances(tab).has(figure))
+  expect distances_in_the_way(tab) == []
 }
