@@ -1,7 +1,10 @@
 // Where the distances from a chosen star really are, in Chromium.
-import test_tabs { BrowserTab, css, open_blank_tab }
-import ../player { is_within, lengths, link, open_sky_with_links, open_with_links }
+import random
+import test_tabs { BoundingBox, BrowserTab, css, open_blank_tab }
+import ../player { is_within, lengths, link, open_sky_with_links, open_with_links, window_sizes }
 import ../rules/chapters { chapters }
+import ../rules/conversation { attempt_at }
+import ../rules/uncharted { uncharted }
 
 with test_tabs
 
@@ -70,4 +73,57 @@ test "on a narrow phone, distances and years keep off each other" {
   tab.click(star)
   expect figures.all(figure => distances(tab).has(figure))
   expect distances_in_the_way(tab) == []
+}
+
+fn grown(box: BoundingBox) -> BoundingBox {
+  BoundingBox { x: box.x - 2.0, y: box.y - 2.0, width: box.width + 4.0, height: box.height + 4.0 }
+}
+
+// Each distance sits squarely on top of its own star, or a line runs from that star to it.
+fn are_tied_to_their_stars(tab: BrowserTab) -> Bool {
+  (stars, boxes) =
+    (tab.bounding_boxes(css(".star:has(.distance)")), tab.bounding_boxes(css(".distance")))
+  tethers = css(".tether")
+  lines = if tab.count(tethers) == 0 { [] } else { tab.bounding_boxes(tethers).map(grown) }
+  for at, box in boxes {
+    middle = BoundingBox { x: stars[at].x + 24.0, y: stars[at].y + 24.0, width: 0.1, height: 0.1 }
+    is_on_top = (box.x + box.width / 2.0).is_near(middle.x, 1.0)
+      and (box.y + box.height).is_near(stars[at].y, 3.0)
+    is_tied = lines.any(line => line.overlaps(middle) and line.overlaps(box))
+    if not is_on_top and not is_tied { return false }
+  }
+
+  true
+}
+
+// These are from the map's corner, since the focus may scroll the page.
+fn places_of_numbers(tab: BrowserTab) -> List<(F64, F64)> {
+  boxes = tab.bounding_boxes(css(".chart, .length"))
+  boxes[1..].map(box => ((box.x - boxes[0].x).round(), (box.y - boxes[0].y).round()))
+}
+
+test "whatever is drawn and chosen, every distance is clear and its own star's, and no number moves" {
+  set_time_limit(120s)
+  number = each(1..=20)
+  var rng = random.new(number)
+  is_chapter = number <= chapters.size
+  solution = if is_chapter {
+    chapters[number - 1].puzzle.solution
+  } else {
+    uncharted(number).solution
+  }
+
+  links = attempt_at(solution, edit rng).links
+  tab = if is_chapter { open_with_links(number, links) } else { open_sky_with_links(number, links) }
+  for (width, height) in [(320, 640), window_sizes[rng.below(window_sizes.size)]] {
+    tab.resize(width, height)
+    numbers = places_of_numbers(tab)
+    for star in solution.stars {
+      tab.press_in(star.name.title, "enter")
+      expect (width, star.name, distances_in_the_way(tab)) == (width, star.name, [])
+      expect distances(tab).size == solution.stars.size - 1 and are_tied_to_their_stars(tab)
+      expect places_of_numbers(tab) == numbers
+      tab.press("escape")
+    }
+  }
 }
