@@ -41,14 +41,15 @@ Where SPEC.md is silent, the page decides this:
 - The ages end a century after the last listener, even with a message in flight.
 - A hint stays until its link is drawn, or the links win some other way. If the links already win, Hint says so.
 - A picked line lets go when the timeline goes back and takes it off the list. A picked goal stays picked, and so does a line that's the same as a goal. A line shows a greeting and its answer, so it's the same as a goal that asks for that answer, but not as one that asks only to be heard.
-- A drag that ends on a star's name, years or note ends on that star, and the line snaps there first. One that ends in empty sky draws nothing.
+- A drag that ends on a star's name, years, distance or note ends on that star, and the line snaps there first. One that ends in empty sky draws nothing.
 - A link's number keeps clear of the stars, their names and years, and the other numbers. It lies on its link, away from other links if it can, and near the middle. If its link has no clear place, it takes the nearest one to the side, and a dotted stem ties it to the link.
+- While a star is chosen, each other star shows its distance, in its own color. That goes above the star, or else in the nearest clear place round it, where a thin line ties it to the star. It stays inside the map, and keeps off the stars, their names and years, the links' numbers and the other distances. Pressing it links that star. Choosing a star moves no number.
 - On a phone, or in any window up to 900 pixels wide, the timeline stays at one distance from the map. The verdict and the goals come straight after it, and then the list. The caption has room for four lines, and scrolls if it needs more.
 - A finger moves the year by tapping the timeline or sliding along it, and not by scrolling the page from it.
 - A sky is solved when the ages end with every goal met. A goal is for a greeting to be heard, to be answered, or never to be heard.
 - A solved made-up sky shows "Solved" beside its heading. That's earned and kept just as a chapter's mark is.
 - Made-up skies use Stet's own random generator. The pinned skies, below, are what guards shared addresses.
-- No line shows through a star's name, its years or its note. The cross that marks a loss moves along its link, to stay in sight.
+- No line shows through a star's name, its years, its distance or its note. The cross that marks a loss moves along its link, to stay in sight.
 
 ### Replacing a link
 
@@ -129,6 +130,7 @@ Every sky can be solved with the links that it allows. That's checked each time 
 - That damage to saved progress loses only what's damaged.
 - That no number covers anything. Each chapter's solution is measured in Chromium, in eleven sizes of window. Random links are tried on a model of the lettering.
 - That no note covers anything or is cut off. Every part of every chapter's solution, with every plan and chosen star, is tried on a model of the lettering, and so are the whole solution with each link as the newest, and random links. Each whole solution is measured in Chromium on the two smallest maps, with its first goal planned.
+- That no distance covers anything or is cut off, and that each is on top of its star or tied to it. Random links are measured in Chromium, on each chapter and ten made-up skies, with each star chosen. More are tried on the model.
 - That the map and the timeline stay put on a phone.
 - Dragging, scrolling by touch, undo, playback, a hidden tab, saving, and two tabs on one sky.
 - Which chimes ring, and that none starts while the sound is off. One that's ringing dies away by itself.
@@ -147,7 +149,7 @@ Nothing checks how the chimes sound. That no line shows through lettering or a n
 
 In site/src/, rules/ has no vars or views, and rules/lemmas/ has the parts of its proofs that no caller needs. game.stet, playback.stet, gesture.stet and progress.stet have the state, and views/ draws it. The files between them choose what to draw and say: chart.stet, labels.stet, tags.stet, signals.stet, outlook.stet, wording.stet and narration.stet.
 
-ruler.stet measures the map's lettering and notes, which moves a page test into Chromium. A test of many runs that needs no layout can say `with Ruler = NoRuler {}`, and stay in the simulated browser.
+ruler.stet measures the map's lettering, distances and notes, which moves a page test into Chromium. A test of many runs that needs no layout can say `with Ruler = NoRuler {}`, and stay in the simulated browser.
 
 The page uses Stet's look, icons, dialog, toasts, tooltips, shortcuts and extra/undo. It leaves three parts that might fit:
 

@@ -30,7 +30,7 @@ fn is_on(pixel: Point, box: Rect) -> Bool {
 }
 
 // `points` has the place of each star. There's no layout until the map has been measured, and then
-// `tags` has the box of each star's note, in pixels.
+// `tags` has the box of each star's distance or note, in pixels.
 pub data Chart {
   width: F64,
   height: F64,
@@ -81,7 +81,7 @@ pub fn Chart.percent_down(self, point: Point) -> F64 { 100.0 * point.y / @height
 // A link that's dragged to within this distance of a star snaps to it.
 const reach = 64.0
 
-// A star's name, years and note count as part of it, even where another star is nearer.
+// A star's name, years and tag count as part of it, even where another star is nearer.
 pub fn Chart.star_near(self, point: Point) -> Size? {
   pixel = point.scaled(@scale())
   if @footprints().find_where(star => star.has_lettering_at(pixel)) is some(at) { return at }

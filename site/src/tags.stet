@@ -1,4 +1,5 @@
-// Where each star's tag goes, which holds its note and its warning. This works in pixels.
+// Where each star's tag goes, which holds its distance, or its note and its warning. This works in
+// pixels.
 import page { Rect }
 import ./chart { Chart, Extent, Point }
 import ./labels { Label, box_of, box_round, is_clear }

@@ -21,14 +21,19 @@ fn tag_sizes(goals: [Goal], plan: Plan, network: Network, chosen: Size?) -> List
   })
 }
 
-// Checks that every tag is in the clear, whatever is planned and chosen, and gives the furthest
-// that any is from the middle of its star.
+// Tries the notes, whatever is planned and chosen.
 fn furthest_tag(puzzle: Puzzle, network: Network, is_upright: Bool, width: F64) -> F64 {
+  furthest_of(all_tag_sizes(puzzle, network), network, is_upright, width)
+}
+
+// Checks that each of these sets of tags is in the clear, and gives the furthest that any tag is
+// from the middle of its star.
+fn furthest_of(all_sizes: [List<Extent>], network: Network, is_upright: Bool, width: F64) -> F64 {
   bare = laid_out(network.stars, is_upright, width)
   labels = labels_for(bare, network.links)
   numbers = labels.values().map(it => box_round(it.middle.scaled(bare.scale()), 42.0, 24.0))
   var furthest = 0.0
-  for sizes in all_tag_sizes(puzzle, network) {
+  for sizes in all_sizes {
     stars = List.filled_by(sizes.size, at => Footprint { ..bare.footprints()[at], tag: sizes[at] })
     tags = tags_for(Chart { ..bare, layout: Layout { width, stars } }, labels)
     expect tags.size == sizes.count(size => size.width > 0.0)
@@ -102,7 +107,14 @@ test "with any part of a chapter's solution drawn, every note is in the clear" {
   }
 }
 
-test "whatever else is drawn, every note is in the clear" (seed: Int) {
+// With each star chosen in turn, and no plan.
+fn distance_sizes(count: Size) -> List<List<Extent>> {
+  List.filled_by(count, chosen => List.filled_by(count, star => {
+    if star == chosen { Extent {} } else { Extent { width: 76.0, height: 20.0 } }
+  }))
+}
+
+test "whatever else is drawn, every note and distance is in the clear" (seed: Int) {
   var rng = random.new(seed)
   puzzle = if rng.chance(0.5) {
     chapters[rng.below(chapters.size)].puzzle
@@ -112,5 +124,7 @@ test "whatever else is drawn, every note is in the clear" (seed: Int) {
 
   is_upright = rng.chance(0.5)
   width = F64(rng.below(200) + if is_upright { 320 } else { 500 })
-  _ = furthest_tag(puzzle, attempt_at(puzzle.solution, edit rng), is_upright, width)
+  network = attempt_at(puzzle.solution, edit rng)
+  _ = furthest_tag(puzzle, network, is_upright, width)
+  _ = furthest_of(distance_sizes(network.stars.size), network, is_upright, width)
 }

@@ -75,6 +75,20 @@ test "on a narrow phone, distances and years keep off each other" {
   expect distances_in_the_way(tab) == []
 }
 
+test "a drag that ends on a distance links its star, though another is nearer" {
+  tab = open_sky_with_links(158, [])
+  tab.resize(320, 900)
+  tab.point_at("Nacre", 24.0, 24.0)
+  tab.pointer_down()
+  tab.point_at("Sable", 24.0, 24.0)
+
+  // This end of Tern's distance is nearer to Lantern.
+  distance = css(".distance", text: "943 years")
+  tab.point_at(distance, 8.0, 10.0)
+  tab.pointer_up()
+  expect lengths(tab) == ["943"]
+}
+
 fn grown(box: BoundingBox) -> BoundingBox {
   BoundingBox { x: box.x - 2.0, y: box.y - 2.0, width: box.width + 4.0, height: box.height + 4.0 }
 }

@@ -79,7 +79,7 @@ line { vector-effect: non-scaling-stroke; stroke-linecap: round; }
 .lonely .star:nth-of-type(3n)::before { animation-delay: 3s; }
 @keyframes call { from { scale: 0.12; opacity: 0.7; } }
 
-.name, .years, .distance, .tag {
+.name, .years, .tag {
   position: absolute;
   z-index: 1;
   left: 50%;
@@ -98,17 +98,7 @@ line { vector-effect: non-scaling-stroke; stroke-linecap: round; }
   .years::before { content: "listens "; }
 }
 
-.distance {
-  bottom: 48px;
-  padding: 0 7px;
-  border-radius: 1rem;
-  background: #1c2142;
-  color: var(--foreground);
-  font-size: 0.75rem;
-  line-height: 1.6;
-}
-
-/* A tag holds a star's note and its warning, and tags.stet finds it a place. */
+/* A tag holds a star's distance, or its note and its warning, and tags.stet finds it a place. */
 .tag {
   bottom: 100%;
   display: grid;
@@ -118,6 +108,9 @@ line { vector-effect: non-scaling-stroke; stroke-linecap: round; }
   font-size: 0.75rem;
   line-height: 1.25;
 }
+
+/* A distance has its star's color, as it may have to stand between two stars. */
+.distance { padding: 0 7px; border-radius: 1rem; background: #1c2142; box-shadow: inset 0 0 0 1px; line-height: 1.6; }
 
 .note, .spoils { padding: 0 4px; border-radius: 3px; }
 .note { border: 1px solid #4a5288; background: #1c2142; color: var(--foreground); }

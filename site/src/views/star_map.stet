@@ -128,10 +128,10 @@ view StarButton(game: game, chart: Chart, hand: gesture, at: Size) {
       <span class="tag" style.--x="{@shift.x}px" style.--y="{@shift.y}px">
         if @note is some(note) { <span class="note {note.tone.name}">{note.text}</span> }
         if not game.spoils[at].is_empty() { <span class="spoils">"spoils"</span> }
+        if game.outlook is none and game.chosen is some(chosen) and chosen != at {
+          <span class="distance">{game.network.delay(chosen, at).with_noun("year")}</span>
+        }
       </span>
-      if game.outlook is none and game.chosen is some(chosen) and chosen != at {
-        <span class="distance">{game.network.delay(chosen, at).with_noun("year")}</span>
-      }
     </span>
   </button>
 }
