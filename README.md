@@ -10,6 +10,7 @@ There are ten chapters. **New sky** makes up another from a number, which is in 
 
     stet run --watch    # serves it at http://127.0.0.1:8080
     stet test           # needs Node 22.15 or later, and Chromium
+    stet test --scripts # also tries larger font sizes
     stet prove
     stet release        # writes the site to site/dist
 
@@ -25,6 +26,7 @@ It's written in Stet, whose pages are experimental. It has only been tried in Ch
 6. Planning by itself never changes the links or saved progress, and never solves a sky.
 7. A replacement removes the newest link, adds the one that was drawn, and touches no other.
 8. One Undo of a replacement brings back exactly the links that there were, with the same one newest.
+9. On the map, no name, span of years, distance or link's number hides another.
 
 Where SPEC.md is silent, the page decides this:
 
@@ -51,6 +53,12 @@ Where SPEC.md is silent, the page decides this:
 - Made-up skies use Stet's own random generator. The pinned skies, below, are what guards shared addresses.
 - No line shows through a star's name, its years, its distance or its note. The cross that marks a loss moves along its link, to stay in sight.
 
+### Larger text
+
+- At any font size from 16 to 24 pixels, in a window from 320 pixels wide, the map's figures can be read and every control fits the window's width. The masthead and the toolbar wrap if they have to, and a short window scrolls, so that the map is never under 280 pixels high.
+- The map's lettering grows with the browser's font size, as far as the map has room. The limit is a font size of a twentieth of the map's width when it's upright, and 0.028 of its width when it's sideways, but never less than the usual 16. So a phone 320 pixels wide stays at 16, and one 390 wide stops at 19.5. It takes an upright map 480 wide, or a sideways one 858 wide, to reach 24. A link's number stops growing at 24 on any map.
+- The timeline's lettering also stops growing where its names or its years would run together.
+
 ### Replacing a link
 
 - With no links left, linking two stars that aren't linked yet replaces the newest link. That's the one drawn most recently of those on the map, in whichever tab, and it's the same after a reload. The new link is then the newest. While a link is left, nothing is marked or replaced.
@@ -74,7 +82,7 @@ Where SPEC.md is silent, the page decides this:
 
 ## What's proved
 
-The proofs cover what the game works out, for every sky and every choice of links. That takes in rules 1 to 5 and 7, and a part of rule 6. Rule 8, on Undo, is only tested. So is all that the page does with the answers: which link a press or a drag draws, what's shown, and what the browser saves and reads back.
+The proofs cover what the game works out, for every sky and every choice of links. That takes in rules 1 to 5 and 7, and a part of rule 6. Rules 8 and 9, on Undo and the map's lettering, are only tested. So is all that the page does with the answers: which link a press or a drag draws, what's shown, and what the browser saves and reads back.
 
 **Links**
 
@@ -131,6 +139,7 @@ Every sky can be solved with the links that it allows. That's checked each time 
 - That no number covers anything. Each chapter's solution is measured in Chromium, in eleven sizes of window. Random links are tried on a model of the lettering.
 - That no note covers anything or is cut off. Every part of every chapter's solution, with every plan and chosen star, is tried on a model of the lettering, and so are the whole solution with each link as the newest, and random links. Each whole solution is measured in Chromium on the two smallest maps, with its first goal planned.
 - That no distance covers anything or is cut off, and that each is on top of its star or tied to it. Random links are measured in Chromium, on each chapter and ten made-up skies, with each star chosen. More are tried on the model.
+- That no figure on the map is hidden, cut off or smaller than usual, and that every control fits. The scripts in test/ set Chromium's own font size to 16, 19 and 24, in eleven windows, for chapter 10 and three made-up skies. That no two stars' lettering meets is also tried on the model, for random skies.
 - That the map and the timeline stay put on a phone.
 - Dragging, scrolling by touch, undo, playback, a hidden tab, saving, and two tabs on one sky.
 - Which chimes ring, and that none starts while the sound is off. One that's ringing dies away by itself.
@@ -140,7 +149,7 @@ Nothing checks how the chimes sound. That no line shows through lettering or a n
 ## Known limits
 
 - Among links that aren't a chapter's known solution, a number on a small map may stand well off its link, or lie where another link crosses it. If the whole map had no clear place, the number would go at its link's middle. The tests go down to a window 320 pixels wide, and haven't met that.
-- Notes are placed by the same rule whatever is drawn. On a crowded map or with large lettering, one may stand well off its star, at the end of its line, and any note may cover part of a link. That's likeliest with no links left, when most stars may be marked "spoils". If no clear place were found, it would go above its star and overlap what's there. The tests go down to a map 320 pixels wide, and haven't met that. With the model's large lettering it does happen in chapter 10 on a sideways map under 510 pixels wide, but the narrowest that Chromium gave was 535.
+- Notes are placed by the same rule whatever is drawn. On a crowded map or with large lettering, one may stand well off its star, at the end of its line, and any note may cover part of a link. That's likeliest with no links left, when most stars may be marked "spoils". If no clear place were found, it would go above its star and overlap what's there. The tests go down to a map 320 pixels wide, and haven't met that. With the model's large lettering it does happen in chapter 10 on a sideways map under 510 pixels wide, but the page never makes one narrower than 528.
 - On a phone, a notice lies over the foot of the window for five seconds, or until it's dismissed, and may cover a control or a star there.
 - A phone on its side may be too short to show the whole map at once, with or without the bar that plans a goal.
 - All progress is saved as one value. If two tabs save within a few milliseconds, one change may be lost.
@@ -150,6 +159,8 @@ Nothing checks how the chimes sound. That no line shows through lettering or a n
 In site/src/, rules/ has no vars or views, and rules/lemmas/ has the parts of its proofs that no caller needs. game.stet, playback.stet, gesture.stet and progress.stet have the state, and views/ draws it. The files between them choose what to draw and say: chart.stet, labels.stet, tags.stet, signals.stet, outlook.stet, wording.stet and narration.stet.
 
 ruler.stet measures the map's lettering, distances and notes, which moves a page test into Chromium. A test of many runs that needs no layout can say `with Ruler = NoRuler {}`, and stay in the simulated browser.
+
+A page test can't set the browser's font size, so the scripts in test/ drive Chromium themselves.
 
 The page uses Stet's look, icons, dialog, toasts, tooltips, shortcuts and extra/undo. It leaves three parts that might fit:
 

@@ -4,7 +4,7 @@
 import assert from "node:assert/strict";
 import { after, test } from "node:test";
 import { openTab } from "./support/chromium.mjs";
-import { figureSizes, hiddenFigures, tooWide } from "./support/looks.mjs";
+import { crowdedTimeline, figureSizes, hiddenFigures, tooWide } from "./support/looks.mjs";
 
 const tab = await openTab();
 after(() => tab.close());
@@ -23,7 +23,7 @@ async function expectReadable() {
       await tab.setWindow(width, height, size);
       const sizes = await tab.run(figureSizes);
       usual ??= sizes;
-      const found = [...(await tab.run(hiddenFigures)), ...(await tab.run(tooWide))];
+      const found = (await Promise.all([hiddenFigures, crowdedTimeline, tooWide].map((it) => tab.run(it)))).flat();
       if (sizes.some((it, at) => it < usual[at])) found.push("the lettering is smaller than usual");
       if (found.length > 0) faults.push(`${width} by ${height} at size ${size}: ${found.join(", ")}`);
     }
@@ -42,6 +42,12 @@ async function drawLastChapter() {
 test("with a star chosen", async () => {
   await drawLastChapter();
   await tab.press("Marrow");
+  await expectReadable();
+});
+
+test("after a phone is turned upright", async () => {
+  await tab.setWindow(844, 390, 16);
+  await drawLastChapter();
   await expectReadable();
 });
 

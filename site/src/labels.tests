@@ -71,3 +71,14 @@ test "whatever is drawn, each label is in the clear, and on its link or tied to 
     }
   }
 }
+
+test "on the smallest maps, no star's lettering lies on another's" (seed: Int) {
+  (is_upright, width) = each((true, 320.0), (false, 528.0))
+  for puzzle in [uncharted(random.new(seed).below(1_000_000))] + chapters.map(it => it.puzzle) {
+    var taken = List<Rect>()
+    for star in laid_out(puzzle.solution.stars, is_upright, width).footprints() {
+      expect not taken.any(other => other.overlaps(star.name) or other.overlaps(star.years))
+      taken.extend([star.name, star.years])
+    }
+  }
+}

@@ -23,6 +23,17 @@ export function hiddenFigures() {
     .map((it) => it.textContent);
 }
 
+// The timeline's names and years that run into the one before.
+export function crowdedTimeline() {
+  const boxOf = (it) => it.getBoundingClientRect();
+  const names = [...document.querySelectorAll(".timeline .names span")];
+  const years = [...document.querySelectorAll(".timeline text")];
+  return [
+    ...names.filter((it, at) => at > 0 && boxOf(it).top < boxOf(names[at - 1]).bottom),
+    ...years.filter((it, at) => at > 0 && boxOf(it).left < boxOf(years[at - 1]).right),
+  ].map((it) => `the timeline's ${it.textContent}`);
+}
+
 // The font size of the first of each kind of figure that's on the map, in pixels.
 export function figureSizes() {
   const firsts = [".name", ".years", ".distance", ".length"].map((it) => document.querySelector(`.chart ${it}`));

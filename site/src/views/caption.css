@@ -11,8 +11,8 @@
 q { font-style: italic; }
 .loss { color: var(--destructive); }
 
-/* Here a busy year takes two lines, and the map above mustn't shrink to make room. */
-@media (900px < width < 1200px) {
+/* Here a busy year or a hint takes two lines, and the map above mustn't shrink to make room. */
+@media (900px < width < max(1200px, 75em)) {
   .caption { min-height: 3.7rem; }
 }
 

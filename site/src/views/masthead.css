@@ -1,5 +1,6 @@
 header {
   display: flex;
+  flex-wrap: wrap;
   gap: 6px 20px;
   align-items: center;
   padding: 8px 16px 8px 20px;
@@ -38,7 +39,7 @@ nav { display: flex; align-items: center; gap: 10px; }
 .stop.solved { background: var(--primary); border-color: var(--primary); color: var(--primary-foreground); font-weight: 600; }
 
 @media (max-width: 900px) {
-  header { flex-wrap: wrap; padding: 8px 12px 10px; column-gap: 4px; }
+  header { padding: 8px 12px 10px; column-gap: 4px; }
   .title { font-size: 1.1rem; }
   nav { order: 1; width: 100%; gap: 0; justify-content: space-between; }
   .stop + .stop::before { content: none; }

@@ -1,19 +1,24 @@
 .sky {
   position: relative;
   display: grid;
-  grid-template-rows: minmax(0, 1fr) auto;
-  min-height: 0;
+  grid-template-rows: 1fr auto;
   overflow: hidden;
 }
 
-/* The chart is as large as fits in its frame, and keeps its shape. */
-.frame { position: relative; display: grid; place-items: center; margin-block: 14px 6px; container-type: size; }
+/* The chart is as large as fits in its frame, and keeps its shape. Any lower, and its lettering wouldn't fit. */
+.frame { position: relative; display: grid; place-items: center; min-height: 280px; margin-block: 14px 6px; container-type: size; }
 
 .chart {
   --plate: #0b0e21;
+  --width: min(100cqw, 100cqh * var(--aspect));
+
+  /* Lettering follows the browser's size until it's as crowded as on a phone 320 pixels wide, where
+     16 pixels are 28 of the drawing's units. */
+  --lettering: min(1rem, max(16px, 28 * var(--width) / var(--units)));
+
   position: relative;
   isolation: isolate;
-  width: min(100cqw, 100cqh * var(--aspect));
+  width: var(--width);
   aspect-ratio: var(--aspect);
   outline: none;
   user-select: none;
@@ -91,10 +96,15 @@ line { vector-effect: non-scaling-stroke; stroke-linecap: round; }
 .name, .years { border-radius: 3px; background: var(--plate); box-shadow: -3px 0 2px var(--plate), 3px 0 2px var(--plate); }
 .years { box-shadow: -3px 0 2px var(--plate), 3px 0 2px var(--plate), 0 -3px var(--plate), 0 2px 2px var(--plate); }
 
-.name { z-index: 2; top: 44px; font: 1.1rem/1.1 var(--font-heading); }
-.years { top: 63px; color: var(--muted-foreground); font-size: 0.75rem; line-height: 1.1; }
+.name { z-index: 2; top: 44px; font: calc(1.1 * var(--lettering))/1.07 var(--font-heading); }
+.years {
+  top: calc(44px + 19 / 16 * var(--lettering));
+  color: var(--muted-foreground);
+  font-size: calc(0.75 * var(--lettering));
+  line-height: 1.1;
+}
 
-@container (min-width: 860px) and (min-height: 400px) {
+@container (min-width: 53.75rem) and (min-height: 25rem) {
   .years::before { content: "listens "; }
 }
 
@@ -105,7 +115,7 @@ line { vector-effect: non-scaling-stroke; stroke-linecap: round; }
   justify-items: center;
   width: max-content;
   translate: calc(var(--x) - 50%) var(--y);
-  font-size: 0.75rem;
+  font-size: calc(0.75 * var(--lettering));
   line-height: 1.25;
 }
 
@@ -118,7 +128,7 @@ line { vector-effect: non-scaling-stroke; stroke-linecap: round; }
 .note.good { border-color: var(--success); background: #10302b; }
 .note.lost { border-color: var(--destructive); background: #351a2c; }
 
-/* labels.stet keeps room for this size. */
+/* labels.stet keeps room for this size, which holds figures of up to 18 pixels. */
 .length {
   z-index: 3;
   translate: -50% -50%;
@@ -129,7 +139,7 @@ line { vector-effect: non-scaling-stroke; stroke-linecap: round; }
   border-radius: 1rem;
   background: #0d1026;
   color: #d5daf7;
-  font-size: 0.75rem;
+  font-size: min(0.75 * var(--lettering), 18px);
   line-height: 22px;
   text-align: center;
 }
@@ -146,9 +156,11 @@ line { vector-effect: non-scaling-stroke; stroke-linecap: round; }
 }
 
 @media (max-width: 900px) {
+  /* As grids, Chromium can leave these at their old height when a phone is turned upright. */
+  .sky, .frame { display: block; }
   .frame { container-type: inline-size; }
-  .chart { width: 100%; }
-  .name { font-size: 1rem; }
+  .chart { --width: 100cqw; }
+  .name { font-size: var(--lettering); }
 }
 
 @media (prefers-reduced-motion: reduce) {

@@ -40,6 +40,7 @@ pub view StarMap(game: game) {
         class.lonely={not game.has_links}
         class.playing={game.clock.year is not none and not game.clock.is_at_end}
         tabindex="-1"
+        style.--units={@chart.width}
         style.--aspect={@chart.width / @chart.height}
         on.mount={@measure.follow(element)}
         on.pointermove={@hand.move(event)}

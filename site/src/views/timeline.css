@@ -8,13 +8,14 @@
   -webkit-user-select: none;
 }
 
-.names { display: grid; grid-auto-rows: var(--row); align-items: center; font: 0.85rem/1 var(--font-heading); text-align: right; }
+/* Large lettering stops growing before the names or the years would run together. */
+.names { display: grid; grid-auto-rows: var(--row); align-items: center; font: min(0.85rem, 4.25vw, 0.92 * var(--row))/1 var(--font-heading); text-align: right; }
 .plot { position: relative; }
 svg, input { position: absolute; inset: 0; width: 100%; height: 100%; }
 
 /* Whatever lands after the last year is cut off, but the axis shows below. */
 svg { overflow: visible; clip-path: inset(-6px -5px -24px -12px); }
-text { fill: var(--muted-foreground); font-size: 0.68rem; text-anchor: middle; }
+text { fill: var(--muted-foreground); font-size: min(0.68rem, 3.4vw); text-anchor: middle; }
 .century { stroke: #171b36; }
 .major { stroke: #2c3258; }
 .span { stroke-width: calc(var(--row) * 0.5); opacity: 0.42; }

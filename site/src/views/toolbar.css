@@ -1,5 +1,6 @@
 .toolbar {
   display: flex;
+  flex-wrap: wrap;
   gap: 4px 14px;
   align-items: center;
   padding: 8px 16px;
@@ -13,14 +14,17 @@
 .pips i { width: 3px; height: 18px; border-radius: 2px; rotate: 22deg; background: var(--primary); transition: background 0.3s; }
 .pips .spent { background: #3a4173; }
 .tools { display: flex; gap: 2px; }
-.transport { display: flex; gap: 4px; align-items: center; margin-left: auto; }
-.year { margin: 0 12px 0 0; color: var(--muted-foreground); font: 1rem var(--font-heading); white-space: nowrap; }
+
+/* It always keeps room for the year, so that the bar doesn't wrap when the ages start. */
+.transport { display: flex; flex: 1 18.5rem; gap: 4px; align-items: center; justify-content: end; }
+
+.year { margin: 0 12px 0 0; color: var(--muted-foreground); font: min(1rem, 5vw) var(--font-heading); white-space: nowrap; }
 
 .year b {
   display: inline-block;
   min-width: 4ch;
   color: var(--foreground);
-  font-size: 1.5rem;
+  font-size: 1.5em;
   font-weight: 400;
   font-variant-numeric: lining-nums tabular-nums;
 }
@@ -32,7 +36,7 @@
 }
 
 @media (max-width: 900px) {
-  .toolbar { flex-wrap: wrap; justify-content: space-between; padding-inline: 12px; }
-  .transport { width: 100%; }
-  .play { flex: 1; }
+  .toolbar { justify-content: space-between; padding-inline: 12px; }
+  .transport { flex-basis: 100%; }
+  .play { flex: 1; min-width: 0; }
 }
