@@ -1,7 +1,11 @@
 // What Hint says, and where it leads.
+import random
 import test_tabs { BrowserTab, css, open_tab }
-import ./player { NoRuler, caption, lengths, link }
+import ./player { NoRuler, caption, lengths, link, open_sky_with_links, open_with_links }
 import ./ruler { Ruler }
+import ./rules/chapters { chapters }
+import ./rules/conversation { attempt_at }
+import ./rules/uncharted { uncharted }
 
 with test_tabs
 with Ruler = NoRuler {}
@@ -57,4 +61,38 @@ test "a new link still replaces the newest, whichever a hint names, and the hint
   expect lengths(tab) == ["581", "271"]
   expect caption(tab)
     == "One solution links Halcyon and Nacre. First remove the link between Tern and Nacre."
+}
+
+// Does just what the caption says, as a player would who knew nothing else.
+fn obey(tab: BrowserTab) {
+  (to_draw, to_remove) = caption(tab).cut_text(" First remove the link ")
+  if to_remove is some(words) {
+    tab.press_in(css(".length[aria-label$='{words.replace(".", "")}']"), "enter")
+  }
+
+  words = to_draw.replace(".", "").words().list().map(word => "{word}")
+  tab.press_in(words[3], "enter")
+  tab.press_in(words[5], "enter")
+}
+
+test "from any links, doing what Hint says wins, with no more hints than the sky has links" {
+  set_time_limit(120s)
+  (number, is_planning) = (each(1..=20), each(false, true))
+  var rng = random.new(2 * number + Int(is_planning))
+  is_chapter = number <= chapters.size
+  puzzle = if is_chapter { chapters[number - 1].puzzle } else { uncharted(number) }
+  var links = attempt_at(puzzle.solution, edit rng).links
+  rng.shuffle(edit links)
+  tab = if is_chapter { open_with_links(number, links) } else { open_sky_with_links(number, links) }
+  if is_planning { tab.press_in(css("li:first-child > .goal"), "enter") }
+  tab.press_in("Hint", "enter")
+  for _ in 0..puzzle.solution.budget {
+    if tab.is_visible(will_do) { break }
+    obey(tab)
+    tab.press("h")
+  }
+
+  expect tab.is_visible(will_do)
+  tab.press("e")
+  expect tab.is_visible("Just in time.")
 }
