@@ -27,6 +27,7 @@ It's written in Stet, whose pages are experimental. It has only been tried in Ch
 7. A replacement removes the newest link, adds the one that was drawn, and touches no other.
 8. One Undo of a replacement brings back exactly the links that there were, with the same one newest.
 9. On the map, no name, span of years, distance or link's number hides another.
+10. Asking Hint again and again, and doing what it says, reaches links that win, from any links.
 
 Where SPEC.md is silent, the page decides this:
 
@@ -42,6 +43,7 @@ Where SPEC.md is silent, the page decides this:
 - The map chooses its comets with hindsight. They're the routes that will matter, and any other answer is shown only if it will get home.
 - The ages end a century after the last listener, even with a message in flight.
 - A hint stays until its link is drawn, or the links win some other way. If the links already win, Hint says so.
+- Hint names the first missing link of one known solution, and changes no link itself. With no links left, it also names the newest link that isn't in that solution: "One solution links Halcyon and Nacre. First remove the link between Lantern and Tern." Each pair is in the order of the timeline's rows. The second sentence follows the links as they change, and goes while a link is left.
 - A picked line lets go when the timeline goes back and takes it off the list. A picked goal stays picked, and so does a line that's the same as a goal. A line shows a greeting and its answer, so it's the same as a goal that asks for that answer, but not as one that asks only to be heard.
 - A drag that ends on a star's name, years, distance or note ends on that star, and the line snaps there first. One that ends in empty sky draws nothing.
 - A link's number keeps clear of the stars, their names and years, and the other numbers. It lies on its link, away from other links if it can, and near the middle. If its link has no clear place, it takes the nearest one to the side, and a dotted stem ties it to the link.
@@ -82,7 +84,7 @@ Where SPEC.md is silent, the page decides this:
 
 ## What's proved
 
-The proofs cover what the game works out, for every sky and every choice of links. That takes in rules 1 to 5 and 7, and a part of rule 6. Rules 8 and 9, on Undo and the map's lettering, are only tested. So is all that the page does with the answers: which link a press or a drag draws, what's shown, and what the browser saves and reads back.
+The proofs cover what the game works out, for every sky and every choice of links. That takes in rules 1 to 5, 7 and 10, and a part of rule 6. Rules 8 and 9, on Undo and the map's lettering, are only tested. So is all that the page does with the answers: which link a press or a drag draws, what's shown, and what the browser saves and reads back.
 
 **Links**
 
@@ -106,6 +108,11 @@ The proofs cover what the game works out, for every sky and every choice of link
 - A goal counts as met exactly when its greeting is heard, answered or never heard, as it asks. Links win exactly when they meet every goal.
 - An address's `sky` and `chapter` values are read as the sky that they name, or as none, and never as another. No two skies save their links under the same name. Finding those values in the address, and what the page then opens, are only tested.
 
+**Hints**
+
+- The link that's picked to remove is the newest that isn't in the known solution. There's none while a link is left.
+- From any links, removing that one and drawing the link that's picked to draw, over and over, wins. It takes no more hints than the sky allows links. That the caption names those two links is only tested.
+
 **Plans**
 
 - A plan follows the very message that the ages would play. It has the right year for each star that sends it, hears it or misses it. Of several misses it gives the nearest, and the earlier on a tie.
@@ -122,7 +129,7 @@ The claims are in site/src/rules/, place.stet and game.stet. They rest on a link
 
 ## What's checked as it runs
 
-Every sky can be solved with the links that it allows. That's checked each time that one is made, by playing a known solution. It's proved that no sky skips the check, and that the solution wins in whatever order it's drawn.
+Every sky can be solved with the links that it allows. That's checked each time that one is made, by playing a known solution, which has to use every link. It's proved that no sky skips the check, and that the solution wins in whatever order it's drawn.
 
 ## What's only tested
 
@@ -135,6 +142,7 @@ Every sky can be solved with the links that it allows. That's checked each time 
 - Which flights are drawn, which loss explains a missed goal, and all else that the page says and draws.
 - That a plan's notes and warnings on the page are what the ages then show, and that planning changes no link, saves nothing and solves nothing. The forecasts are also compared with the year-by-year model.
 - That a hint is only for a missing link, on a sky that isn't won, that whatever is picked is among the goals or in the list, and that a plan follows an answer only while there is one. Those are checked after every event of every page test.
+- That doing what the caption's hint says wins, from random links on each chapter and ten made-up skies, with a plan and without.
 - That damage to saved progress loses only what's damaged.
 - That no number covers anything. Each chapter's solution is measured in Chromium, in eleven sizes of window. Random links are tried on a model of the lettering.
 - That no note covers anything or is cut off. Every part of every chapter's solution, with every plan and chosen star, is tried on a model of the lettering, and so are the whole solution with each link as the newest, and random links. Each whole solution is measured in Chromium on the two smallest maps, with its first goal planned.

@@ -7,6 +7,7 @@ import ./place { Place }
 import ./playback { playback }
 import ./progress
 import ./rules/conversation { Pair, who_heard_whom }
+import ./rules/hint { link_to_draw, link_to_remove }
 import ./rules/network { Link, Network }
 import ./rules/plan { Leg, Plan, can_plan_answer, is_new_link, spoiled_by }
 import ./rules/puzzle { Goal, Puzzle, meets_all }
@@ -43,6 +44,9 @@ pub helper game(place: Place, puzzle: Puzzle) {
 
   // A hint is only ever for a link that's missing, on a sky that isn't won yet.
   tested claim if @hint is some(link) { not @network.links.has(link) and not @is_solved }
+
+  // The link that a hint says to remove first, when there's none left to draw.
+  pub live in_the_way = link_to_remove(puzzle, @network)
 
   // The links as they were when the ages last ended.
   pub var last_try: Network? = none
@@ -140,7 +144,7 @@ pub helper game(place: Place, puzzle: Puzzle) {
     }
 
     back_to_drawing()
-    @hint = puzzle.solution.links.first_where(link => not @network.links.has(link))
+    @hint = link_to_draw(puzzle, @network)
   }
 
   pub fn back_to_drawing() {

@@ -72,6 +72,8 @@ pub type Puzzle { pub readonly goals: List<Goal>, pub readonly solution: Network
   claim every goal in @goals { goal.pair.is_in(@solution) }
   // Nobody is ever given a sky that can't be solved with the links that it allows.
   claim meets_all(@goals, @solution)
+  // The solution uses every link, so a player who has drawn it has nothing else to spoil it.
+  claim @solution.links.size == @solution.budget
 
 // The player gets as many links as the solution has. It's none if those don't meet the goals.
 pub fn Puzzle.of(stars: [Star], take goals: List<Goal>, links: [Link]) -> Puzzle? {
@@ -83,6 +85,7 @@ pub fn Puzzle.of(stars: [Star], take goals: List<Goal>, links: [Link]) -> Puzzle
   }
 
   solution = Network(stars, links.size).with_links(links)
+  if solution.links_left() > 0 { panic("a solution has a link that can't be drawn") }
   if meets_all(goals, solution) { Puzzle { goals, solution } } else { none }
 }
 

@@ -2,7 +2,7 @@
 import ../game { game }
 import ../outlook { Outlook }
 import ../rules/plan { Plan }
-import ../wording { goal_words, listed }
+import ../wording { goal_words, link_words, listed }
 
 // `regarded` has the stars that are pointed at or focused.
 pub view Caption(game: game, regarded: [Size]) {
@@ -31,8 +31,9 @@ fn prompt(game: game) -> Text {
     star = game.stars[chosen]
     "{star.name.title} is home to {star.name.people}. Pick a star to link it to."
   } else if game.hint is some(link) {
-    advice = if game.network.links_left() == 0 { " Remove another link to make room." } else { "" }
-    "One solution links {game.stars[link.a].name.title} and {game.stars[link.b].name.title}.{advice}"
+    advice = "One solution links {link_words(link, game.stars)}."
+    unwanted = game.in_the_way else return advice
+    "{advice} First remove the link between {link_words(unwanted, game.stars)}."
   } else if not game.has_links {
     "Drag from one star to another to link them, or press one and then the other."
   } else if game.network.links_left() > 0 {

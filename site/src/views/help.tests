@@ -32,7 +32,9 @@ test "a hint shows one link that's missing, until it's drawn" {
   expect tab.count(css(".hint")) == 0
   link(tab, "Tern", "Nacre")
   tab.click("Hint")
-  expect tab.is_visible("One solution links Halcyon and Nacre. Remove another link to make room.")
+  expect tab.is_visible(
+    "One solution links Halcyon and Nacre. First remove the link between Tern and Nacre."
+  )
 }
 
 test "there's no hint for links that already work, even if they aren't the ones that it knows" {
