@@ -1,5 +1,5 @@
 // With no links left, a new link takes the place of the newest.
-import test_tabs { BrowserTab, css, open_tab }
+import test_tabs { BrowserTab, css, open_tab, wait }
 import ./player { lengths, link }
 
 with test_tabs
@@ -134,4 +134,18 @@ test "on a phone, quick replacements leave only the latest notice, clear of the 
   expect notices(tab) == ["Linked Lantern and Nacre, in place of Tern and Nacre."]
   notice = tab.bounding_box(css(".toast"))
   expect not tab.bounding_boxes(css(".star, .years")).any(box => box.overlaps(notice))
+}
+
+test "on a phone, dismissing a notice doesn't bring back the one before" {
+  tab = by_way_of_tern()
+  tab.resize(390, 844)
+  link(tab, "Halcyon", "Nacre")
+  wait(2s)
+  link(tab, "Tern", "Nacre")
+  expect notices(tab) == ["Linked Tern and Nacre, in place of Halcyon and Nacre."]
+  tab.click("Dismiss")
+  for _ in 0..6 {
+    expect notices(tab) == [] and lengths(tab) == ["823", "271"]
+    wait(1s)
+  }
 }
