@@ -64,7 +64,7 @@ Where SPEC.md is silent, the page decides this:
 ### Replacing a link
 
 - With no links left, linking two stars that aren't linked yet replaces the newest link. That's the one drawn most recently of those on the map, in whichever tab, and it's the same after a reload. The new link is then the newest. While a link is left, nothing is marked or replaced.
-- A notice says what was done, as in "Linked Halcyon and Nacre, in place of Halcyon and Tern." Each pair is in the order of the timeline's rows. In a window up to 900 pixels wide, only the latest notice about drawing shows, so that they don't pile up over the map.
+- A notice says what was done, as in "Linked Halcyon and Nacre, in place of Halcyon and Tern." Each pair is in the order of the timeline's rows. In a window up to 900 pixels wide, only the latest notice about drawing shows, so that they don't pile up over the map. One that it has displaced never shows again, even if the window is widened.
 - While a star is chosen or dragged from with no links left, the link that would go is dashed, and its number is struck through. A screen reader gets that as the number's description.
 - A replacement is one change, to save, undo or redo.
 
@@ -143,6 +143,7 @@ Every sky can be solved with the links that it allows. That's checked each time 
 - That a plan's notes and warnings on the page are what the ages then show, and that planning changes no link, saves nothing and solves nothing. The forecasts are also compared with the year-by-year model.
 - That a hint is only for a missing link, on a sky that isn't won, that whatever is picked is among the goals or in the list, and that a plan follows an answer only while there is one. Those are checked after every event of every page test.
 - That doing what the caption's hint says wins, from random links on each chapter and ten made-up skies, with a plan and without.
+- Which notices show. Random runs of drawing, dismissing, waiting and resizing are compared with a plain model.
 - That damage to saved progress loses only what's damaged.
 - That no number covers anything. Each chapter's solution is measured in Chromium, in eleven sizes of window. Random links are tried on a model of the lettering.
 - That no note covers anything or is cut off. Every part of every chapter's solution, with every plan and chosen star, is tried on a model of the lettering, and so are the whole solution with each link as the newest, and random links. Each whole solution is measured in Chromium on the two smallest maps, with its first goal planned.

@@ -35,7 +35,8 @@ h1, h2 { font-weight: 500; letter-spacing: 0; }
 /* Toasts keep to the left, clear of the map and its controls. */
 .toasts { --toasts-inset: auto auto 1rem 1rem; }
 
-/* Here they can't, and a pile of them from quick replacements would hide the lowest stars. */
+/* Here they can't, and a pile of them from quick replacements would hide the lowest stars.
+   views/notices.stet dismisses the older ones, but may be a frame late. */
 @media (max-width: 900px) {
   .toast[data-kind=info] ~ .toast[data-kind=info] { display: none; }
 }

@@ -1,12 +1,12 @@
 import calls { CallError }
 import router
 import url
-import widgets/toasts
 import widgets/tooltips
 import ./chimes { BrowserSpeaker, Speaker }
 import ./place { Place }
 import ./progress
 import ./ruler { BrowserRuler, Ruler }
+import ./views/notices { Notices }
 import ./views/stage { Stage }
 
 with Ruler = BrowserRuler {}
@@ -39,7 +39,7 @@ view Sky(named: Place?) {
 
   <title>"{@place.heading()} · A Century to Say Hello"</title>
   <Stage key={@place.id()} place={@place} chapter={@contents}/>
-  <toasts.ToastList/>
+  <Notices/>
   <tooltips.Tooltips/>
 }
 
