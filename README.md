@@ -38,7 +38,7 @@ Where SPEC.md is silent, the page decides this:
 - An address that names a chapter or a sky always gives the same one, and each keeps its own links.
 - If an address gives `sky`, that alone decides. Otherwise `chapter` does, and with neither, the page opens the first chapter that isn't solved. An empty value counts as not given, the first of two values counts, and other parts are ignored.
 - An address that names no real sky or chapter shows "Nobody is listening here", with a way back. It never opens another.
-- If a saved link or solved mark can't be read, the rest are kept. If the saved text isn't JSON at all, the game starts afresh.
+- If a saved link or solved mark can't be read, the rest are kept. If the saved text can't be read at all, the game starts afresh.
 - As the ages play, no event is told or drawn before its year, until they have ended once. Events of one year are told together.
 - The map chooses its comets with hindsight. They're the routes that will matter, and any other answer is shown only if it will get home.
 - The ages end a century after the last listener, even with a message in flight.
@@ -159,9 +159,13 @@ Nothing checks how the chimes sound. That no line shows through lettering or a n
 
 - Among links that aren't a chapter's known solution, a number on a small map may stand well off its link, or lie where another link crosses it. If the whole map had no clear place, the number would go at its link's middle. The tests go down to a window 320 pixels wide, and haven't met that.
 - Notes are placed by the same rule whatever is drawn. On a crowded map or with large lettering, one may stand well off its star, at the end of its line, and any note may cover part of a link. That's likeliest with no links left, when most stars may be marked "spoils". If no clear place were found, it would go above its star and overlap what's there. The tests go down to a map 320 pixels wide, and haven't met that. With the model's large lettering it does happen in chapter 10 on a sideways map under 510 pixels wide, but the page never makes one narrower than 528.
-- On a phone, a notice lies over the foot of the window for five seconds, or until it's dismissed, and may cover a control or a star there.
+- Distances are placed as notes are. On a small, crowded map, one may stand off its star or nearer another, and then its color and its line say whose it is. It may cover part of a link.
+- On a phone, a notice lies over the foot of the window for five seconds, or until it's dismissed, and may cover a control or a star there. So the notice of a replacement can cover Undo, just when that's wanted.
 - A phone on its side may be too short to show the whole map at once, with or without the bar that plans a goal.
-- All progress is saved as one value. If two tabs save within a few milliseconds, one change may be lost.
+- All progress is saved as one value. If two tabs save within a few milliseconds, one change may be lost without a word, even if they're on different skies.
+- A save that can't be read at all costs every sky. That's one that's cut short, or JSON that names a sky twice. Only outside damage has given either.
+- Undo lasts only while a sky stays open. After a reload, or a look at another chapter, even Clear can't be undone.
+- With a light high-contrast theme, a star that isn't chosen is a black ring on the night sky, and can't be seen. Its name still shows, and it can be pressed. With a dark one, a solved chapter's mark is only a bolder digit.
 
 ## The code
 
