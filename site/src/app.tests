@@ -75,6 +75,18 @@ test "an address's sky decides, or else its chapter, or else the player's progre
   }
 }
 
+test "the first of two values counts, a fragment doesn't, and the title names the sky" {
+  (address, heading) = each(
+    ("/?sky=12&sky=13", "Sky 12"),
+    ("/?chapter=3&chapter=4", "Chapter 3 of 10"),
+    ("/?chapter=3#sky=12", "Chapter 3 of 10"),
+  )
+
+  tab = open_tab(address)
+  expect tab.texts(css(".briefing .eyebrow")) == [heading]
+  expect tab.title() == "{heading} · A Century to Say Hello"
+}
+
 test "the way back from a wrong address is to the first chapter that isn't solved by then" {
   tab = open_tab("/?sky=12.")
   tab.click("Back to the stars")

@@ -25,6 +25,19 @@ test "pressing a star twice lets go of it" {
   expect lengths(tab).is_empty() and tab.attribute("Vesper", "aria-pressed") == "true"
 }
 
+test "pressing empty sky lets go of a star, so the next press draws nothing" {
+  tab = open_tab("/?chapter=3")
+  chosen = css(".star[aria-pressed=true] .name")
+  tab.click("Lantern")
+  expect tab.texts(chosen) == ["Lantern"] and tab.count(css(".distance")) == 3
+  tab.point_at(css(".chart"), 400.0, 20.0)
+  tab.pointer_down()
+  tab.pointer_up()
+  expect tab.texts(chosen) == [] and tab.count(css(".distance")) == 0
+  tab.click("Nacre")
+  expect tab.texts(chosen) == ["Nacre"] and lengths(tab).is_empty()
+}
+
 test "a link can't be drawn twice" {
   tab = open_tab("/")
   link(tab, "Ember", "Vesper")

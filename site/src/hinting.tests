@@ -1,7 +1,7 @@
 // What Hint says, and where it leads.
 import random
 import test_tabs { BrowserTab, css, open_tab }
-import ./player { NoRuler, caption, lengths, link, open_sky_with_links, open_with_links }
+import ./player { NoRuler, caption, lengths, link, open_sky_with_links, open_with_links, year }
 import ./ruler { Ruler }
 import ./rules/chapters { chapters }
 import ./rules/conversation { attempt_at }
@@ -61,6 +61,30 @@ test "a new link still replaces the newest, whichever a hint names, and the hint
   expect lengths(tab) == ["581", "271"]
   expect caption(tab)
     == "One solution links Halcyon and Nacre. First remove the link between Tern and Nacre."
+}
+
+test "Hint goes back to drawing, and its link stays until Hint is pressed again" {
+  tab = open_tab("/?chapter=3")
+  link(tab, "Lantern", "Halcyon")
+  tab.type("Year", "500")
+  expect year(tab) == 500
+  tab.click("Hint")
+  expect tab.count(css(".year")) == 0 and tab.is_visible("Play the ages")
+  expect caption(tab) == "One solution links Halcyon and Nacre."
+  tab.click("Clear the links")
+  expect caption(tab) == "One solution links Halcyon and Nacre."
+  tab.click("Hint")
+  expect caption(tab) == "One solution links Lantern and Halcyon."
+}
+
+test "with links that win, Hint leaves the year alone and solves nothing" {
+  tab = open_tab("/?chapter=3")
+  link(tab, "Lantern", "Halcyon")
+  link(tab, "Halcyon", "Nacre")
+  tab.type("Year", "500")
+  tab.click("Hint")
+  expect tab.texts(css(".toast > :first-child")) == [will_do]
+  expect year(tab) == 500 and tab.count(css(".stop.solved")) == 0
 }
 
 // Does just what the caption says, as a player would who knew nothing else.

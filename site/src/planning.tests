@@ -128,6 +128,22 @@ test "choosing a star that has the message shows what each new link would do wit
   expect tab.count(css(".reach")) == 0 and year_of_mark(tab, ".landing") == 823
 }
 
+// test/colors.mjs checks the color of each kind.
+test "distances are plain notes in a plan, and stay when the plan stops" {
+  tab = open_tab("/?chapter=3")
+  press_goal(tab, "Lantern is heard by Nacre")
+  expect caption(tab)
+    == "The notes follow Lantern's greeting. Choose a star that has it, to see what each link would do."
+  tab.click("Tern")
+  years: List<Text> = ["581 years", "265 years", "271 years"]
+  expect tab.texts(css(".star:has(.tag > *) .name")) == ["Lantern", "Halcyon", "Nacre"]
+  expect tab.texts(css(".note.quiet")) == years and tab.count(css(".distance")) == 0
+  press_goal(tab, "Lantern is heard by Nacre")
+  expect tab.attribute("Tern", "aria-pressed") == "true"
+  expect tab.texts(css(".star:has(.tag > *) .name")) == ["Lantern", "Halcyon", "Nacre"]
+  expect tab.texts(css(".distance")) == years and tab.count(css(".note")) == 0
+}
+
 test "an answer is planned home by another way, and the plan outlasts undo and redo" {
   tab = open_tab("/?chapter=4")
   press_goal(tab, "Vesper gets an answer from Marrow")

@@ -1,5 +1,5 @@
 import test_tabs { BrowserTab, css, open_tab }
-import ../player { link, open_with_links, solve_first_chapter }
+import ../player { caption, link, open_with_links, solve_first_chapter }
 import ../rules/chapters { chapters }
 import ../rules/conversation { exchanges_year_by_year }
 import ../rules/network { links_of }
@@ -25,6 +25,24 @@ test "the ages end with who heard whom, and who got an answer" {
     "217 Vesper heard Quill, answered 334",
   ]
   expect tab.is_visible("5 heard, 4 answered")
+}
+
+test "the list has the greetings that were relayed, and those that no goal is about" {
+  tab = open_tab("/?chapter=2")
+  link(tab, "Halcyon", "Quill")
+  expect caption(tab)
+    == "A link's number is the years that it takes. Press the number to remove it."
+  link(tab, "Halcyon", "Marrow")
+  link(tab, "Halcyon", "Tern")
+  tab.click("Skip to the end")
+  expect entries(tab) == [
+    "431 Quill heard Halcyon, answered 862",
+    "631 Halcyon heard Quill, answered 1062",
+    "1429 Tern heard Quill, no answer",
+    "1470 Halcyon heard Marrow, no answer",
+    "1798 Halcyon heard Tern, answered 2596",
+    "2268 Tern heard Marrow, no answer",
+  ]
 }
 
 test "the list gives nothing away before its year" {

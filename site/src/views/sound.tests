@@ -1,6 +1,6 @@
 import test_tabs { open_tab, wait }
 import ../chimes { Speaker }
-import ../player { open_with_links, year }
+import ../player { link, open_with_links, year }
 import ../rules/network { links_of }
 
 test "the sound stays off once it's turned off" with test_tabs {
@@ -37,6 +37,20 @@ test "two stars that wake together both ring" with test_tabs, Speaker = SilentSp
   tab = open_with_links(6, links_of([(0, 2)]))
   tab.click("Play the ages")
   expect notes() == [523.25, 220.0]
+}
+
+// Vesper calls, Ember relays it, Marrow hears it, and Marrow's answer is lost.
+test "a relay is quieter, and a loss is short and low" with test_tabs, Speaker = SilentSpeaker {} {
+  set_time_limit(120s)
+  tab = open_tab("/?chapter=4")
+  link(tab, "Vesper", "Ember")
+  link(tab, "Ember", "Marrow")
+  tab.set_frame_rate(10)
+  tab.click("Play the ages")
+  wait(11s)
+  expect tab.is_visible("Replay")
+  expect Speaker.ring.calls.map(it => (it.args.frequency, it.args.seconds, it.args.loudness))
+    == [(392.0, 2.2, 0.12), (392.0, 2.2, 0.05), (392.0, 2.2, 0.12), (110.0, 0.35, 0.12)]
 }
 
 test "dragging along the timeline is silent" with test_tabs, Speaker = SilentSpeaker {} {

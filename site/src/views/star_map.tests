@@ -46,6 +46,17 @@ test "a star is lit in the first and last years that it listens" {
   }
 }
 
+test "every star is lit again in the year that the ages end, and only then" {
+  tab = open_tab("/?chapter=1")
+  link(tab, "Ember", "Vesper")
+  for (year, lit) in [
+    (500, "Quill"), (501, ""), (599, ""), (600, "Ember Vesper Quill"), (599, ""),
+  ] {
+    tab.type("Year", "{year}")
+    expect tab.texts(css(".star:not(.unborn, .gone) .name")).join(" ") == lit
+  }
+}
+
 test "a message keeps its speaker's color when it's relayed, and only an answer is dotted" {
   tab = linked_in_a_row()
   tab.type("Year", "150")
