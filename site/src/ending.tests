@@ -1,5 +1,5 @@
 import test_tabs { css, open_tab }
-import ./player { lengths, link, open_with_links, solve_first_chapter }
+import ./player { lengths, link, open_chapter, solve_first_chapter }
 import ./rules/network { links_of }
 
 with test_tabs
@@ -64,9 +64,10 @@ test "pressing a goal shows it by itself, and pressing it again shows them all" 
   expect tab.count(css(".trail")) == 3 and tab.count(css(".journey")) == 3
 }
 
-// Chapter 6's stars are Lantern, Marrow, Sable, Quill and Nacre.
 test "a sky isn't won if a secret is heard, though every other goal is met" {
-  tab = open_with_links(6, links_of([(1, 2), (2, 3), (0, 1), (2, 4)]))
+  tab = open_chapter(6, [
+    (:marrow, :sable), (:sable, :quill), (:lantern, :marrow), (:sable, :nacre),
+  ])
   tab.click("Skip to the end")
   expect tab.texts(css(".goal.missed .wish")) == ["Nacre is never heard by Sable"]
   expect tab.texts(css(".verdict p")) == ["2 of 3 goals met."]
@@ -74,7 +75,7 @@ test "a sky isn't won if a secret is heard, though every other goal is met" {
 }
 
 test "picking out a goal changes neither the score nor the verdict" {
-  tab = open_with_links(1, links_of([(0, 1)]))
+  tab = open_chapter(1, [(:ember, :vesper)])
   tab.type("Year", "200")
   tab.click(css(".wish", text: each("Ember gets an answer from Vesper", "Ember is heard by Quill")))
   tab.click("Skip to the end")
@@ -83,7 +84,7 @@ test "picking out a goal changes neither the score nor the verdict" {
 }
 
 test "links that meet every goal solve the sky only when the ages end" {
-  tab = open_with_links(1, links_of([(0, 1), (1, 2)]))
+  tab = open_chapter(1, [(:ember, :vesper), (:vesper, :quill)])
   tab.type("Year", "599")
   expect tab.count(css(".goal.met")) == 2 and tab.count(css(".verdict, .stop.solved")) == 0
   tab.type("Year", "600")

@@ -1,7 +1,7 @@
 // The two promises of a plan, tried on the page itself.
 import random
 import test_tabs { BrowserTab, css }
-import ./player { NoRuler, lengths, notes, open_with_links }
+import ./player { NoRuler, lengths, notes, open_with_links, open_with_solution }
 import ./ruler { Ruler }
 import ./rules/chapters { chapters }
 import ./rules/conversation { attempt_at }
@@ -43,7 +43,7 @@ test "what a plan says of a link is what the ages then show" (seed: Int) {
   }
 
   ends = rng.sample([last.a, last.b], 2).map(at => attempt.stars[at].name.title)
-  tab = open_with_links(chapter, earlier)
+  tab = open_with_links(:chapter(chapter), earlier)
   met_before = goals_met(tab)
   at = rng.below(puzzle.goals.size)
   press_nth_goal(tab, at)
@@ -85,7 +85,7 @@ type Moves = List<Move> where it.size <= 6
 test "planning never changes the links or what's saved, though they would win" (moves: Moves) {
   set_time_limit(120s)
   puzzle = chapters[0].puzzle
-  tab = open_with_links(1, puzzle.solution.links)
+  tab = open_with_solution(:chapter(1))
   saved = tab.stored(:local, "progress")
   press_nth_goal(tab, 0)
   expect notes(tab).size == 3

@@ -1,7 +1,7 @@
 // What Hint says, and where it leads.
 import random
 import test_tabs { BrowserTab, css, open_tab }
-import ./player { NoRuler, caption, lengths, link, open_sky_with_links, open_with_links, year }
+import ./player { NoRuler, caption, lengths, link, open_with_links, year }
 import ./ruler { Ruler }
 import ./rules/chapters { chapters }
 import ./rules/conversation { attempt_at }
@@ -107,7 +107,7 @@ test "from any links, doing what Hint says wins, with no more hints than the sky
   puzzle = if is_chapter { chapters[number - 1].puzzle } else { uncharted(number) }
   var links = attempt_at(puzzle.solution, edit rng).links
   rng.shuffle(edit links)
-  tab = if is_chapter { open_with_links(number, links) } else { open_sky_with_links(number, links) }
+  tab = open_with_links(if is_chapter { :chapter(number) } else { :uncharted(number) }, links)
   if is_planning { tab.press_in(css("li:first-child > .goal"), "enter") }
   tab.press_in("Hint", "enter")
   for _ in 0..puzzle.solution.budget {

@@ -1,10 +1,9 @@
 import random
 import test_tabs { css, open_tab }
-import ./player { NoRuler, link, open_sky_with_links, open_with_links }
+import ./player { NoRuler, link, open_chapter, open_with_solution }
 import ./ruler { Ruler }
 import ./rules/chapters { chapters }
 import ./rules/conversation { attempt_at, exchanges_year_by_year, who_heard_whom }
-import ./rules/network { links_of }
 import ./rules/uncharted { uncharted }
 import ./signals { featured }
 
@@ -32,7 +31,7 @@ test "the caption tells the story of the goals, a year at a time" with test_tabs
 // In chapter 6, Lantern and Marrow wake in the year 0, and Nacre in 1200.
 test "the caption keeps to the year that's shown, even when looking back from the end"
     with test_tabs {
-  tab = open_with_links(6, links_of([(0, 2)]))
+  tab = open_chapter(6, [(:lantern, :sable)])
   if each(false, true) { tab.click("Skip to the end") }
   tab.type("Year", "1199")
   expect tab.texts(css(".caption")) == ["Lantern's greeting reaches Sable 201 years too early."]
@@ -95,7 +94,7 @@ test "a goal's hearing is told even if something else happens in that year" with
 }
 
 test "two stars that wake together are both said to call out" with test_tabs {
-  tab = open_with_links(6, links_of([(0, 2)]))
+  tab = open_chapter(6, [(:lantern, :sable)])
   tab.type("Year", "1")
   expect tab.texts(css(".caption")) == [
     "Lantern wakes, and calls out. Marrow wakes, and calls out. "
@@ -104,7 +103,7 @@ test "two stars that wake together are both said to call out" with test_tabs {
 }
 
 test "the stars stay put when the caption tells two things at once" with test_tabs {
-  tab = open_with_links(6, links_of([(0, 2)]))
+  tab = open_chapter(6, [(:lantern, :sable)])
   tab.resize(each(901, 1024, 1200), 700)
   before = tab.bounding_box("Sable")
   tab.type("Year", "1")
@@ -125,7 +124,7 @@ fn sky_with_a_tie(from: Int) -> (Int, List<Line>) {
 test "dragging through the years shows every line of the story, once and in its year" (from: u16)
     with test_tabs, Ruler = NoRuler {} {
   (number, story) = sky_with_a_tie(from)
-  tab = open_sky_with_links(number, uncharted(number).solution.links)
+  tab = open_with_solution(:uncharted(number))
 
   // The slider tells nothing until it has moved.
   tab.type("Year", "1")

@@ -1,5 +1,5 @@
 import test_tabs { BrowserTab, css, open_tab }
-import ./player { caption, lengths, link, notes, number_in, open_with_links, planned, press_goal }
+import ./player { caption, lengths, link, notes, number_in, open_chapter, planned, press_goal }
 import ./rules/network { links_of }
 
 with test_tabs
@@ -60,7 +60,7 @@ test "a plan solves nothing, isn't saved, hides while the ages play, and then co
 }
 
 test "a star that only ever loses the message shows its nearest miss" {
-  tab = open_with_links(5, links_of([(0, 1), (1, 4), (0, 4)]))
+  tab = open_chapter(5, [(:tern, :ember), (:ember, :halcyon), (:tern, :halcyon)])
   press_goal(tab, "Tern is heard by Halcyon")
   expect notes(tab) == ["Tern: sends 0", "Ember: hears 303", "Halcyon: 906, 294 early"]
   expect tab.count(css(".cross")) == 2 and tab.count(css(".landing.lost")) == 2
@@ -68,7 +68,7 @@ test "a star that only ever loses the message shows its nearest miss" {
 
 // "Vesper heard Ember" is the same as a goal, and "Ember heard Vesper" isn't.
 test "what's picked becomes the plan on going back to drawing, if it's a goal" {
-  tab = open_with_links(1, links_of([(0, 1), (1, 2)]))
+  tab = open_chapter(1, [(:ember, :vesper), (:vesper, :quill)])
   press_goal(tab, "Ember is heard by Quill")
   tab.click("Skip to the end")
   (picked, plan) = each(
@@ -84,8 +84,7 @@ test "what's picked becomes the plan on going back to drawing, if it's a goal" {
 }
 
 test "the ages play just as they do with no plan" {
-  links = links_of([(0, 1), (1, 2)])
-  (tab, plain) = (open_with_links(1, links), open_tab("/?chapter=1"))
+  (tab, plain) = (open_chapter(1, [(:ember, :vesper), (:vesper, :quill)]), open_tab("/?chapter=1"))
   press_goal(tab, "Ember is heard by Quill")
   for year in [1, 150, 600] {
     for either in [tab, plain] { either.type("Year", "{year}") }
@@ -173,7 +172,7 @@ test "an answer is planned home by another way, and the plan outlasts undo and r
 
 // The greeting goes round by Quill, so the answer leaves in 298 until the two are linked.
 test "a note allows for a link that makes the answer leave sooner" {
-  tab = open_with_links(1, links_of([(0, 2), (1, 2)]))
+  tab = open_chapter(1, [(:ember, :quill), (:vesper, :quill)])
   press_goal(tab, "Ember gets an answer from Vesper")
   tab.click("Answer")
   tab.click("Vesper")
@@ -184,7 +183,7 @@ test "a note allows for a link that makes the answer leave sooner" {
 // Vesper's greeting would be too early for Marrow by the shortcut, and Quill passes it on only
 // once.
 test "a link that would leave no answer to send gives no year for it" {
-  tab = open_with_links(8, links_of([(1, 2), (0, 2), (0, 3)]))
+  tab = open_chapter(8, [(:vesper, :sable), (:quill, :sable), (:quill, :marrow)])
   press_goal(tab, "Vesper gets an answer from Marrow")
   tab.click("Answer")
   tab.click("Quill")
@@ -195,7 +194,7 @@ test "a link that would leave no answer to send gives no year for it" {
 }
 
 test "with no links left, the notes allow for the link that would be replaced" {
-  tab = open_with_links(3, links_of([(0, 1), (1, 2)]))
+  tab = open_chapter(3, [(:lantern, :halcyon), (:halcyon, :tern)])
   press_goal(tab, "Lantern is heard by Nacre")
   tab.click("Halcyon")
   expect notes(tab)

@@ -2,8 +2,11 @@
 import json
 import test_tabs { BoundingBox, BrowserTab, css, open_blank_tab }
 import ./chart { Layout }
+import ./place { Place }
 import ./ruler { Ruler }
+import ./rules/cast { Name }
 import ./rules/network { Link }
+import ./rules/samples { links_in_chapter }
 
 // With this, a test of many runs can stay in the simulated browser, which is quicker.
 pub data NoRuler {}
@@ -61,17 +64,23 @@ pub fn solve_first_chapter(tab: BrowserTab) {
   tab.click("Skip to the end")
 }
 
-// Opens a chapter with these links already drawn, as on a later visit.
-pub fn open_with_links(chapter: Int, links: List<Link>) -> BrowserTab {
-  open_saved("chapter", chapter, links)
+// Opens a chapter with these links already drawn, the newest last.
+pub fn open_chapter(number: Int, links: [(Name, Name)]) -> BrowserTab {
+  open_with_links(:chapter(number), links_in_chapter(number, links))
 }
 
-// The same, for a sky that's made up.
-pub fn open_sky_with_links(number: Int, links: List<Link>) -> BrowserTab {
-  open_saved("sky", number, links)
+// The known solution is drawn, but hasn't been played.
+pub fn open_with_solution(place: Place) -> BrowserTab {
+  open_with_links(place, place.contents().puzzle.solution.links)
 }
 
-fn open_saved(kind: Str, number: Int, links: List<Link>) -> BrowserTab {
+// The links come from storage, as on a later visit.
+pub fn open_with_links(place: Place, links: List<Link>) -> BrowserTab {
+  (kind, number) = match place {
+    :chapter(chapter) => ("chapter", chapter)
+    :uncharted(sky) => ("sky", sky)
+  }
+
   tab = open_blank_tab()
   tab.store(
     :local,

@@ -1,8 +1,9 @@
 import json
 import test_tabs { css, open_blank_tab, open_tab }
-import ./player { NoRuler, lengths, link, number_in, open_with_links, solve_first_chapter }
+import ./player { NoRuler, lengths, link, number_in, open_chapter, solve_first_chapter }
 import ./ruler { Ruler }
 import ./rules/network { links_of }
+import ./rules/samples { links_in_chapter }
 
 with test_tabs
 
@@ -20,7 +21,7 @@ test "each chapter keeps its links, as they were after the last undo" {
 }
 
 test "removing, clearing and redoing are saved too" {
-  tab = open_with_links(1, links_of([(0, 1), (1, 2)]))
+  tab = open_chapter(1, [(:ember, :vesper), (:vesper, :quill)])
   other = open_tab("/")
   for (button, left) in [
     ("Remove the link of 100 years between Ember and Vesper", "117"),
@@ -131,7 +132,7 @@ test "whatever else is damaged, each link and solved mark that can be read is ke
   tab.visit("/?chapter=1")
   tab.press_in("Ember", "enter")
   tab.press_in("Vesper", "enter")
-  kept.links["chapter-1"] = links_of([(0, 1)])
+  kept.links["chapter-1"] = links_in_chapter(1, [(:ember, :vesper)])
   expect tab.stored(:local, "progress") == json.encode(kept)
 }
 
@@ -229,7 +230,7 @@ test "two tabs on one chapter show the same links, and neither can undo the othe
 }
 
 test "a link from another tab stops the ages here, so that it can't win a sky unplayed" {
-  (one, other) = (open_with_links(1, links_of([(0, 1)])), open_tab("/"))
+  (one, other) = (open_chapter(1, [(:ember, :vesper)]), open_tab("/"))
   one.click("Skip to the end")
   expect one.count(css(".verdict")) == 1
   link(other, "Vesper", "Quill")

@@ -1,7 +1,6 @@
 import test_tabs { BrowserTab, css }
-import ./player {
-  caption, lengths, link, notes, open_sky_with_links, open_with_links, planned, press_goal,
-}
+import ./player { caption, lengths, notes, open_chapter, open_with_solution, planned, press_goal }
+import ./rules/cast { Name }
 import ./rules/network { links_of }
 import ./rules/uncharted { uncharted }
 
@@ -13,7 +12,9 @@ const warning_of_nacre = "A link to Nacre would spoil “Tern is heard by Halcyo
 
 // Chapter 5 with every link drawn, from Tern by way of Ember, Nacre and Lantern to Halcyon.
 fn the_long_way() -> BrowserTab {
-  tab = open_with_links(5, links_of([(0, 1), (1, 2), (2, 3), (3, 4)]))
+  tab = open_chapter(5, [
+    (:tern, :ember), (:ember, :nacre), (:nacre, :lantern), (:lantern, :halcyon),
+  ])
   press_goal(tab, "Tern is heard by Halcyon")
   tab
 }
@@ -43,8 +44,8 @@ test "a shortcut is marked as spoiling a detour, even with no links left" {
 
 // Chapter 1 is won by Ember–Vesper and either other link.
 test "with no links left, a link is marked just if a goal can't do without the one it replaces" {
-  (older, newest, marked) = each(((0, 1), (1, 2), 0), ((1, 2), (0, 1), 1))
-  tab = open_with_links(1, links_of([older, newest]))
+  (older, newest, marked) = each((Name.ember, Name.quill, 0), (Name.quill, Name.ember, 1))
+  tab = open_chapter(1, [(:vesper, older), (:vesper, newest)])
   press_goal(tab, "Ember is heard by Quill")
   tab.click("Ember")
   tab.hover("Quill")
@@ -88,7 +89,7 @@ test "the caption warns while a drag snaps to the star, by mouse or by finger" {
 }
 
 test "a link that would give a secret away is marked from either end, and can still be drawn" {
-  tab = open_with_links(6, links_of([(1, 2)]))
+  tab = open_chapter(6, [(:marrow, :sable)])
   press_goal(tab, "Marrow is heard by Nacre")
   tab.click("Sable")
   expect notes(tab) == [
@@ -118,7 +119,7 @@ test "a link that would give a secret away is marked from either end, and can st
 }
 
 test "a warning names every goal that would be spoiled, and doesn't shrink the map" {
-  tab = open_sky_with_links(29, uncharted(29).solution.links)
+  tab = open_with_solution(:uncharted(29))
   tab.resize(each(901, 1200), 620)
   before = tab.bounding_box(css(".chart")).height
   press_goal(tab, "Marrow is heard by Lantern")

@@ -1,7 +1,7 @@
 // Where the distances from a chosen star really are, in Chromium.
 import random
-import test_tabs { BoundingBox, BrowserTab, css, open_blank_tab }
-import ../player { is_within, lengths, link, open_sky_with_links, open_with_links, window_sizes }
+import test_tabs { BoundingBox, BrowserTab, css, open_blank_tab, open_tab }
+import ../player { is_within, lengths, link, open_with_links, open_with_solution, window_sizes }
 import ../rules/chapters { chapters }
 import ../rules/conversation { attempt_at }
 import ../rules/uncharted { uncharted }
@@ -50,7 +50,7 @@ test "on a phone, no number hides a distance, and a tap on its figures links its
 test "on a laptop, no number hides a distance in the last chapter, whichever star is chosen" {
   (width, height) = each((1024, 700), (1366, 768))
   solution = chapters[9].puzzle.solution
-  tab = open_with_links(10, solution.links)
+  tab = open_with_solution(:chapter(10))
   tab.resize(width, height)
   tab.click("Marrow")
   expect distances(tab).has("Ember: 445 years") and lengths(tab).has("774")
@@ -68,7 +68,7 @@ test "on a narrow phone, distances and years keep off each other" {
     (158, "Nacre", ["Vesper: 735 years"]),
   )
 
-  tab = open_sky_with_links(sky, [])
+  tab = open_tab("/?sky={sky}")
   tab.resize(320, 640)
   tab.click(star)
   expect figures.all(figure => distances(tab).has(figure))
@@ -76,7 +76,7 @@ test "on a narrow phone, distances and years keep off each other" {
 }
 
 test "a drag that ends on a distance links its star, though another is nearer" {
-  tab = open_sky_with_links(158, [])
+  tab = open_tab("/?sky=158")
   tab.resize(320, 900)
   tab.point_at("Nacre", 24.0, 24.0)
   tab.pointer_down()
@@ -128,7 +128,7 @@ test "whatever is drawn and chosen, every distance is clear and its own star's, 
   }
 
   links = attempt_at(solution, edit rng).links
-  tab = if is_chapter { open_with_links(number, links) } else { open_sky_with_links(number, links) }
+  tab = open_with_links(if is_chapter { :chapter(number) } else { :uncharted(number) }, links)
   for (width, height) in [(320, 640), window_sizes[rng.below(window_sizes.size)]] {
     tab.resize(width, height)
     numbers = places_of_numbers(tab)

@@ -1,8 +1,7 @@
 import test_tabs { BrowserTab, css, open_tab }
-import ../player { caption, link, open_with_links, solve_first_chapter }
+import ../player { caption, link, open_chapter, open_with_solution, solve_first_chapter }
 import ../rules/chapters { chapters }
 import ../rules/conversation { exchanges_year_by_year }
-import ../rules/network { links_of }
 
 with test_tabs
 
@@ -61,7 +60,7 @@ test "the list gives nothing away before its year" {
 }
 
 test "an opened line tells of an answer only from the year that it gets home" {
-  tab = open_with_links(1, links_of([(0, 1), (1, 2)]))
+  tab = open_chapter(1, [(:ember, :vesper), (:vesper, :quill)])
   tab.type("Year", "117")
   tab.click(css(".who", text: "Quill heard Vesper"))
   expect tab.texts(css(".letters p")) == ["Heard in 117."]
@@ -74,7 +73,7 @@ test "an opened line tells of an answer only from the year that it gets home" {
 }
 
 test "an opened line tells of a lost answer only once the ages have ended" {
-  tab = open_with_links(1, links_of([(0, 1), (1, 2)]))
+  tab = open_chapter(1, [(:ember, :vesper), (:vesper, :quill)])
   heard = "Heard in 217, by way of Vesper."
   tab.type("Year", "217")
   tab.click(css(".who", text: "Quill heard Ember"))
@@ -98,7 +97,7 @@ test "the last chapter's list shows what the model has had, just before and afte
   exchanges = exchanges_year_by_year(network)
   expect exchanges.count(it => names[it.hearer] == "Nacre") >= 2
 
-  tab = open_with_links(10, network.links)
+  tab = open_with_solution(:chapter(10))
   events = exchanges.map(it => it.heard) + exchanges.filter_map(it => it.answered)
   for year in events.flat_map(event => [event - 1, event]).sorted() + [3300] {
     tab.type("Year", "{year}")
@@ -144,7 +143,7 @@ test "pressing an entry shows what was said, and picks out that conversation unt
 }
 
 test "a picked line lets go when the timeline goes back before it" {
-  tab = open_with_links(1, links_of([(0, 1), (1, 2)]))
+  tab = open_chapter(1, [(:ember, :vesper), (:vesper, :quill)])
   tab.type("Year", "250")
   tab.click(css(".who", text: "Quill heard Vesper"))
   tab.type("Year", "117")
@@ -156,7 +155,7 @@ test "a picked line lets go when the timeline goes back before it" {
 }
 
 test "once the ages have ended, a picked line stays, however far back the timeline goes" {
-  tab = open_with_links(1, links_of([(0, 1), (1, 2)]))
+  tab = open_chapter(1, [(:ember, :vesper), (:vesper, :quill)])
   tab.click("Skip to the end")
   tab.click(css(".who", text: "Quill heard Vesper"))
   tab.type("Year", "50")
@@ -164,7 +163,7 @@ test "once the ages have ended, a picked line stays, however far back the timeli
 }
 
 test "any picked line that leaves the list leaves no trace, unless it picked a goal too" {
-  (tab, plain) = (open_with_links(1, links_of([(0, 1), (1, 2)])), open_tab("/"))
+  (tab, plain) = (open_chapter(1, [(:ember, :vesper), (:vesper, :quill)]), open_tab("/"))
   tab.type("Year", "599")
   at = each(0..5)
   line = tab.texts(css(".who"))[at]
@@ -180,7 +179,7 @@ test "any picked line that leaves the list leaves no trace, unless it picked a g
 }
 
 test "a picked goal stays picked before its year" {
-  tab = open_with_links(1, links_of([(0, 1), (1, 2)]))
+  tab = open_chapter(1, [(:ember, :vesper), (:vesper, :quill)])
   goal = each("Ember gets an answer from Vesper", "Ember is heard by Quill")
   tab.type("Year", "250")
   tab.click(css(".wish", text: goal))

@@ -1,6 +1,6 @@
 // Where the notes really are, in Chromium.
 import test_tabs { BoundingBox, BrowserTab, css }
-import ../player { is_within, notes, open_with_links }
+import ../player { is_within, notes, open_chapter, open_with_solution }
 import ../rules/chapters { chapters }
 import ../rules/network { links_of }
 
@@ -21,7 +21,10 @@ fn shrunk(box: BoundingBox) -> BoundingBox {
 }
 
 test "on a phone, the last chapter's notes all fit, and the map and the timeline stay put" {
-  tab = open_with_links(10, links_of([(0, 1), (2, 3), (6, 5), (3, 4), (5, 4), (2, 1)]))
+  tab = open_chapter(10, [
+    (:ember, :halcyon), (:vesper, :marrow), (:quill, :lantern), (:marrow, :tern), (:lantern, :tern),
+    (:vesper, :halcyon),
+  ])
   tab.resize(360, 740)
   tab.scroll_by(css("h1"), 0.0, tab.bounding_box(css(".plan-bar")).y)
   before = tab.bounding_boxes(css(".plan-bar, .chart, .timeline, .length"))
@@ -52,7 +55,7 @@ test "on the smallest maps, no note of a solution is in the way, whichever star 
   set_time_limit(120s)
   chapter = each(1..=chapters.size)
   puzzle = chapters[chapter - 1].puzzle
-  tab = open_with_links(chapter, puzzle.solution.links)
+  tab = open_with_solution(:chapter(chapter))
   tab.click(css("li:first-child > .goal"))
   for (width, height) in [(360, 740), (901, 620)] {
     tab.resize(width, height)
@@ -66,7 +69,7 @@ test "on the smallest maps, no note of a solution is in the way, whichever star 
 }
 
 test "a note that's beside its star is tied to it, and a press or a drag on it links that star" {
-  tab = open_with_links(10, links_of([(0, 1)]))
+  tab = open_chapter(10, [(:ember, :halcyon)])
   tab.resize(360, 740)
   tab.type("Planned goal", "Ember gets an answer from Halcyon")
   expect tab.count(css(".tether")) == 0

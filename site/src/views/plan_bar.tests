@@ -1,13 +1,12 @@
 import test_tabs { BrowserTab, css, open_blank_tab, open_tab }
-import ../player { link, notes, open_with_links, planned, press_goal }
-import ../rules/network { links_of }
+import ../player { link, notes, open_chapter, planned, press_goal }
 
 with test_tabs
 
 fn message(tab: BrowserTab) -> List<Text> { tab.texts(css(".segmented [aria-pressed=true]")) }
 
 test "only a goal that asks for an answer has a switch, and each plan starts on its greeting" {
-  tab = open_with_links(1, links_of([(0, 1)]))
+  tab = open_chapter(1, [(:ember, :vesper)])
   expect tab.is_visible("Press a goal to plan it, and follow its message as you draw.")
   press_goal(tab, "Ember gets an answer from Vesper")
   tab.press_in("Answer", "enter")
@@ -20,7 +19,7 @@ test "only a goal that asks for an answer has a switch, and each plan starts on 
 }
 
 test "a plan keeps to the answer through the ages, even if its goal is picked" {
-  tab = open_with_links(1, links_of([(0, 1)]))
+  tab = open_chapter(1, [(:ember, :vesper)])
   press_goal(tab, "Ember gets an answer from Vesper")
   tab.click("Answer")
   tab.click("Skip to the end")
@@ -87,7 +86,7 @@ test "on a phone, the goal and its message change beside the whole map, and noth
 }
 
 test "typing a goal's first letter in the list of goals isn't a shortcut" {
-  tab = open_with_links(10, links_of([(0, 1)]))
+  tab = open_chapter(10, [(:ember, :halcyon)])
   tab.resize(360, 740)
   tab.press_in("Planned goal", each("e", "h"))
   expect tab.count(css(".year, .hint")) == 0

@@ -1,7 +1,6 @@
 import test_tabs { open_tab, wait }
 import ../chimes { Speaker }
-import ../player { link, open_with_links, year }
-import ../rules/network { links_of }
+import ../player { link, open_chapter, year }
 
 test "the sound stays off once it's turned off" with test_tabs {
   tab = open_tab("/")
@@ -21,7 +20,7 @@ fn notes() -> List<F64> { Speaker.ring.calls.map(call => call.args.frequency) }
 
 // Ember calls in 0, Vesper hears it in 100, and the answer is home in 200. A second is 75 years.
 test "each event rings once, unless the sound is off" with test_tabs, Speaker = SilentSpeaker {} {
-  tab = open_with_links(1, links_of([(0, 1)]))
+  tab = open_chapter(1, [(:ember, :vesper)])
   tab.set_frame_rate(10)
   tab.click("Play the ages")
   wait(2s)
@@ -34,7 +33,7 @@ test "each event rings once, unless the sound is off" with test_tabs, Speaker = 
 }
 
 test "two stars that wake together both ring" with test_tabs, Speaker = SilentSpeaker {} {
-  tab = open_with_links(6, links_of([(0, 2)]))
+  tab = open_chapter(6, [(:lantern, :sable)])
   tab.click("Play the ages")
   expect notes() == [523.25, 220.0]
 }
@@ -54,7 +53,7 @@ test "a relay is quieter, and a loss is short and low" with test_tabs, Speaker =
 }
 
 test "dragging along the timeline is silent" with test_tabs, Speaker = SilentSpeaker {} {
-  tab = open_with_links(1, links_of([(0, 1)]))
+  tab = open_chapter(1, [(:ember, :vesper)])
   tab.type("Year", "100")
   expect year(tab) == 100 and notes().is_empty()
 }

@@ -1,8 +1,8 @@
 import test_tabs { BoundingBox, BrowserTab, css, open_tab }
 import ../chart { Point }
-import ../player { lengths, link, number_in, open_sky_with_links, open_with_links, window_sizes }
+import ../player { lengths, link, number_in, open_chapter, open_with_solution, window_sizes }
+import ../rules/cast { Name }
 import ../rules/chapters { chapters }
-import ../rules/network { links_of }
 import ../rules/uncharted { uncharted }
 
 with test_tabs
@@ -85,7 +85,7 @@ test "messages that no goal is about are drawn small" {
 
 // Ember's greeting gets to Vesper in 100.
 test "no answer or relay is drawn, on the map or the timeline, before the greeting has arrived" {
-  tab = open_with_links(1, links_of([(0, 1), (1, 2)]))
+  tab = open_chapter(1, [(:ember, :vesper), (:vesper, :quill)])
   tab.type("Year", "99")
   expect tab.count(css(".answer")) == 0
   expect tab.count(css(".trail")) == 1 and tab.count(css(".journey")) == 1
@@ -107,7 +107,7 @@ fn numbers_in_the_way(tab: BrowserTab) -> List<Text> {
 
 test "on a phone, the last two chapters' numbers hide nothing, and each removes its own link" {
   (chapter, width, height, number) = each((10, 390, 800, "220"), (9, 360, 740, "354"))
-  tab = open_with_links(chapter, chapters[chapter - 1].puzzle.solution.links)
+  tab = open_with_solution(:chapter(chapter))
   tab.resize(width, height)
   expect numbers_in_the_way(tab) == []
   others = lengths(tab).filter(it => it != number)
@@ -125,7 +125,7 @@ test "in any window, a solution's numbers hide nothing, and each is on its own l
   set_time_limit(120s)
   chapter = each(1..=chapters.size)
   links = chapters[chapter - 1].puzzle.solution.links
-  tab = open_with_links(chapter, links)
+  tab = open_with_solution(:chapter(chapter))
   for (width, height) in window_sizes {
     tab.resize(width, height)
     expect (width, numbers_in_the_way(tab)) == (width, [])
@@ -140,7 +140,7 @@ test "in any window, a solution's numbers hide nothing, and each is on its own l
 
 test "a number with no room on its link is tied to it by a stem, and still removes it" {
   links = uncharted(198).solution.links
-  tab = open_sky_with_links(198, links)
+  tab = open_with_solution(:uncharted(198))
   tab.resize(320, 740)
   expect numbers_in_the_way(tab) == [] and tab.count(css(".stem")) == 1
   (foot, tip) = (drawn_at(tab, ".stem", "x1", "y1"), drawn_at(tab, ".stem", "x2", "y2"))
@@ -156,9 +156,14 @@ test "a number with no room on its link is tied to it by a stem, and still remov
 
 // In each of these, a greeting is lost at a star that it comes to from below.
 test "the cross that marks a loss isn't hidden by lettering or a number" {
-  (chapter, pair, width) =
-    each((5, (0, 4), 360), (10, (1, 5), 360), (7, (2, 4), 360), (4, (0, 3), 1280))
-  tab = open_with_links(chapter, links_of([pair]))
+  (chapter, pair, width): (Int, (Name, Name), Int) = each(
+    (5, (:tern, :halcyon), 360),
+    (10, (:halcyon, :lantern), 360),
+    (7, (:tern, :marrow), 360),
+    (4, (:vesper, :tern), 1280),
+  )
+
+  tab = open_chapter(chapter, [pair])
   tab.resize(width, 740)
   tab.click("Skip to the end")
   covers = tab.bounding_boxes(css(".star .name, .years, .length"))

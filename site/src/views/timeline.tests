@@ -1,8 +1,5 @@
 import test_tabs { BrowserTab, css, open_blank_tab, open_tab }
-import ../player { link, number_in, open_sky_with_links, open_with_links, year }
-import ../rules/chapters { chapters }
-import ../rules/network { links_of }
-import ../rules/uncharted { uncharted }
+import ../player { link, number_in, open_chapter, open_with_solution, year }
 
 with test_tabs
 
@@ -61,7 +58,7 @@ test "a direct link's landing is marked as lost just if it's off the bar" {
 
 // Vesper's greeting is heard by Quill in 793, and gets to Marrow in 1116.
 test "a greeting that's too late is marked as lost, in the year that it lands" {
-  tab = open_with_links(4, links_of([(0, 1), (1, 4)]))
+  tab = open_chapter(4, [(:vesper, :quill), (:quill, :marrow)])
   tab.type("Year", "1115")
   expect tab.count(css(".landing")) == 1 and tab.count(css(".landing.lost, .cross")) == 0
   tab.type("Year", "1116")
@@ -108,7 +105,7 @@ test "a finger that taps the timeline, or slides along it, goes to the year unde
 }
 
 test "a mouse moves the year as soon as it's pressed, and as it's dragged" {
-  tab = open_with_links(3, links_of([(0, 1)]))
+  tab = open_chapter(3, [(:lantern, :halcyon)])
   width = tab.bounding_box("Year").width
   tab.point_at("Year", 0.25 * width, 30.0)
   tab.pointer_down()
@@ -122,7 +119,7 @@ fn distance_from_map(tab: BrowserTab) -> F64 {
 }
 
 test "on a phone, the timeline stays put as the goals fill in" {
-  tab = open_with_links(9, chapters[8].puzzle.solution.links)
+  tab = open_with_solution(:chapter(9))
   tab.resize(360, 740)
   before = distance_from_map(tab)
   for year in [1, 900, 1800, 2000, 2700] {
@@ -134,7 +131,7 @@ test "on a phone, the timeline stays put as the goals fill in" {
 // In sky 1650, three stars wake in the year 0, which makes one of the longest captions.
 test "in one column, nothing that the page says moves the map or the timeline" {
   set_time_limit(120s)
-  tab = open_sky_with_links(1650, uncharted(1650).solution.links)
+  tab = open_with_solution(:uncharted(1650))
   tab.resize(each(280, 320, 360, 640, 641, 900), 740)
   before = tops(tab)
   for year in [1, 0, 500, 1000, 1500] {
@@ -167,7 +164,7 @@ fn tops(tab: BrowserTab) -> List<F64> {
 }
 
 test "on a phone, a long caption shows in full, and the verdict and goals are next to the timeline" {
-  tab = open_sky_with_links(1650, uncharted(1650).solution.links)
+  tab = open_with_solution(:uncharted(1650))
   tab.resize(320, 740)
   tab.click("Skip to the end")
   tab.type("Year", "0")
