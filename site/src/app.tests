@@ -1,5 +1,5 @@
-import test_tabs { BrowserTab, css, open_blank_tab, open_tab }
-import ./player { lengths, link, solve_first_chapter }
+import test_tabs { css, open_blank_tab, open_tab }
+import ./player { do_as_hinted, lengths, link, solve_first_chapter }
 
 with test_tabs
 
@@ -130,21 +130,15 @@ test "an address gives the sky that it always has, even one too large for a Java
   expect tab.texts(css(".years")) == ["0–200", "100–2400", "400–2400", "500–1200", "700–2000"]
 }
 
-// Draws each link that a hint gives, until there are none left to draw.
-fn follow_the_hints(tab: BrowserTab) {
-  while not tab.is_visible("0 links left") {
-    tab.click("Hint")
-    words = tab.texts(css(".caption"))[0].replace(".", "").words().list().map(word => "{word}")
-    tab.press_in(words[3], "enter")
-    tab.press_in(words[5], "enter")
-  }
-}
-
 test "every chapter can be won in turn, and then an uncharted sky" {
   set_time_limit(120s)
   tab = open_tab("/")
   for number in 1..=11 {
-    follow_the_hints(tab)
+    while not tab.is_visible("0 links left") {
+      tab.click("Hint")
+      do_as_hinted(tab)
+    }
+
     tab.click("Skip to the end")
     expect tab.is_visible("Just in time.") and tab.count(css(".goal.missed")) == 0
     expect tab.count(css(".stop.solved")) == min(number, 10)

@@ -1,6 +1,6 @@
 // Any run of changes to the links, compared with a plain model of them.
 import test_tabs { BrowserTab, css, open_tab }
-import ./player { NoRuler, lengths }
+import ./player { NoRuler, lengths, link_by_keyboard, remove_by_keyboard }
 import ./ruler { Ruler }
 
 with test_tabs
@@ -43,11 +43,12 @@ fn Model.make(edit self, move: Move) {
 }
 
 // This starts from the later row, which the notice still has to name second.
-fn draw(tab: BrowserTab, side: Side, before: [Side]) {
-  tab.press_in(side.other, "enter")
-  expect tab.texts(css(".length.at-stake")).join("")
-    == if before.size == 2 { before[1].length } else { "" }
-  tab.press_in(side.one, "enter")
+fn link_and_check(tab: BrowserTab, side: Side, before: [Side]) {
+  link_by_keyboard(tab, side.other, side.one, meanwhile: () => {
+    expect tab.texts(css(".length.at-stake")).join("")
+      == if before.size == 2 { before[1].length } else { "" }
+  })
+
   if before is [_, newest] and not before.has(side) {
     expect tab.texts(css(".toast:first-child > :first-child"))
       == ["Linked {side.one} and {side.other}, in place of {newest.one} and {newest.other}."]
@@ -62,11 +63,9 @@ test "the link that's marked and replaced is always the newest, and Undo keeps t
   var model = Model { links: [] }
   for move in [Move.draw(:last_leg), :draw(:longest)] + moves {
     match move {
-      :draw(side) => draw(tab, side, model.links)
-      :draw_elsewhere(side) => draw(elsewhere, side, model.links)
-      :remove(side) => if model.links.has(side) {
-        tab.press_in(css(".length", text: side.length), "enter")
-      }
+      :draw(side) => link_and_check(tab, side, model.links)
+      :draw_elsewhere(side) => link_and_check(elsewhere, side, model.links)
+      :remove(side) => if model.links.has(side) { remove_by_keyboard(tab, side.length) }
       :undo => tab.press("ctrl+z")
       :redo => tab.press("ctrl+shift+z")
       :reload => tab.reload()

@@ -1,7 +1,7 @@
 // What Hint says, and where it leads.
 import random
 import test_tabs { BrowserTab, css, open_tab }
-import ./player { NoRuler, caption, lengths, link, open_with_links, year }
+import ./player { NoRuler, caption, do_as_hinted, lengths, link, open_with_links, year }
 import ./ruler { Ruler }
 import ./rules/chapters { chapters }
 import ./rules/conversation { attempt_at }
@@ -87,18 +87,6 @@ test "with links that win, Hint leaves the year alone and solves nothing" {
   expect year(tab) == 500 and tab.count(css(".stop.solved")) == 0
 }
 
-// Does just what the caption says, as a player would who knew nothing else.
-fn obey(tab: BrowserTab) {
-  (to_draw, to_remove) = caption(tab).cut_text(" First remove the link ")
-  if to_remove is some(words) {
-    tab.press_in(css(".length[aria-label$='{words.replace(".", "")}']"), "enter")
-  }
-
-  words = to_draw.replace(".", "").words().list().map(word => "{word}")
-  tab.press_in(words[3], "enter")
-  tab.press_in(words[5], "enter")
-}
-
 test "from any links, doing what Hint says wins, with no more hints than the sky has links" {
   set_time_limit(120s)
   (number, is_planning) = (each(1..=20), each(false, true))
@@ -112,7 +100,7 @@ test "from any links, doing what Hint says wins, with no more hints than the sky
   tab.press_in("Hint", "enter")
   for _ in 0..puzzle.solution.budget {
     if tab.is_visible(will_do) { break }
-    obey(tab)
+    do_as_hinted(tab)
     tab.press("h")
   }
 

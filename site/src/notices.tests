@@ -1,7 +1,7 @@
 // Any run of notices about drawing, compared with a plain model of those that should show.
 import random
-import test_tabs { BrowserTab, css, open_tab, wait }
-import ./player { NoRuler }
+import test_tabs { css, open_tab, wait }
+import ./player { NoRuler, link_by_keyboard }
 import ./ruler { Ruler }
 
 with test_tabs
@@ -19,12 +19,6 @@ fn Model.drop_the_old(edit self) {
   @shown.truncate(if @is_narrow { 1 } else { 3 })
 }
 
-fn draw(tab: BrowserTab, one: Str, other: Str) {
-  tab.press_in(one, "enter")
-  tab.press_in(other, "enter")
-  expect tab.is_focused(other)
-}
-
 test "a narrow window shows only the latest notice, and one that has gone never comes back" {
   set_time_limit(120s)
   var rng = random.new(each(0..12))
@@ -32,17 +26,17 @@ test "a narrow window shows only the latest notice, and one that has gone never 
   var (newest, spare) = ("Halcyon", "Tern")
   tab = open_tab("/?chapter=3")
   tab.resize(if model.is_narrow { 900 } else { 901 }, 844)
-  draw(tab, "Lantern", "Tern")
-  draw(tab, newest, "Nacre")
+  link_by_keyboard(tab, "Lantern", "Tern")
+  link_by_keyboard(tab, newest, "Nacre")
   for _ in 0..25 {
     match Move.all[rng.below(Move.all.size)] {
       :replace => {
-        draw(tab, spare, "Nacre")
+        link_by_keyboard(tab, spare, "Nacre")
         model.tell("Linked {spare} and Nacre, in place of {newest} and Nacre.")
         (newest, spare) = (spare, newest)
       }
       :repeat => {
-        draw(tab, "Lantern", "Tern")
+        link_by_keyboard(tab, "Lantern", "Tern")
         model.tell("Those two are linked already. To remove a link, press its number.")
       }
       :dismiss => if not model.shown.is_empty() {

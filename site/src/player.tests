@@ -27,6 +27,29 @@ pub fn link(tab: BrowserTab, one: Str, other: Str) {
   tab.click(other)
 }
 
+// This needs no layout. `meanwhile` runs between the two presses, while the first star is chosen.
+pub fn link_by_keyboard(tab: BrowserTab, one: Str, other: Str, meanwhile: fn() = do_nothing) {
+  tab.press_in(one, "enter")
+  meanwhile()
+  tab.press_in(other, "enter")
+  expect tab.is_focused(other)
+}
+
+pub fn do_nothing() {}
+
+pub fn remove_by_keyboard(tab: BrowserTab, length: Str) {
+  tab.press_in(css(".length", text: length), "enter")
+}
+
+// Does just what a hint's caption says, as a player would who knew nothing else.
+pub fn do_as_hinted(tab: BrowserTab) {
+  (to_draw, to_remove) = caption(tab).replace(".", "").cut_text(" First remove the link ")
+  if to_remove is some(words) { tab.press_in(css(".length[aria-label$='{words}']"), "enter") }
+  ["One", "solution", "links", one, "and", other] = to_draw.words().list()
+    else panic("the caption isn't a hint")
+  link_by_keyboard(tab, one, other)
+}
+
 // The length that's written on each link, in the order that they were drawn.
 pub fn lengths(tab: BrowserTab) -> List<Text> { tab.texts(css(".length")) }
 

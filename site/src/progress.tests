@@ -1,6 +1,8 @@
 import json
 import test_tabs { css, open_blank_tab, open_tab }
-import ./player { NoRuler, lengths, link, number_in, open_chapter, solve_first_chapter }
+import ./player {
+  NoRuler, lengths, link, link_by_keyboard, number_in, open_chapter, solve_first_chapter,
+}
 import ./ruler { Ruler }
 import ./rules/network { links_of }
 import ./rules/samples { links_in_chapter }
@@ -130,8 +132,7 @@ test "whatever else is damaged, each link and solved mark that can be read is ke
   tab = open_blank_tab()
   tab.store(:local, "progress", `{"links":{` + members.join(",") + `},"solved":` + solved + `}`)
   tab.visit("/?chapter=1")
-  tab.press_in("Ember", "enter")
-  tab.press_in("Vesper", "enter")
+  link_by_keyboard(tab, "Ember", "Vesper")
   kept.links["chapter-1"] = links_in_chapter(1, [(:ember, :vesper)])
   expect tab.stored(:local, "progress") == json.encode(kept)
 }

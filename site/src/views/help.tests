@@ -1,5 +1,5 @@
 import test_tabs { BrowserTab, css, open_tab, role }
-import ../player { NoRuler, lengths, link }
+import ../player { NoRuler, lengths, link, link_by_keyboard, remove_by_keyboard }
 import ../ruler { Ruler }
 
 with test_tabs
@@ -75,10 +75,9 @@ type Moves = List<Move> where it.size <= 8
 
 fn toggle(tab: BrowserTab, side: Side) {
   if lengths(tab).has(side.length) {
-    tab.press_in(css(".length", text: side.length), "enter")
+    remove_by_keyboard(tab, side.length)
   } else {
-    tab.press_in(side.one, "enter")
-    tab.press_in(side.other, "enter")
+    link_by_keyboard(tab, side.one, side.other)
   }
 }
 
