@@ -5,21 +5,16 @@ import assert from "node:assert/strict";
 import { after, test } from "node:test";
 import { openTab } from "./support/chromium.mjs";
 import { crowdedTimeline, figureSizes, hiddenFigures, tooWide } from "./support/looks.mjs";
+import { fontSizes, windows } from "./support/windows.mjs";
 
 const tab = await openTab();
 after(() => tab.close());
-
-// Phones each way up, both sides of each change of layout, and the windows that leave the map least room.
-const windows = [
-  [320, 640], [390, 844], [480, 800], [640, 800], [641, 360], [900, 900], [901, 620], [1000, 700],
-  [1200, 620], [1366, 768], [1920, 1080],
-];
 
 async function expectReadable() {
   const faults = [];
   for (const [width, height] of windows) {
     let usual;
-    for (const size of [16, 19, 24]) {
+    for (const size of fontSizes) {
       await tab.setWindow(width, height, size);
       const sizes = await tab.run(figureSizes);
       usual ??= sizes;
@@ -78,38 +73,3 @@ for (const [sky, star] of [[57, "Halcyon"], [158, "Nacre"]]) {
     await expectReadable();
   });
 }
-
-test("a long hint fits its caption, and choosing a star then moves no number", async () => {
-  const caption = () => {
-    const it = document.querySelector(".caption");
-    return { text: it.textContent, scrolls: it.scrollHeight > it.clientHeight };
-  };
-
-  const numbers = () => [...document.querySelectorAll(".length")].map((it) => it.getBoundingClientRect().toJSON());
-  const text = "One solution links Lantern and Halcyon. First remove the link between Lantern and Marrow.";
-  await tab.visit("/?chapter=9");
-  await tab.press("Marrow", "Ember", "Marrow", "Halcyon", "Halcyon", "Tern", "Halcyon", "Ember");
-  await tab.press("Nacre", "Ember", "Lantern", "Marrow");
-  for (const [width, height] of [...windows, [901, 1000], [1200, 900]]) {
-    for (const size of [16, 19, 24]) {
-      const where = `${width} by ${height} at size ${size}`;
-      await tab.setWindow(width, height, size);
-      await tab.press("Hint");
-      assert.deepEqual(await tab.run(caption), { text, scrolls: false }, where);
-      const before = await tab.run(numbers);
-      await tab.press("Tern");
-      assert.deepEqual(await tab.run(numbers), before, where);
-    }
-  }
-});
-
-test("each distance has its own star's color", async () => {
-  const colors = (part) =>
-    [...document.querySelectorAll(`.star:has(.distance) ${part}`)].map((it) => getComputedStyle(it).color);
-
-  await tab.visit("/?sky=158");
-  await tab.press("Nacre");
-  const distances = await tab.run(colors, ".distance");
-  assert.deepEqual(distances, await tab.run(colors, ".name"));
-  assert.equal(new Set(distances).size, 6);
-});

@@ -9,6 +9,14 @@ after(() => tab.close());
 
 const colors = (selector) => [...document.querySelectorAll(selector)].map((it) => getComputedStyle(it).color);
 
+test("each distance has its own star's color", async () => {
+  await tab.visit("/?sky=158");
+  await tab.press("Nacre");
+  const distances = await tab.run(colors, ".distance");
+  assert.deepEqual(distances, await tab.run(colors, ".star:has(.distance) .name"));
+  assert.equal(new Set(distances).size, 6);
+});
+
 test("in a plan, a distance has a plain note's color, and its own star's when the plan stops", async () => {
   await tab.visit("/?chapter=3");
   await tab.press("Lantern is heard by Nacre");

@@ -1,4 +1,4 @@
-// Opens the built site in Chromium, to try what a page test can't: the browser's own font size.
+// Opens the built site in Chromium, to try what a page test can't: the browser's font size, and colors.
 import { spawn } from "node:child_process";
 import { once } from "node:events";
 import { mkdtempSync, readFileSync, rmSync } from "node:fs";
