@@ -4,8 +4,8 @@ import test_tabs { BrowserTab, css }
 import ./player { NoRuler, lengths, notes, open_with_links, open_with_solution }
 import ./ruler { Ruler }
 import ./rules/chapters { chapters }
-import ./rules/conversation { attempt_at }
 import ./rules/network { Link }
+import ./rules/samples { attempt_at }
 
 with test_tabs
 with Ruler = NoRuler {}

@@ -3,12 +3,12 @@ import random
 import test_tabs { BrowserTab, css, open_tab }
 import ./player {
   NoRuler, caption, do_as_hinted, lengths, link, link_by_keyboard, open_with_links,
-  remove_by_keyboard, year,
+  remove_by_keyboard, twenty_places, year,
 }
 import ./ruler { Ruler }
 import ./rules/chapters { chapters }
-import ./rules/conversation { attempt_at }
 import ./rules/uncharted { uncharted }
+import ./rules/samples { attempt_at }
 
 with test_tabs
 
@@ -171,13 +171,12 @@ test "however the links change, a hint that's showing is still good advice" (mov
 test "from any links, doing what Hint says wins, with no more hints than the sky has links"
     with Ruler = NoRuler {} {
   set_time_limit(120s)
-  (number, is_planning) = (each(1..=20), each(false, true))
-  var rng = random.new(2 * number + Int(is_planning))
-  is_chapter = number <= chapters.size
-  puzzle = if is_chapter { chapters[number - 1].puzzle } else { uncharted(number) }
+  (at, is_planning) = (each(0..twenty_places.size), each(false, true))
+  var rng = random.new(2 * (at + 1) + Int(is_planning))
+  puzzle = twenty_places[at].contents().puzzle
   var links = attempt_at(puzzle.solution, edit rng).links
   rng.shuffle(edit links)
-  tab = open_with_links(if is_chapter { :chapter(number) } else { :uncharted(number) }, links)
+  tab = open_with_links(twenty_places[at], links)
   if is_planning { tab.press_in(css("li:first-child > .goal"), "enter") }
   tab.press_in("Hint", "enter")
   for _ in 0..puzzle.solution.budget {

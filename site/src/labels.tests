@@ -4,6 +4,7 @@ import ./rules/chapters { chapters }
 import ./rules/network { links_of }
 import ./rules/stars { Star, star_at }
 import ./rules/uncharted { uncharted }
+import ./rules/samples { every_link, two_random_puzzles }
 
 test "two links that cross at their middles have their labels apart, and away from the crossing" {
   chart = Chart.of([star_at(0, 0), star_at(400, 400), star_at(400, 0), star_at(0, 400)], false)
@@ -33,20 +34,11 @@ pub fn laid_out(stars: [Star], is_upright: Bool, width: F64) -> Chart {
 
 test "whatever is drawn, each label is in the clear, and on its link or tied to it" (seed: Int) {
   var rng = random.new(seed)
-  puzzle = if rng.chance(0.5) {
-    chapters[rng.below(chapters.size)].puzzle
-  } else {
-    uncharted(rng.below(1_000_000))
-  }
-
+  puzzle = two_random_puzzles(edit rng)[rng.below(2)]
   is_upright = rng.chance(0.5)
   width = F64(rng.below(200) + if is_upright { 320 } else { 500 })
   chart = laid_out(puzzle.solution.stars, is_upright, width)
-  var all = List<Link>()
-  for b in 0..chart.points.size {
-    for a in 0..b { all.push(Link { a, b }) }
-  }
-
+  var all = every_link(chart.points.size)
   rng.shuffle(edit all)
 
   // The shortest links make the worst crowd.

@@ -2,10 +2,10 @@ import random
 import test_tabs { css, open_tab }
 import ./player { NoRuler, link, open_chapter, open_with_solution }
 import ./ruler { Ruler }
-import ./rules/chapters { chapters }
-import ./rules/conversation { attempt_at, exchanges_year_by_year, who_heard_whom }
+import ./rules/conversation { exchanges_year_by_year, who_heard_whom }
 import ./rules/uncharted { uncharted }
 import ./signals { featured }
+import ./rules/samples { attempt_at, two_random_puzzles }
 
 test "the caption tells the story of the goals, a year at a time" with test_tabs {
   tab = open_tab("/?chapter=4")
@@ -49,7 +49,7 @@ test "a star at a dead end isn't said to pass anything on" with test_tabs {
 
 test "a star is said to hear a greeting or its answer just when it does" (seed: Int) {
   var rng = random.new(seed)
-  for puzzle in [chapters[rng.below(chapters.size)].puzzle, uncharted(rng.below(1_000_000))] {
+  for puzzle in two_random_puzzles(edit rng) {
     network = attempt_at(puzzle.solution, edit rng)
 
     // With a goal for every pair, each relay is also waiting for an answer of its own.

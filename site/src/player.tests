@@ -5,6 +5,7 @@ import ./chart { Layout }
 import ./place { Place }
 import ./ruler { Ruler }
 import ./rules/cast { Name }
+import ./rules/chapters { chapters }
 import ./rules/network { Link }
 import ./rules/samples { links_in_chapter }
 
@@ -21,6 +22,11 @@ pub const window_sizes: List<(Int, Int)> = [
   (360, 740), (390, 800), (640, 800), (641, 800), (900, 900), (901, 620), (901, 1000), (1200, 620),
   (1200, 750), (1220, 750), (1920, 1080),
 ]
+
+// Each chapter, and as many made-up skies.
+pub const twenty_places: List<Place> = List.filled_by(20, at => {
+  if at < chapters.size { :chapter(at + 1) } else { :uncharted(at + 1) }
+})
 
 pub fn link(tab: BrowserTab, one: Str, other: Str) {
   tab.click(one)
@@ -45,8 +51,8 @@ pub fn remove_by_keyboard(tab: BrowserTab, length: Str) {
 pub fn do_as_hinted(tab: BrowserTab) {
   (to_draw, to_remove) = caption(tab).replace(".", "").cut_text(" First remove the link ")
   if to_remove is some(words) { tab.press_in(css(".length[aria-label$='{words}']"), "enter") }
-  ["One", "solution", "links", one, "and", other] = to_draw.words().list()
-    else panic("the caption isn't a hint")
+  ["One", "solution", "links", one, "and", other] =
+    to_draw.words().list() else panic("the caption isn't a hint")
   link_by_keyboard(tab, one, other)
 }
 

@@ -1,6 +1,8 @@
 import json
 import test_tabs { css, open_blank_tab, open_tab }
-import ./player { NoRuler, lengths, link, link_by_keyboard, number_in, open_chapter, solve_first_chapter }
+import ./player {
+  NoRuler, lengths, link, link_by_keyboard, number_in, open_chapter, solve_first_chapter,
+}
 import ./ruler { Ruler }
 import ./rules/network { links_of }
 import ./rules/samples { links_in_chapter }

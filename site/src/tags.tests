@@ -3,11 +3,10 @@ import ./chart { Footprint, Layout }
 import ./labels { labels_for, laid_out }
 import ./outlook { outlook_of }
 import ./rules/chapters { chapters }
-import ./rules/conversation { attempt_at }
 import ./rules/network { Network }
 import ./rules/plan { Leg, Plan, is_new_link, spoiled_by }
 import ./rules/puzzle { Goal, Puzzle }
-import ./rules/uncharted { uncharted }
+import ./rules/samples { attempt_at, two_random_puzzles }
 
 // The size of each star's tag, in lettering that's wider than most fonts make it.
 fn tag_sizes(goals: [Goal], plan: Plan, network: Network, chosen: Size?) -> List<Extent>? {
@@ -116,12 +115,7 @@ fn distance_sizes(count: Size) -> List<List<Extent>> {
 
 test "whatever else is drawn, every note and distance is in the clear" (seed: Int) {
   var rng = random.new(seed)
-  puzzle = if rng.chance(0.5) {
-    chapters[rng.below(chapters.size)].puzzle
-  } else {
-    uncharted(rng.below(1_000_000))
-  }
-
+  puzzle = two_random_puzzles(edit rng)[rng.below(2)]
   is_upright = rng.chance(0.5)
   width = F64(rng.below(200) + if is_upright { 320 } else { 500 })
   network = attempt_at(puzzle.solution, edit rng)

@@ -1,5 +1,6 @@
 import ./network { Network }
 import ./puzzle { meets_all }
+import ./samples { every_link }
 
 // Counts the ways to meet the goals by adding `count` links from `choices` to the network.
 fn count_solutions(goals: [Goal], network: Network, choices: [Link], count: Int) -> Int {
@@ -14,15 +15,6 @@ fn count_solutions(goals: [Goal], network: Network, choices: [Link], count: Int)
   }
 
   solutions
-}
-
-fn every_link(star_count: Size) -> List<Link> {
-  var links = List<Link>()
-  for b in 0..star_count {
-    for a in 0..b { links.push(Link { a, b }) }
-  }
-
-  links
 }
 
 test "each chapter's stars have their own names, and listen for whole centuries" {

@@ -1,9 +1,9 @@
-import random { Rng }
+import random
 import ./chapters { chapters }
 import ./network { network_of }
 import ./relay { SmallSky, year_by_year }
 import ./stars { star_at }
-import ./uncharted { uncharted }
+import ./samples { attempt_at, two_random_puzzles }
 
 const first_two = Pair { greeter: 0, hearer: 1 }
 
@@ -56,17 +56,6 @@ test "who heard whom is what it would be year by year" (sky: SmallSky) {
   expect exchanges_listed(sky.network()) == exchanges_year_by_year(sky.network())
 }
 
-// Stands for a player who has kept some of the solution's links, and drawn the rest at random.
-pub fn attempt_at(solution: Network, edit rng: Rng) -> Network {
-  var links = rng.sample(solution.links, rng.below(solution.links.size))
-  for _ in 0..solution.budget {
-    ends = rng.sample(List.filled_by(solution.stars.size, at => at), 2)
-    links.push(Link.between(ends[0], ends[1]))
-  }
-
-  solution.with_links(links)
-}
-
 test "each chapter's solution is heard as it would be year by year" {
   solution = chapters[each(0..chapters.size)].puzzle.solution
   expect exchanges_listed(solution) == exchanges_year_by_year(solution)
@@ -74,7 +63,7 @@ test "each chapter's solution is heard as it would be year by year" {
 
 test "attempts at a chapter and a made-up sky are heard as they would be year by year" (seed: Int) {
   var rng = random.new(seed)
-  for puzzle in [chapters[rng.below(chapters.size)].puzzle, uncharted(rng.below(1_000_000))] {
+  for puzzle in two_random_puzzles(edit rng) {
     network = attempt_at(puzzle.solution, edit rng)
     expect exchanges_listed(network) == exchanges_year_by_year(network)
   }

@@ -1,11 +1,10 @@
 import random
-import ./chapters { chapters }
-import ./conversation { Pair, attempt_at }
+import ./conversation { Pair }
 import ./network { network_of }
 import ./puzzle { Wish }
 import ./relay { SmallSky, year_by_year }
 import ./stars { star_at }
-import ./uncharted { uncharted }
+import ./samples { attempt_at, two_random_puzzles }
 
 const first_two = Goal { wish: :answered, pair: Pair { greeter: 0, hearer: 1 } }
 
@@ -144,7 +143,7 @@ test "a link does what was forecast, and spoils what was warned of, year by year
 
 test "so it does in attempts at a chapter and a made-up sky" (seed: Int) {
   var rng = random.new(seed)
-  for puzzle in [chapters[rng.below(chapters.size)].puzzle, uncharted(rng.below(1_000_000))] {
+  for puzzle in two_random_puzzles(edit rng) {
     network = attempt_at(puzzle.solution, edit rng)
     compare_with_model(puzzle.goals, network, rng.below(network.stars.size))
   }

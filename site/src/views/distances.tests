@@ -1,10 +1,12 @@
 // Where the distances from a chosen star really are, in Chromium.
 import random
 import test_tabs { BoundingBox, BrowserTab, css, open_blank_tab, open_tab }
-import ../player { is_within, lengths, link, open_with_links, open_with_solution, window_sizes }
+import ../player {
+  is_within, lengths, link, open_with_links, open_with_solution, twenty_places, window_sizes,
+}
 import ../rules/chapters { chapters }
-import ../rules/conversation { attempt_at }
 import ../rules/uncharted { uncharted }
+import ../rules/samples { attempt_at }
 
 with test_tabs
 
@@ -118,17 +120,11 @@ fn places_of_numbers(tab: BrowserTab) -> List<(F64, F64)> {
 
 test "whatever is drawn and chosen, every distance is clear and its own star's, and no number moves" {
   set_time_limit(120s)
-  number = each(1..=20)
-  var rng = random.new(number)
-  is_chapter = number <= chapters.size
-  solution = if is_chapter {
-    chapters[number - 1].puzzle.solution
-  } else {
-    uncharted(number).solution
-  }
-
+  at = each(0..twenty_places.size)
+  var rng = random.new(at + 1)
+  solution = twenty_places[at].contents().puzzle.solution
   links = attempt_at(solution, edit rng).links
-  tab = open_with_links(if is_chapter { :chapter(number) } else { :uncharted(number) }, links)
+  tab = open_with_links(twenty_places[at], links)
   for (width, height) in [(320, 640), window_sizes[rng.below(window_sizes.size)]] {
     tab.resize(width, height)
     numbers = places_of_numbers(tab)
