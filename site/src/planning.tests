@@ -1,5 +1,7 @@
 import test_tabs { BrowserTab, css, open_tab }
-import ./player { caption, lengths, link, notes, number_in, open_chapter, planned, press_goal }
+import ./player {
+  caption, distances, lengths, link, notes, number_in, open_chapter, planned, press_goal,
+}
 import ./rules/network { links_of }
 
 with test_tabs
@@ -134,13 +136,11 @@ test "distances are plain notes in a plan, and stay when the plan stops" {
   expect caption(tab)
     == "The notes follow Lantern's greeting. Choose a star that has it, to see what each link would do."
   tab.click("Tern")
-  years: List<Text> = ["581 years", "265 years", "271 years"]
-  expect tab.texts(css(".star:has(.tag > *) .name")) == ["Lantern", "Halcyon", "Nacre"]
-  expect tab.texts(css(".note.quiet")) == years and tab.count(css(".distance")) == 0
+  years: List<Text> = ["Lantern: 581 years", "Halcyon: 265 years", "Nacre: 271 years"]
+  expect notes(tab) == years and tab.count(css(".note.quiet")) == 3 and distances(tab) == []
   press_goal(tab, "Lantern is heard by Nacre")
   expect tab.attribute("Tern", "aria-pressed") == "true"
-  expect tab.texts(css(".star:has(.tag > *) .name")) == ["Lantern", "Halcyon", "Nacre"]
-  expect tab.texts(css(".distance")) == years and tab.count(css(".note")) == 0
+  expect distances(tab) == years and notes(tab) == []
 }
 
 test "an answer is planned home by another way, and the plan outlasts undo and redo" {

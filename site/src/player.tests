@@ -1,6 +1,6 @@
 // What the page tests have in common.
 import json
-import test_tabs { BoundingBox, BrowserTab, css, open_blank_tab }
+import test_tabs { BrowserTab, css, open_blank_tab }
 import ./chart { Layout }
 import ./place { Place }
 import ./ruler { Ruler }
@@ -64,9 +64,14 @@ pub fn press_goal(tab: BrowserTab, goal: Str) { tab.click(css(".wish", text: goa
 // The goals that are lit.
 pub fn planned(tab: BrowserTab) -> List<Text> { tab.texts(css(".goal[aria-pressed=true] .wish")) }
 
-// Each note on the map, after its star's name, as in "Halcyon: hears 823".
-pub fn notes(tab: BrowserTab) -> List<Text> {
-  (names, texts) = (tab.texts(css(".star:has(.note) .name")), tab.texts(css(".note")))
+// Each note on the map, as in "Halcyon: hears 823".
+pub fn notes(tab: BrowserTab) -> List<Text> { after_star_names(tab, ".note") }
+
+// Each distance outside a plan, as in "Lantern: 231 years".
+pub fn distances(tab: BrowserTab) -> List<Text> { after_star_names(tab, ".distance") }
+
+fn after_star_names(tab: BrowserTab, selector: Str) -> List<Text> {
+  (names, texts) = (tab.texts(css(".star:has({selector}) .name")), tab.texts(css(selector)))
   List.filled_by(texts.size, at => "{names[at]}: {texts[at]}")
 }
 
@@ -80,11 +85,6 @@ pub fn year(tab: BrowserTab) -> Int {
 pub fn number_in(tab: BrowserTab, target: Str, name: Str) -> F64 {
   text = tab.attribute(target, name) else panic("there's no such attribute")
   text.replace("%", "").to_float() else panic("the attribute isn't a number")
-}
-
-pub fn is_within(box: BoundingBox, map: BoundingBox) -> Bool {
-  map.x <= box.x <= map.x + map.width - box.width
-    and map.y <= box.y <= map.y + map.height - box.height
 }
 
 pub fn solve_first_chapter(tab: BrowserTab) {

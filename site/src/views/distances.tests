@@ -2,33 +2,14 @@
 import random
 import test_tabs { BoundingBox, BrowserTab, css, open_blank_tab, open_tab }
 import ../player {
-  is_within, lengths, link, open_with_links, open_with_solution, twenty_places, window_sizes,
+  distances, lengths, link, open_with_links, open_with_solution, twenty_places, window_sizes,
 }
 import ../rules/chapters { chapters }
 import ../rules/uncharted { uncharted }
 import ../rules/samples { attempt_at }
+import ./boxes { boxes_in, in_the_way }
 
 with test_tabs
-
-// Each distance, after its star's name, as in "Lantern: 231 years".
-fn distances(tab: BrowserTab) -> List<Text> {
-  (names, texts) = (tab.texts(css(".star:has(.distance) .name")), tab.texts(css(".distance")))
-  List.filled_by(texts.size, at => "{names[at]}: {texts[at]}")
-}
-
-// The distances that are off the map, or lie on a star, its lettering, a number or each other.
-fn distances_in_the_way(tab: BrowserTab) -> List<Text> {
-  boxes = tab.bounding_boxes(css(".chart, .star, .star .name, .years, .length, .distance"))
-  (map, everything) = (boxes[0], boxes[1..])
-  var found = List<Text>()
-  for at, box in tab.bounding_boxes(css(".distance")) {
-    if not is_within(box, map) or everything.count(other => other.overlaps(box)) > 1 {
-      found.push(distances(tab)[at])
-    }
-  }
-
-  found
-}
 
 test "on a phone, no number hides a distance, and a tap on its figures links its star" {
   tab = open_blank_tab()
@@ -43,7 +24,7 @@ test "on a phone, no number hides a distance, and a tap on its figures links its
     "Lantern: 231 years", "Halcyon: 524 years", "Marrow: 553 years", "Ember: 355 years",
     "Nacre: 395 years", "Vesper: 640 years",
   ]
-  expect distances_in_the_way(tab) == []
+  expect in_the_way(tab, :distances) == []
   tab.finger_down(css(".distance", text: "231 years"), 16.0, 10.0)
   tab.finger_up()
   expect lengths(tab) == ["303", "524", "663", "231"]
@@ -59,7 +40,7 @@ test "on a laptop, no number hides a distance in the last chapter, whichever sta
   for star in solution.stars {
     tab.press("escape")
     tab.click(star.name.title)
-    expect distances(tab).size == 7 and distances_in_the_way(tab) == []
+    expect distances(tab).size == 7 and in_the_way(tab, :distances) == []
   }
 }
 
@@ -74,7 +55,7 @@ test "on a narrow phone, distances and years keep off each other" {
   tab.resize(320, 640)
   tab.click(star)
   expect figures.all(figure => distances(tab).has(figure))
-  expect distances_in_the_way(tab) == []
+  expect in_the_way(tab, :distances) == []
 }
 
 test "a drag that ends on a distance links its star, though another is nearer" {
@@ -112,12 +93,6 @@ fn are_tied_to_their_stars(tab: BrowserTab) -> Bool {
   true
 }
 
-// These are from the map's corner, since the focus may scroll the page.
-fn places_of_numbers(tab: BrowserTab) -> List<(F64, F64)> {
-  boxes = tab.bounding_boxes(css(".chart, .length"))
-  boxes[1..].map(box => ((box.x - boxes[0].x).round(), (box.y - boxes[0].y).round()))
-}
-
 test "whatever is drawn and chosen, every distance is clear and its own star's, and no number moves" {
   set_time_limit(120s)
   at = each(0..twenty_places.size)
@@ -127,12 +102,12 @@ test "whatever is drawn and chosen, every distance is clear and its own star's, 
   tab = open_with_links(twenty_places[at], links)
   for (width, height) in [(320, 640), window_sizes[rng.below(window_sizes.size)]] {
     tab.resize(width, height)
-    numbers = places_of_numbers(tab)
+    numbers = boxes_in(tab, ".chart", ".length")
     for star in solution.stars {
       tab.press_in(star.name.title, "enter")
-      expect (width, star.name, distances_in_the_way(tab)) == (width, star.name, [])
+      expect (width, star.name, in_the_way(tab, :distances)) == (width, star.name, [])
       expect distances(tab).size == solution.stars.size - 1 and are_tied_to_their_stars(tab)
-      expect places_of_numbers(tab) == numbers
+      expect boxes_in(tab, ".chart", ".length") == numbers
       tab.press("escape")
     }
   }

@@ -1,24 +1,11 @@
 // Where the notes really are, in Chromium.
-import test_tabs { BoundingBox, BrowserTab, css }
-import ../player { is_within, notes, open_chapter, open_with_solution }
+import test_tabs { BoundingBox, css }
+import ../player { notes, open_chapter, open_with_solution }
 import ../rules/chapters { chapters }
 import ../rules/network { links_of }
+import ./boxes { in_the_way, is_within }
 
 with test_tabs
-
-// How many notes and warnings are off the map, or lie on anything else.
-fn notes_in_the_way(tab: BrowserTab) -> Int {
-  boxes = tab.bounding_boxes(css(".chart, .star, .star .name, .years, .length, .note, .spoils"))
-  (map, everything) = (boxes[0], boxes[1..])
-  tab.bounding_boxes(css(".note, .spoils")).count(box => {
-    not is_within(box, map) or everything.count(other => other.overlaps(shrunk(box))) > 1
-  })
-}
-
-// A warning touches its own note.
-fn shrunk(box: BoundingBox) -> BoundingBox {
-  BoundingBox { ..box, y: box.y + 0.1, height: box.height - 0.2 }
-}
 
 test "on a phone, the last chapter's notes all fit, and the map and the timeline stay put" {
   tab = open_chapter(10, [
@@ -47,7 +34,7 @@ test "on a phone, the last chapter's notes all fit, and the map and the timeline
     "Quill: hears 2639",
     "Nacre: 2910, in time",
   ]
-  expect tab.count(css(".spoils")) == 0 and notes_in_the_way(tab) == 0
+  expect tab.count(css(".spoils")) == 0 and in_the_way(tab, :notes) == []
   expect tab.bounding_boxes(css(".plan-bar, .chart, .timeline, .length")) == before
 }
 
@@ -59,10 +46,10 @@ test "on the smallest maps, no note of a solution is in the way, whichever star 
   tab.click(css("li:first-child > .goal"))
   for (width, height) in [(360, 740), (901, 620)] {
     tab.resize(width, height)
-    expect notes_in_the_way(tab) == 0
+    expect in_the_way(tab, :notes) == []
     for star in puzzle.solution.stars {
       tab.press_in(star.name.title, "enter")
-      expect (width, star.name, notes_in_the_way(tab)) == (width, star.name, 0)
+      expect (width, star.name, in_the_way(tab, :notes)) == (width, star.name, [])
       tab.press("escape")
     }
   }

@@ -1,5 +1,6 @@
 import test_tabs { BrowserTab, css, open_blank_tab, open_tab }
 import ../player { link, notes, open_chapter, planned, press_goal }
+import ./boxes { map_and_timeline }
 
 with test_tabs
 
@@ -53,12 +54,6 @@ test "the keys go on working when Answer is disabled under the focus" {
   expect message(tab) == ["Greeting"] and notes(tab) == ["Ember: sends 0", "Vesper: hears 100"]
 }
 
-// How far down the page the map and the timeline are, and how large.
-fn places(tab: BrowserTab) -> List<(F64, F64)> {
-  boxes = tab.bounding_boxes(css(".stage, .chart, .timeline"))
-  boxes[1..].map(box => (box.y - boxes[0].y, box.height))
-}
-
 test "on a phone, the goal and its message change beside the whole map, and nothing moves" {
   set_time_limit(120s)
   tab = open_blank_tab()
@@ -66,23 +61,24 @@ test "on a phone, the goal and its message change beside the whole map, and noth
   tab.resize(each(320, 360, 430), 740)
   tab.visit("/?chapter=10")
   link(tab, "Ember", "Halcyon")
-  before = places(tab)
+  before = map_and_timeline(tab)
   tab.type("Planned goal", "Ember gets an answer from Halcyon")
   tab.tap("Answer")
-  expect notes(tab) == ["Ember: hears 668", "Halcyon: sends 334"] and places(tab) == before
+  expect notes(tab) == ["Ember: hears 668", "Halcyon: sends 334"]
+    and map_and_timeline(tab) == before
   expect planned(tab) == ["Ember gets an answer from Halcyon"]
   (bar, map) = (tab.bounding_box(css(".plan-bar")), tab.bounding_box(css(".chart")))
   expect bar.y < map.y and map.y + map.height - bar.y < 740.0
   expect not tab.overflows_horizontally(css("html"))
 
   tab.tap(css(".wish", text: "Tern is heard by Nacre"))
-  expect tab.value("Planned goal") == "4" and places(tab) == before
+  expect tab.value("Planned goal") == "4" and map_and_timeline(tab) == before
   tab.click("Skip to the end")
   expect tab.value("Planned goal") == "" and tab.is_disabled("Planned goal")
-  expect places(tab) == before
+  expect map_and_timeline(tab) == before
   tab.click("Try again")
   tab.type("Planned goal", "Stop planning")
-  expect notes(tab) == [] and planned(tab) == [] and places(tab) == before
+  expect notes(tab) == [] and planned(tab) == [] and map_and_timeline(tab) == before
 }
 
 test "typing a goal's first letter in the list of goals isn't a shortcut" {

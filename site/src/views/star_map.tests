@@ -4,6 +4,7 @@ import ../player { lengths, link, number_in, open_chapter, open_with_solution, w
 import ../rules/cast { Name }
 import ../rules/chapters { chapters }
 import ../rules/uncharted { uncharted }
+import ./boxes { in_the_way }
 
 with test_tabs
 
@@ -94,22 +95,11 @@ test "no answer or relay is drawn, on the map or the timeline, before the greeti
   expect tab.count(css(".trail")) == 3 and tab.count(css(".journey")) == 3
 }
 
-// The numbers that lie on a star, a name, a star's years or another number.
-fn numbers_in_the_way(tab: BrowserTab) -> List<Text> {
-  everything = tab.bounding_boxes(css(".star, .star .name, .years, .length"))
-  var found = List<Text>()
-  for at, box in tab.bounding_boxes(css(".length")) {
-    if everything.count(other => other.overlaps(box)) > 1 { found.push(lengths(tab)[at]) }
-  }
-
-  found
-}
-
 test "on a phone, the last two chapters' numbers hide nothing, and each removes its own link" {
   (chapter, width, height, number) = each((10, 390, 800, "220"), (9, 360, 740, "354"))
   tab = open_with_solution(:chapter(chapter))
   tab.resize(width, height)
-  expect numbers_in_the_way(tab) == []
+  expect in_the_way(tab, :numbers) == []
   others = lengths(tab).filter(it => it != number)
   tab.click(css(".length", text: number))
   expect lengths(tab) == others
@@ -128,7 +118,7 @@ test "in any window, a solution's numbers hide nothing, and each is on its own l
   tab = open_with_solution(:chapter(chapter))
   for (width, height) in window_sizes {
     tab.resize(width, height)
-    expect (width, numbers_in_the_way(tab)) == (width, [])
+    expect (width, in_the_way(tab, :numbers)) == (width, [])
     stars = tab.bounding_boxes(css(".star")).map(middle)
     for at, box in tab.bounding_boxes(css(".length")) {
       // Its own link runs through it, and every other is well further off.
@@ -142,7 +132,7 @@ test "a number with no room on its link is tied to it by a stem, and still remov
   links = uncharted(198).solution.links
   tab = open_with_solution(:uncharted(198))
   tab.resize(320, 740)
-  expect numbers_in_the_way(tab) == [] and tab.count(css(".stem")) == 1
+  expect in_the_way(tab, :numbers) == [] and tab.count(css(".stem")) == 1
   (foot, tip) = (drawn_at(tab, ".stem", "x1", "y1"), drawn_at(tab, ".stem", "x2", "y2"))
   numbers = tab.bounding_boxes(css(".length")).map(middle)
   at = numbers.find_where(it => it.distance_to(tip) < 1.0) else panic("the stem has no number")

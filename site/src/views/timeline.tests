@@ -1,5 +1,6 @@
 import test_tabs { BrowserTab, css, open_blank_tab, open_tab }
 import ../player { link, number_in, open_chapter, open_with_solution, year }
+import ./boxes { map_and_timeline }
 
 with test_tabs
 
@@ -114,17 +115,13 @@ test "a mouse moves the year as soon as it's pressed, and as it's dragged" {
   expect (year(tab) - 2100).abs() <= 20
 }
 
-fn distance_from_map(tab: BrowserTab) -> F64 {
-  tab.bounding_box(css(".timeline")).y - tab.bounding_box(css(".chart")).y
-}
-
 test "on a phone, the timeline stays put as the goals fill in" {
   tab = open_with_solution(:chapter(9))
   tab.resize(360, 740)
-  before = distance_from_map(tab)
+  before = map_and_timeline(tab)
   for year in [1, 900, 1800, 2000, 2700] {
     tab.type("Year", "{year}")
-    expect distance_from_map(tab) == before
+    expect map_and_timeline(tab) == before
   }
 }
 
@@ -133,10 +130,10 @@ test "in one column, nothing that the page says moves the map or the timeline" {
   set_time_limit(120s)
   tab = open_with_solution(:uncharted(1650))
   tab.resize(each(280, 320, 360, 640, 641, 900), 740)
-  before = tops(tab)
+  before = map_and_timeline(tab)
   for year in [1, 0, 500, 1000, 1500] {
     tab.type("Year", "{year}")
-    expect tops(tab) == before
+    expect map_and_timeline(tab) == before
   }
 
   for control in [
@@ -153,14 +150,8 @@ test "in one column, nothing that the page says moves the map or the timeline" {
     "Clear the links",
   ] {
     tab.press_in(control, "enter")
-    expect tops(tab) == before
+    expect map_and_timeline(tab) == before
   }
-}
-
-// How far down the page the map and the timeline are, however it has been scrolled.
-fn tops(tab: BrowserTab) -> List<F64> {
-  boxes = tab.bounding_boxes(css(".stage, .chart, .timeline"))
-  boxes.map(box => box.y - boxes[0].y)
 }
 
 test "on a phone, a long caption shows in full, and the verdict and goals are next to the timeline" {
