@@ -1,5 +1,5 @@
 import test_tabs { css, open_tab }
-import ./player { lengths, link }
+import ./player { lengths, link, point_at_empty_sky }
 
 with test_tabs
 
@@ -30,7 +30,7 @@ test "pressing empty sky lets go of a star, so the next press draws nothing" {
   chosen = css(".star[aria-pressed=true] .name")
   tab.click("Lantern")
   expect tab.texts(chosen) == ["Lantern"] and tab.count(css(".distance")) == 3
-  tab.point_at(css(".chart"), 400.0, 20.0)
+  point_at_empty_sky(tab)
   tab.pointer_down()
   tab.pointer_up()
   expect tab.texts(chosen) == [] and tab.count(css(".distance")) == 0

@@ -1,12 +1,12 @@
 import test_tabs { BrowserTab, css, open_blank_tab, open_tab }
-import ./player { lengths, window_sizes }
+import ./player { hold_star, lengths, move_to, point_at_empty_sky, point_at_star, window_sizes }
+import ./sizes { star_radius }
 
 with test_tabs
 
 fn start_dragging(tab: BrowserTab, star: Str) {
-  tab.point_at(star, 24.0, 24.0)
-  tab.pointer_down()
-  tab.point_at(css(".chart"), 400.0, 20.0)
+  hold_star(tab, star)
+  point_at_empty_sky(tab)
 }
 
 fn is_idle(tab: BrowserTab) -> Bool { tab.count(css(".star[aria-pressed=true], .draft")) == 0 }
@@ -24,7 +24,7 @@ test "a drag that ends in empty space, or back where it began, draws nothing" {
   tab = open_tab("/")
   start_dragging(tab, "Ember")
   expect tab.count(css(".draft")) == 1 and tab.count(css(".distance")) == 2
-  if each(false, true) { tab.point_at("Ember", 24.0, 24.0) }
+  if each(false, true) { point_at_star(tab, "Ember") }
   tab.pointer_up()
   expect lengths(tab).is_empty() and is_idle(tab)
 }
@@ -32,9 +32,9 @@ test "a drag that ends in empty space, or back where it began, draws nothing" {
 test "a press that wobbles is still a press" {
   tab = open_tab("/")
   tab.click("Ember")
-  tab.point_at("Quill", 14.0, 24.0)
+  tab.point_at("Quill", star_radius - 10.0, star_radius)
   tab.pointer_down()
-  tab.point_at("Quill", 34.0, 24.0)
+  tab.point_at("Quill", star_radius + 10.0, star_radius)
   tab.pointer_up()
   expect lengths(tab) == ["181"]
 }
@@ -51,14 +51,14 @@ test "a finger draws a link, unless the browser takes the touch away" {
   tab = open_blank_tab()
   tab.add_touch_screen()
   tab.visit("/")
-  tab.finger_down("Ember", 24.0, 24.0)
-  tab.finger_move("Quill", 24.0, 24.0)
+  tab.finger_down("Ember", star_radius, star_radius)
+  tab.finger_move("Quill", star_radius, star_radius)
   tab.cancel_touch()
   expect lengths(tab).is_empty() and is_idle(tab)
 
-  tab.finger_down("Ember", 24.0, 24.0)
-  tab.finger_move("Vesper", 24.0, 24.0)
-  tab.finger_down("Quill", 24.0, 24.0, finger: 2)
+  tab.finger_down("Ember", star_radius, star_radius)
+  tab.finger_move("Vesper", star_radius, star_radius)
+  tab.finger_down("Quill", star_radius, star_radius, finger: 2)
   tab.finger_up(finger: 2)
   tab.finger_up()
   expect lengths(tab) == ["100"] and is_idle(tab)
@@ -68,7 +68,7 @@ test "Escape ends a drag, even if it's then dropped on a star" {
   tab = open_tab("/")
   start_dragging(tab, "Ember")
   tab.press("escape")
-  tab.point_at("Quill", 24.0, 24.0)
+  point_at_star(tab, "Quill")
   tab.pointer_up()
   expect lengths(tab).is_empty() and is_idle(tab)
 }
@@ -78,10 +78,6 @@ test "on a phone, a drag that ends on a star's years draws the link" {
   tab.resize(360, 740)
   tab.drag("Halcyon", css(".years", text: "0–400"))
   expect tab.is_visible("Remove the link of 303 years between Lantern and Halcyon")
-}
-
-fn move_to(tab: BrowserTab, by_finger: Bool, target: Str, x: F64, y: F64) {
-  if by_finger { tab.finger_move(target, x, y) } else { tab.point_at(target, x, y) }
 }
 
 fn tip_of_draft(tab: BrowserTab) -> List<Text?> {
@@ -96,17 +92,11 @@ test "in any window, a drag snaps to all of a star's name and years, and not to 
   if by_finger { tab.add_touch_screen() }
   tab.visit("/?chapter=10")
   tab.resize(width, height)
-  if by_finger {
-    tab.finger_down("Marrow", 24.0, 24.0)
-  } else {
-    tab.point_at("Marrow", 24.0, 24.0)
-    tab.pointer_down()
-  }
-
+  hold_star(tab, "Marrow", by_finger: by_finger)
   for star in ["Quill", "Lantern"] {
-    move_to(tab, by_finger, star, 24.0, 24.0)
+    move_to(tab, by_finger, star, star_radius, star_radius)
     snapped = tip_of_draft(tab)
-    move_to(tab, by_finger, star, 24.0, if width < 400 { 90.0 } else { 130.0 })
+    move_to(tab, by_finger, star, star_radius, if width < 400 { 90.0 } else { 130.0 })
     expect tip_of_draft(tab) != snapped
     for part in ["name", "years"] {
       target = css(".star[aria-label={star}] .{part}")

@@ -5,6 +5,7 @@ import ./rules/network { links_of }
 import ./rules/stars { Star, star_at }
 import ./rules/uncharted { uncharted }
 import ./rules/samples { every_link, two_random_puzzles }
+import ./sizes { crowded_widths, narrowest_map, number_height, number_width, star_radius }
 
 test "two links that cross at their middles have their labels apart, and away from the crossing" {
   chart = Chart.of([star_at(0, 0), star_at(400, 400), star_at(400, 0), star_at(0, 400)], false)
@@ -23,7 +24,12 @@ pub fn laid_out(stars: [Star], is_upright: Bool, width: F64) -> Chart {
   footprints = chart.points.map(point => {
     at = point.scaled(width / chart.width)
     Footprint {
-      body: Rect { x: at.x - 24.0, y: at.y - 24.0, width: 48.0, height: 48.0 },
+      body: Rect {
+        x: at.x - star_radius,
+        y: at.y - star_radius,
+        width: 2.0 * star_radius,
+        height: 2.0 * star_radius,
+      },
       name: Rect { x: at.x - 36.0, y: at.y + 20.0, width: 72.0, height: 20.0 },
       years: Rect { x: at.x - 38.0, y: at.y + 39.0, width: 76.0, height: 16.0 },
     }
@@ -36,7 +42,7 @@ test "whatever is drawn, each label is in the clear, and on its link or tied to 
   var rng = random.new(seed)
   puzzle = two_random_puzzles(edit rng)[rng.below(2)]
   is_upright = rng.chance(0.5)
-  width = F64(rng.below(200) + if is_upright { 320 } else { 500 })
+  width = narrowest_map(is_upright) + F64(rng.below(crowded_widths))
   chart = laid_out(puzzle.solution.stars, is_upright, width)
   var all = every_link(chart.points.size)
   rng.shuffle(edit all)
@@ -51,21 +57,28 @@ test "whatever is drawn, each label is in the clear, and on its link or tied to 
   for link in links {
     label = labels.get(link) else panic("a link has no label")
     spot = label.middle.scaled(width / chart.width)
-    box = Rect { x: spot.x - 21.0, y: spot.y - 12.0, width: 42.0, height: 24.0 }
+    box = Rect {
+      x: spot.x - number_width / 2.0,
+      y: spot.y - number_height / 2.0,
+      width: number_width,
+      height: number_height,
+    }
+
     expect not taken.any(other => other.overlaps(box))
-    expect 21.0 <= spot.x <= width - 21.0
-      and 12.0 <= spot.y <= width * chart.height / chart.width - 12.0
+    expect 0.0 <= box.x <= width - box.width
+    expect 0.0 <= box.y <= width * chart.height / chart.width - box.height
     taken.push(box)
     if label.foot is some(foot) {
       expect line_of(chart, link).distance_to(foot.scaled(width / chart.width)) < 0.01
     } else {
-      expect line_of(chart, link).distance_to(spot) < 12.0
+      expect line_of(chart, link).distance_to(spot) < number_height / 2.0
     }
   }
 }
 
 test "on the smallest maps, no star's lettering lies on another's" (seed: Int) {
-  (is_upright, width) = each((true, 320.0), (false, 528.0))
+  is_upright = each(true, false)
+  width = narrowest_map(is_upright)
   for puzzle in [uncharted(random.new(seed).below(1_000_000))] + chapters.map(it => it.puzzle) {
     var taken = List<Rect>()
     for star in laid_out(puzzle.solution.stars, is_upright, width).footprints() {

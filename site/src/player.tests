@@ -8,6 +8,7 @@ import ./rules/cast { Name }
 import ./rules/chapters { chapters }
 import ./rules/network { Link }
 import ./rules/samples { links_in_chapter }
+import ./sizes { star_radius }
 
 // With this, a test of many runs can stay in the simulated browser, which is quicker.
 pub data NoRuler {}
@@ -31,6 +32,26 @@ pub const twenty_places: List<Place> = List.filled_by(20, at => {
 pub fn link(tab: BrowserTab, one: Str, other: Str) {
   tab.click(one)
   tab.click(other)
+}
+
+pub fn point_at_star(tab: BrowserTab, star: Str) { tab.point_at(star, star_radius, star_radius) }
+
+// No star is near this, on the sideways map of chapter 1 or 3.
+pub fn point_at_empty_sky(tab: BrowserTab) { tab.point_at(css(".chart"), 400.0, 20.0) }
+
+// Puts a finger or the mouse down in the middle of a star.
+pub fn hold_star(tab: BrowserTab, star: Str, by_finger: Bool = false) {
+  if by_finger {
+    tab.finger_down(star, star_radius, star_radius)
+  } else {
+    point_at_star(tab, star)
+    tab.pointer_down()
+  }
+}
+
+// Moves a finger or the mouse to this far from the target's top left corner.
+pub fn move_to(tab: BrowserTab, by_finger: Bool, target: Str, x: F64, y: F64) {
+  if by_finger { tab.finger_move(target, x, y) } else { tab.point_at(target, x, y) }
 }
 
 // This needs no layout. `meanwhile` runs between the two presses, while the first star is chosen.

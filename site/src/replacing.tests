@@ -1,6 +1,6 @@
 // With no links left, a new link takes the place of the newest.
 import test_tabs { BrowserTab, css, open_tab, wait }
-import ./player { lengths, link }
+import ./player { hold_star, lengths, link, point_at_empty_sky }
 
 with test_tabs
 
@@ -81,9 +81,8 @@ test "a link that's there already, or a drag into empty sky, replaces nothing" {
     tab.click("Dismiss")
   }
 
-  tab.point_at("Nacre", 24.0, 24.0)
-  tab.pointer_down()
-  tab.point_at(css(".chart"), 400.0, 20.0)
+  hold_star(tab, "Nacre")
+  point_at_empty_sky(tab)
   expect marked(tab) == ["265"]
   tab.pointer_up()
   expect lengths(tab) == ["823", "265"] and notices(tab) == [] and marked(tab) == []

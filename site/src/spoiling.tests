@@ -1,8 +1,12 @@
 import test_tabs { BrowserTab, css }
-import ./player { caption, lengths, notes, open_chapter, open_with_solution, planned, press_goal }
+import ./player {
+  caption, hold_star, lengths, move_to, notes, open_chapter, open_with_solution, planned,
+  press_goal,
+}
 import ./rules/cast { Name }
 import ./rules/network { links_of }
 import ./rules/uncharted { uncharted }
+import ./sizes { star_radius }
 
 with test_tabs
 
@@ -75,15 +79,10 @@ test "the caption warns while a drag snaps to the star, by mouse or by finger" {
   tab = the_long_way()
   tab.focus("Lantern")
   by_finger = each(false, true)
-  if by_finger {
-    tab.finger_down("Tern", 24.0, 24.0)
-  } else {
-    tab.point_at("Tern", 24.0, 24.0)
-    tab.pointer_down()
-  }
-
+  hold_star(tab, "Tern", by_finger: by_finger)
   for (star, warns) in [("Nacre", true), ("Ember", false), ("Nacre", true)] {
-    if by_finger { tab.finger_move(star, 60.0, 24.0) } else { tab.point_at(star, 60.0, 24.0) }
+    // This is just off the star, and near enough to snap to it.
+    move_to(tab, by_finger, star, 60.0, star_radius)
     expect if warns { caption(tab) == warning_of_nacre } else { not caption(tab).contains("spoil") }
   }
 }

@@ -2,12 +2,14 @@
 import random
 import test_tabs { BoundingBox, BrowserTab, css, open_blank_tab, open_tab }
 import ../player {
-  distances, lengths, link, open_with_links, open_with_solution, twenty_places, window_sizes,
+  distances, hold_star, lengths, link, open_with_links, open_with_solution, point_at_star,
+  twenty_places, window_sizes,
 }
 import ../rules/chapters { chapters }
 import ../rules/uncharted { uncharted }
 import ../rules/samples { attempt_at }
 import ./boxes { boxes_in, in_the_way }
+import ../sizes { star_radius }
 
 with test_tabs
 
@@ -61,9 +63,8 @@ test "on a narrow phone, distances and years keep off each other" {
 test "a drag that ends on a distance links its star, though another is nearer" {
   tab = open_tab("/?sky=158")
   tab.resize(320, 900)
-  tab.point_at("Nacre", 24.0, 24.0)
-  tab.pointer_down()
-  tab.point_at("Sable", 24.0, 24.0)
+  hold_star(tab, "Nacre")
+  point_at_star(tab, "Sable")
 
   // This end of Tern's distance is nearer to Lantern.
   distance = css(".distance", text: "943 years")
@@ -83,7 +84,13 @@ fn are_tied_to_their_stars(tab: BrowserTab) -> Bool {
   tethers = css(".tether")
   lines = if tab.count(tethers) == 0 { [] } else { tab.bounding_boxes(tethers).map(grown) }
   for at, box in boxes {
-    middle = BoundingBox { x: stars[at].x + 24.0, y: stars[at].y + 24.0, width: 0.1, height: 0.1 }
+    middle = BoundingBox {
+      x: stars[at].x + star_radius,
+      y: stars[at].y + star_radius,
+      width: 0.1,
+      height: 0.1,
+    }
+
     is_on_top = (box.x + box.width / 2.0).is_near(middle.x, 1.0)
       and (box.y + box.height).is_near(stars[at].y, 3.0)
     is_tied = lines.any(line => line.overlaps(middle) and line.overlaps(box))

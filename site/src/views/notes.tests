@@ -1,9 +1,10 @@
 // Where the notes really are, in Chromium.
 import test_tabs { BoundingBox, css }
-import ../player { notes, open_chapter, open_with_solution }
+import ../player { hold_star, notes, open_chapter, open_with_solution, point_at_star }
 import ../rules/chapters { chapters }
 import ../rules/network { links_of }
 import ./boxes { in_the_way, is_within }
+import ../sizes { star_radius }
 
 with test_tabs
 
@@ -55,17 +56,35 @@ test "on the smallest maps, no note of a solution is in the way, whichever star 
   }
 }
 
+// The larger lettering of tags.tests has no room for every note here.
+test "on the narrowest phone, the notes fit among the most crowded links" {
+  set_time_limit(120s)
+  tab = open_chapter(10, [
+    (:halcyon, :vesper), (:tern, :lantern), (:quill, :nacre), (:marrow, :tern), (:ember, :vesper),
+    (:marrow, :quill), (:halcyon, :marrow),
+  ])
+  tab.resize(320, 640)
+  for goal in tab.texts(css(".wish")) {
+    tab.type("Planned goal", goal)
+    for star in tab.texts(css(".star .name")) {
+      tab.press_in(star, "enter")
+      expect not notes(tab).is_empty()
+      expect (goal, star, in_the_way(tab, :notes)) == (goal, star, [])
+      tab.press("escape")
+    }
+  }
+}
+
 test "a note that's beside its star is tied to it, and a press or a drag on it links that star" {
   tab = open_chapter(10, [(:ember, :halcyon)])
   tab.resize(360, 740)
   tab.type("Planned goal", "Ember gets an answer from Halcyon")
   expect tab.count(css(".tether")) == 0
-  tab.point_at("Ember", 24.0, 24.0)
-  tab.pointer_down()
-  tab.point_at("Quill", 24.0, 24.0)
+  hold_star(tab, "Ember")
+  point_at_star(tab, "Quill")
   note = css(".star[aria-label=Nacre] .note")
   box = tab.bounding_box(note)
-  expect box.x > tab.bounding_box("Nacre").x + 48.0 and tab.count(css(".tether")) > 0
+  expect box.x > tab.bounding_box("Nacre").x + 2.0 * star_radius and tab.count(css(".tether")) > 0
   if each(false, true) {
     tab.point_at(note, box.width - 2.0, box.height - 2.0)
     tab.pointer_up()

@@ -5,6 +5,7 @@ import ../rules/cast { Name }
 import ../rules/chapters { chapters }
 import ../rules/uncharted { uncharted }
 import ./boxes { in_the_way }
+import ../sizes { narrowest_map, number_height, number_width, star_radius }
 
 with test_tabs
 
@@ -29,6 +30,18 @@ fn linked_in_a_row() -> BrowserTab {
   link(tab, "Ember", "Vesper")
   link(tab, "Vesper", "Quill")
   tab
+}
+
+test "in any window, the map, its stars and its numbers have the sizes that the tests rely on" {
+  tab = open_chapter(10, [(:ember, :halcyon)])
+  for (width, height) in [(320, 640), (901, 300)] + window_sizes {
+    tab.resize(width, height)
+    (map, star) = (tab.bounding_box(css(".chart")), tab.bounding_box("Ember"))
+    number = tab.bounding_box(css(".length"))
+    expect map.width >= narrowest_map(map.width < map.height)
+    expect (star.width, star.height) == (2.0 * star_radius, 2.0 * star_radius)
+    expect (number.width, number.height) == (number_width, number_height)
+  }
 }
 
 test "a link runs from star to star, with its length at its middle" {
