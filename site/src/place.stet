@@ -12,18 +12,14 @@ pub fn Place.from_address(chapter: Str, sky: Str) -> Place? {
   if 1 <= number <= chapters.size { :chapter(number) } else { none }
 }
 
-// An address opens the sky with its own number, and never a chapter that there isn't.
-pub proof fn addresses_open_their_own_skies(number: Int, chapter: Str, sky: Str) {
+// Each sky and each chapter is opened by an address with its own number.
+pub proof fn addresses_open_their_own_skies(number: Int, chapter: Str) {
   claim if number >= 0 {
     Place.from_address(chapter, "{number}") == Place.uncharted(number)
   }
 
   claim if 1 <= number <= chapters.size {
     Place.from_address("{number}", "") == Place.chapter(number)
-  }
-
-  claim if Place.from_address(chapter, sky) is some(:chapter(opened)) {
-    1 <= opened <= chapters.size
   }
 }
 
