@@ -62,17 +62,6 @@ pub spec fn Network.is_drawn_like(self, other: Network) -> Bool {
     and (every link in other.links { @links.has(link) })
 }
 
-// Returns false, and changes nothing, if the link is there already or can't be drawn.
-pub fn Network.add(edit self, link: Link) -> Bool {
-  claim result == old (link.b < @stars.size and not @links.has(link) and @links.size < @budget)
-  claim @links == if result { old @links + [link] } else { old @links }
-  claim @stars == old @stars and @budget == old @budget
-
-  if link.b >= @stars.size or @links.has(link) or @links_left() == 0 { return false }
-  @links.push(link)
-  true
-}
-
 // The link that a new one would replace. It's none while there's one left to draw.
 pub fn Network.link_to_replace(self) -> Link? {
   claim result == if @links.size < @budget { none } else { @links.last() }
@@ -129,8 +118,23 @@ pub fn Network.with_links(self, links: [Link]) -> Network {
   }
 
   var network = Network(@stars, @budget)
-  for link in links { _ = network.add(link) }
+  for link in links { network.load(link) }
   network
+}
+
+// This skips a link that's there already or can't be drawn. A player draws by `after_drawing`.
+fn Network.load(edit self, link: Link) {
+  claim @links
+    == if old (link.b < @stars.size and not @links.has(link) and @links.size < @budget) {
+      old @links + [link]
+    } else {
+      old @links
+    }
+
+  claim @stars == old @stars and @budget == old @budget
+
+  if link.b >= @stars.size or @links.has(link) or @links_left() == 0 { return }
+  @links.push(link)
 }
 
 // Whatever the player has drawn comes back exactly, when its saved links are put on the same sky.

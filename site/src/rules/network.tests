@@ -20,12 +20,11 @@ test "a link joins its stars both ways, and no others" {
 }
 
 test "a link that's removed can be spent again" {
-  var network = triangle(1)
-  expect network.add(Link.between(0, 1))
-  expect not network.add(Link.between(0, 2))
+  var network = triangle(2).after_drawing(Link.between(0, 1)).after_drawing(Link.between(1, 2))
+  expect network.links_left() == 0
   network.remove(Link.between(1, 0))
   expect network.links_left() == 1
-  expect network.add(Link.between(0, 2))
+  expect network.after_drawing(Link.between(0, 2)).links == links_of([(1, 2), (0, 2)])
 }
 
 test "a new link replaces the newest, but only when there are none left" {
