@@ -1,6 +1,5 @@
 import test_tabs { css, open_tab }
 import ./player { lengths, link, open_chapter, solve_first_chapter }
-import ./rules/network { links_of }
 
 with test_tabs
 

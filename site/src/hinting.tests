@@ -6,8 +6,6 @@ import ./player {
   remove_by_keyboard, twenty_places, year,
 }
 import ./ruler { Ruler }
-import ./rules/chapters { chapters }
-import ./rules/uncharted { uncharted }
 import ./rules/samples { attempt_at }
 
 with test_tabs

@@ -2,7 +2,6 @@ import test_tabs { BrowserTab, css, open_tab }
 import ./player {
   caption, distances, lengths, link, notes, number_in, open_chapter, planned, press_goal,
 }
-import ./rules/network { links_of }
 
 with test_tabs
 

@@ -4,7 +4,6 @@ import ./player {
   NoRuler, lengths, link, link_by_keyboard, number_in, open_chapter, solve_first_chapter,
 }
 import ./ruler { Ruler }
-import ./rules/network { links_of }
 import ./rules/samples { links_in_chapter }
 
 with test_tabs

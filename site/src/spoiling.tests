@@ -4,7 +4,6 @@ import ./player {
   press_goal,
 }
 import ./rules/cast { Name }
-import ./rules/network { links_of }
 import ./rules/uncharted { uncharted }
 import ./sizes { star_radius }
 

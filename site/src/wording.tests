@@ -1,7 +1,7 @@
 import ./rules/cast { Name }
 import ./rules/chapters { chapters }
 import ./rules/conversation { Pair }
-import ./rules/network { links_of, network_of }
+import ./rules/network { network_of }
 import ./rules/stars { star_at }
 import ./rules/samples { links_in_chapter }
 

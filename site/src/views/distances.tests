@@ -6,7 +6,6 @@ import ../player {
   twenty_places, window_sizes,
 }
 import ../rules/chapters { chapters }
-import ../rules/uncharted { uncharted }
 import ../rules/samples { attempt_at }
 import ./boxes { boxes_in, in_the_way }
 import ../sizes { star_radius }

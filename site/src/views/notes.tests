@@ -2,7 +2,6 @@
 import test_tabs { BoundingBox, css }
 import ../player { hold_star, notes, open_chapter, open_with_solution, point_at_star }
 import ../rules/chapters { chapters }
-import ../rules/network { links_of }
 import ./boxes { in_the_way, is_within }
 import ../sizes { star_radius }
 
