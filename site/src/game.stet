@@ -1,22 +1,23 @@
 // The state of one sky while it's being played.
-import extra/undo
 import widgets/toasts
+import ./editor { editor }
+import ./hinter { hinter }
 import ./narration { latest_news, narrate }
 import ./outlook { outlook_of }
 import ./place { Place }
 import ./playback { playback }
 import ./progress
 import ./rules/conversation { Pair, who_heard_whom }
-import ./rules/hint { link_to_draw, link_to_remove }
-import ./rules/network { Link, Network }
+import ./rules/network { Network }
 import ./rules/plan { Leg, Plan, can_plan_answer, is_new_link, spoiled_by }
-import ./rules/puzzle { Goal, Puzzle, meets_all }
+import ./rules/puzzle { Goal, Puzzle }
 import ./signals
-import ./wording { link_words }
 
 pub helper game(place: Place, puzzle: Puzzle) {
-  pub var network = puzzle.with_links(progress.links_at(place))
-  var edits = undo.History<Network>.new()
+  pub live links = editor(place, puzzle, on.change: catch_up_with_the_links())
+  pub live network = @links.network
+  pub live has_links = not @network.links.is_empty()
+  pub live hint = hinter(puzzle, @links)
 
   // The star that the next link will start from.
   pub var chosen: Size? = none
@@ -40,25 +41,13 @@ pub helper game(place: Place, puzzle: Puzzle) {
     @goals.has(plan.goal) and (plan.leg == :greeting or @has_answer_to_plan)
   }
 
-  pub var hint: Link? = none
-
-  // A hint is only ever for a link that's missing, on a sky that isn't won yet.
-  tested claim if @hint is some(link) { not @network.links.has(link) and not @is_solved }
-
-  // The link that a hint says to remove first, when there's none left to draw.
-  pub live in_the_way = link_to_remove(puzzle, @network)
-
   // The links as they were when the ages last ended.
   pub var last_try: Network? = none
 
   pub live stars = puzzle.solution.stars
   pub live goals = puzzle.goals
-  pub live is_solved = meets_all(@goals, @network)
   live goals_met = @goals.count(goal => goal.is_met(@network))
   pub live score = "{@goals_met} of {@goals.size.with_noun("goal")} met"
-  pub live has_links = not @network.links.is_empty()
-  pub live can_undo = @edits.can_undo()
-  pub live can_redo = @edits.can_redo()
 
   // The ages go on for a century after the last listener, and a larger sky is given longer.
   pub live last_year: Int = (@stars.map(star => star.dusk).max() else 0) + 100
@@ -95,21 +84,9 @@ pub helper game(place: Place, puzzle: Puzzle) {
     }
   })
 
-  // If another tab changes this sky, its links are taken up here, and aren't ours to undo.
-  live saved = puzzle.with_links(progress.links_at(place))
-
-  task follow_other_tabs {
-    restart on @saved
-
-    if @saved == @network { return }
-    @network = @saved
-    @edits.clear()
-    show_new_links()
-  }
-
   fn finish() {
     @last_try = @network
-    if @is_solved { progress.mark_solved(place) }
+    if @links.would_win { progress.mark_solved(place) }
   }
 
   pub fn follow(goal: Goal) {
@@ -138,13 +115,13 @@ pub helper game(place: Place, puzzle: Puzzle) {
   }
 
   pub fn give_hint() {
-    if @is_solved {
+    if @links.would_win {
       toasts.show("These links will do. Play the ages!", kind: :success)
       return
     }
 
     back_to_drawing()
-    @hint = link_to_draw(puzzle, @network)
+    @hint.give()
   }
 
   pub fn back_to_drawing() {
@@ -184,52 +161,12 @@ pub helper game(place: Place, puzzle: Puzzle) {
 
   pub fn join(one: Size, other: Size) {
     let_go()
-    if one == other { return }
-    if @network.joins(one, other) {
-      toasts.show("Those two are linked already. To remove a link, press its number.")
-      return
-    }
-
-    link = Link.between(one, other)
-    if @network.link_to_replace() is some(newest) {
-      toasts.show("Linked {link_words(link, @stars)}, in place of {link_words(newest, @stars)}.")
-    }
-
-    change_to(@network.after_drawing(link))
+    @links.join(one, other)
   }
 
-  pub fn remove(link: Link) {
-    var next = copy @network
-    next.remove(link)
-    change_to(next)
-  }
-
-  pub fn clear() {
-    if @has_links { change_to(puzzle.with_links([])) }
-  }
-
-  pub fn undo_edit() {
-    if @edits.undo(edit @network) { after_edit() }
-  }
-
-  pub fn redo_edit() {
-    if @edits.redo(edit @network) { after_edit() }
-  }
-
-  fn change_to(next: Network) {
-    @edits.record(@network)
-    @network = next
-    after_edit()
-  }
-
-  fn after_edit() {
-    show_new_links()
-    progress.save_links(place, @network.links)
-  }
-
-  fn show_new_links() {
+  fn catch_up_with_the_links() {
     back_to_drawing()
     if not @has_answer_to_plan { plan_leg(:greeting) }
-    if @hint is some(link) and (@network.links.has(link) or @is_solved) { @hint = none }
+    @hint.drop_if_not_needed()
   }
 }

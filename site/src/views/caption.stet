@@ -30,9 +30,9 @@ fn prompt(game: game) -> Text {
   if game.chosen is some(chosen) {
     star = game.stars[chosen]
     "{star.name.title} is home to {star.name.people}. Pick a star to link it to."
-  } else if game.hint is some(link) {
+  } else if game.hint.to_draw is some(link) {
     advice = "One solution links {link_words(link, game.stars)}."
-    unwanted = game.in_the_way else return advice
+    unwanted = game.hint.to_remove else return advice
     "{advice} First remove the link between {link_words(unwanted, game.stars)}."
   } else if not game.has_links {
     "Drag from one star to another to link them, or press one and then the other."
@@ -46,7 +46,7 @@ fn prompt(game: game) -> Text {
 fn plan_prompt(game: game, plan: Plan, outlook: Outlook, threat: Size?) -> Text {
   message = "{game.stars[outlook.message.sender].name.title}'s {plan.leg.name}"
   chosen = game.chosen else {
-    if game.hint is not none or game.network.links_left() == 0 { return prompt(game) }
+    if game.hint.to_draw is not none or game.network.links_left() == 0 { return prompt(game) }
     return "The notes follow {message}. Choose a star that has it, to see what each link would do."
   }
 

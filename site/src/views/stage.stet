@@ -26,8 +26,8 @@ pub view Stage(place: Place, chapter: Chapter) {
     match order {
       :play => @play.play_or_pause()
       :skip => @play.skip_to_end()
-      :undo => @play.undo_edit()
-      :redo => @play.redo_edit()
+      :undo => @play.links.undo_edit()
+      :redo => @play.links.redo_edit()
       :let_go => @play.let_go()
       :hint => @play.give_hint()
       :help => @shows_help = true

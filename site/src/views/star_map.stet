@@ -69,7 +69,7 @@ pub view StarMap(game: game) {
             <line class="stem" x1={foot.x} y1={foot.y} x2={label.middle.x} y2={label.middle.y}/>
             <circle class="foot" cx={foot.x} cy={foot.y} r="4"/>
           }
-          if game.hint is some(link) and game.clock.year is none {
+          if game.hint.to_draw is some(link) and game.clock.year is none {
             (start, end) = (@chart.points[link.a], @chart.points[link.b])
             <line class="hint" x1={start.x} y1={start.y} x2={end.x} y2={end.y}/>
           }
@@ -157,7 +157,7 @@ view Lengths(game: game, chart: Chart, numbers: Map<Link, Label>) {
       }
       style.left="{chart.percent_across(label.middle)}%"
       style.top="{chart.percent_down(label.middle)}%"
-      on.click={game.remove(link)}
+      on.click={game.links.remove(link)}
     >
       "{years}"
     </button>

@@ -9,20 +9,20 @@ pub view Toolbar(game: game) {
       <Tool
         label="Undo"
         icon={icons.undo_2}
-        disabled={not game.can_undo}
-        on.click={game.undo_edit()}
+        disabled={not game.links.can_undo}
+        on.click={game.links.undo_edit()}
       />
       <Tool
         label="Redo"
         icon={icons.redo_2}
-        disabled={not game.can_redo}
-        on.click={game.redo_edit()}
+        disabled={not game.links.can_redo}
+        on.click={game.links.redo_edit()}
       />
       <Tool
         label="Clear the links"
         icon={icons.eraser}
         disabled={not game.has_links}
-        on.click={game.clear()}
+        on.click={game.links.clear()}
       />
       <Tool label="Hint" icon={icons.lightbulb} on.click={game.give_hint()}/>
     </div>

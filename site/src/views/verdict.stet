@@ -5,8 +5,8 @@ import ../place { Place }
 import ./explore { Explore }
 
 pub view Verdict(game: game, place: Place) {
-  <div class="verdict" class.won={game.is_solved}>
-    if game.is_solved {
+  <div class="verdict" class.won={game.links.would_win}>
+    if game.links.would_win {
       <p>"Just in time."</p>
       if place.next_chapter() is some(number) {
         <a class="button primary" href="/?chapter={number}">
