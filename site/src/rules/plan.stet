@@ -1,4 +1,4 @@
-// A goal that's followed while links are drawn: what has become of its message at each star, and
+// A goal that's planned while links are drawn: what has become of its message at each star, and
 // what a new link would do.
 import ./conversation { Conversation }
 import ./flights { Fate, Flight, flights_of }

@@ -8,15 +8,15 @@ import ../wording { goal_words, link_words, listed }
 pub view Caption(game: game, regarded: [Size]) {
   live threat = regarded.first_where(star => not game.spoils[star].is_empty())
 
-  <p class="caption" class.planning={game.shown_plan is not none} role="status">
-    if game.shown_plan is some(plan) and game.outlook is some(outlook) {
+  <p class="caption" class.planning={game.plan.shown is not none} role="status">
+    if game.plan.shown is some(plan) and game.outlook is some(outlook) {
       {plan_prompt(game, plan, outlook, @threat)}
-    } else if game.clock.year is none {
+    } else if game.is_drawing {
       {prompt(game)}
     } else if game.clock.is_at_end {
       "The ages are over, with {game.score}. Drag along the timeline to look back."
-    } else if game.latest_lines.last() is some(last) {
-      for at, line in game.latest_lines key at {
+    } else if game.story.latest_lines.last() is some(last) {
+      for at, line in game.story.latest_lines key at {
         <span class.loss={line.is_loss}>{line.text}</span> " "
       }
 

@@ -17,11 +17,11 @@ pub view Goals(game: game) {
 view GoalRow(game: game, goal: Goal) {
   live outcome = outcome_of(goal, game.network)
   live is_known = game.clock.knows_of(@outcome.year else game.last_year)
-  live is_planned = game.shown_plan?.goal == goal
+  live is_planned = game.plan.shown?.goal == goal
 
   <button
     class="goal plain"
-    aria-pressed={@is_planned or game.followed == goal}
+    aria-pressed={@is_planned or game.story.picked == goal}
     on.click={game.press_goal(goal)}
     class.met={@is_known and @outcome.is_met}
     class.missed={@is_known and not @outcome.is_met}
@@ -42,7 +42,7 @@ view GoalRow(game: game, goal: Goal) {
     </span>
     if @is_known {
       <small>{@outcome.reason}</small>
-    } else if game.clock.year is none and game.last_try is some(network) {
+    } else if game.is_drawing and game.last_try is some(network) {
       <small>"Last try: {outcome_of(goal, network).reason}"</small>
     }
   </button>

@@ -6,8 +6,8 @@ import ../wording { answer_words, hearing_words }
 import ./star_name { StarName }
 
 pub view Ledger(game: game) {
-  live count = game.lines_listed
-  live answers = game.heard.count(it => game.clock.knows_of(it.answered()))
+  live count = game.story.lines_listed
+  live answers = game.story.heard.count(it => game.clock.knows_of(it.answered()))
 
   <section class="ledger" aria-labelledby="ledger-heading">
     <header>
@@ -20,7 +20,7 @@ pub view Ledger(game: game) {
       </p>
     }
     <ol>
-      for at, conversation in game.heard[..@count] key at {
+      for at, conversation in game.story.heard[..@count] key at {
         <Entry game={game} conversation={conversation}/>
       }
     </ol>
@@ -31,11 +31,11 @@ view Entry(game: game, conversation: Conversation) {
   live greeter = game.stars[conversation.pair.greeter]
   live hearer = game.stars[conversation.pair.hearer]
   live both_ways = Goal { wish: :answered, pair: conversation.pair }
-  live is_followed = game.followed == @both_ways
+  live is_picked = game.story.picked == @both_ways
   live is_answered = game.clock.knows_of(conversation.answered())
 
   <li class="entry">
-    <button class="plain" aria-pressed={@is_followed} on.click={game.follow(@both_ways)}>
+    <button class="plain" aria-pressed={@is_picked} on.click={game.story.toggle_pick(@both_ways)}>
       if conversation.heard() is some(year) { <span class="when">"{year}"</span> }
       <span class="who"><StarName star={@hearer}/> " heard " <StarName star={@greeter}/></span>
       <span class="reply" class.answered={@is_answered}>
@@ -48,7 +48,7 @@ view Entry(game: game, conversation: Conversation) {
         }
       </span>
     </button>
-    if @is_followed {
+    if @is_picked {
       <div class="letters">
         <q style.color={@greeter.name.color}>{@greeter.name.hello}</q>
         <p>{hearing_words(conversation)}</p>

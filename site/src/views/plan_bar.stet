@@ -5,14 +5,14 @@ import ../rules/plan { Leg }
 import ../wording { goal_words }
 
 pub view PlanBar(game: game) {
-  live position = if game.shown_plan is some(plan) { game.goals.find(plan.goal) } else { none }
+  live position = if game.plan.shown is some(plan) { game.goals.find(plan.goal) } else { none }
 
   <div class="plan-bar" class.idle={not game.is_drawing}>
     <select
       aria-label="Planned goal"
       disabled={not game.is_drawing}
       value={if @position is some(at) { "{at}" } else { "" }}
-      on.change={game.plan_for(value.to_int().map(at => game.goals[at]))}
+      on.change={game.plan.set_goal(value.to_int().map(at => game.goals[at]))}
     >
       <option value="">
         if @position is none { "Plan a goal…" } else { "Stop planning" }
@@ -23,16 +23,11 @@ pub view PlanBar(game: game) {
     </select>
     if not game.is_drawing {
       <p>"Press a star to go back to drawing."</p>
-    } else if game.shown_plan is some(plan) {
+    } else if game.plan.shown is some(plan) {
       if plan.goal.wish == :answered {
         <div class="segmented" role="group" aria-label="Planned message">
           <Choice game={game} leg={Leg.greeting} label="Greeting"/>
-          <Choice
-            game={game}
-            leg={Leg.answer}
-            label="Answer"
-            disabled={not game.has_answer_to_plan}
-          />
+          <Choice game={game} leg={Leg.answer} label="Answer" disabled={not game.plan.has_answer}/>
         </div>
       } else {
         <p>"Following {game.stars[plan.goal.pair.greeter].name.title}'s greeting."</p>
@@ -47,7 +42,7 @@ pub view PlanBar(game: game) {
 }
 
 view Choice(game: game, leg: Leg, label: Str, ...button) {
-  <button aria-pressed={game.shown_plan?.leg == leg} on.click={game.plan_leg(leg)} ...>
+  <button aria-pressed={game.plan.shown?.leg == leg} on.click={game.plan.set_leg(leg)} ...>
     {label}
   </button>
 }

@@ -8,10 +8,10 @@ import ./toolbar { Tool }
 pub view Sound(game: game) {
   // Dragging along the timeline is silent.
   task ring_each_line {
-    restart on game.latest_lines
+    restart on game.story.latest_lines
 
     if game.clock.is_running and not progress.is_muted {
-      for line in game.latest_lines { chimes.ring_for(line) }
+      for line in game.story.latest_lines { chimes.ring_for(line) }
     }
   }
 

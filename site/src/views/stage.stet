@@ -59,7 +59,7 @@ pub view Stage(place: Place, chapter: Chapter) {
         </div>
         <PlanBar game={@play}/>
         <div class="record">
-          if @play.clock.year is none { <Rules/> } else { <Ledger game={@play}/> }
+          if @play.is_drawing { <Rules/> } else { <Ledger game={@play}/> }
         </div>
       </aside>
       <div class="board">

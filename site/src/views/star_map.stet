@@ -38,7 +38,7 @@ pub view StarMap(game: game) {
       <div
         class="chart"
         class.lonely={not game.has_links}
-        class.playing={game.clock.year is not none and not game.clock.is_at_end}
+        class.playing={not game.is_drawing and not game.clock.is_at_end}
         tabindex="-1"
         style.--units={@chart.width}
         style.--aspect={@chart.width / @chart.height}
@@ -69,7 +69,7 @@ pub view StarMap(game: game) {
             <line class="stem" x1={foot.x} y1={foot.y} x2={label.middle.x} y2={label.middle.y}/>
             <circle class="foot" cx={foot.x} cy={foot.y} r="4"/>
           }
-          if game.hint.to_draw is some(link) and game.clock.year is none {
+          if game.hint.to_draw is some(link) and game.is_drawing {
             (start, end) = (@chart.points[link.a], @chart.points[link.b])
             <line class="hint" x1={start.x} y1={start.y} x2={end.x} y2={end.y}/>
           }

@@ -28,7 +28,9 @@ pub view Timeline(game: game) {
           <Reach game={game} from={chosen}/>
         }
         if game.clock.year is some(year) {
-          for at, signal in game.featured if signal.flight.leaves <= game.clock.known_until key at {
+          for at, signal in game.story.featured
+              if signal.flight.leaves <= game.clock.known_until
+              key at {
             <Journey game={game} signal={signal} until={game.clock.known_until}/>
           }
           <line class="now" x1="{across(game, year)}%" x2="{across(game, year)}%" y1="0" y2="100%"/>

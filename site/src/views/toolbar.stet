@@ -43,7 +43,7 @@ view Transport(game: game) {
         <Icon name={icons.pause}/> "Pause"
       } else if game.clock.is_at_end {
         <Icon name={icons.rotate_ccw}/> "Replay"
-      } else if game.clock.year is none {
+      } else if game.is_drawing {
         <Icon name={icons.play}/> "Play the ages"
       } else {
         <Icon name={icons.play}/> "Go on"

@@ -7,7 +7,7 @@ import ../rules/network { Link }
 import ../signals { Signal }
 
 pub view Traffic(game: game, chart: Chart, numbers: Map<Link, Label>, year: F64) {
-  for at, signal in game.chatter if not game.featured.has(signal) key at {
+  for at, signal in game.story.chatter if not game.story.featured.has(signal) key at {
     progress = signal.flight.progress(year) else continue
     spot = along(chart, signal.flight, progress)
     <circle
@@ -18,7 +18,7 @@ pub view Traffic(game: game, chart: Chart, numbers: Map<Link, Label>, year: F64)
       fill={game.stars[signal.speaker].name.color}
     />
   }
-  for at, signal in game.featured if F64(signal.flight.leaves) <= year key at {
+  for at, signal in game.story.featured if F64(signal.flight.leaves) <= year key at {
     <g class.answer={signal.is_answer()} style.color={game.stars[signal.speaker].name.color}>
       if signal.flight.progress(year) is some(progress) {
         <Comet chart={chart} flight={signal.flight} progress={progress}/>
