@@ -3,9 +3,9 @@ import router
 import url
 import widgets/tooltips
 import ./chimes { BrowserSpeaker, Speaker }
+import ./layout/ruler { BrowserRuler, Ruler }
 import ./place { Place }
 import ./progress
-import ./ruler { BrowserRuler, Ruler }
 import ./views/notices { Notices }
 import ./views/stage { Stage }
 

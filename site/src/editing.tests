@@ -1,7 +1,7 @@
 // Any run of changes to the links, compared with a plain model of them.
 import test_tabs { BrowserTab, css, open_tab }
+import ./layout/ruler { Ruler }
 import ./player { NoRuler, lengths, link_by_keyboard, remove_by_keyboard }
-import ./ruler { Ruler }
 
 with test_tabs
 with Ruler = NoRuler {}

@@ -1,8 +1,8 @@
 // The two promises of a plan, tried on the page itself.
 import random
 import test_tabs { BrowserTab, css }
+import ./layout/ruler { Ruler }
 import ./player { NoRuler, lengths, notes, open_with_links, open_with_solution }
-import ./ruler { Ruler }
 import ./rules/chapters { chapters }
 import ./rules/network { Link }
 import ./rules/samples { attempt_at }

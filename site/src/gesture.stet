@@ -1,6 +1,6 @@
 // Turns what a pointer does on the map into presses on stars, and links dragged between them.
-import ./chart { Chart, Point }
 import ./game { game }
+import ./layout/chart { Chart, Point }
 
 // A pointer that went down on a star, at this place in the window.
 data Hold { star: Size, pointer_id: Int, start: Point }

@@ -1,11 +1,11 @@
 // What Hint says, and where it leads.
 import random
 import test_tabs { BrowserTab, css, open_tab }
+import ./layout/ruler { Ruler }
 import ./player {
   NoRuler, caption, do_as_hinted, lengths, link, link_by_keyboard, open_with_links,
   remove_by_keyboard, twenty_places, year,
 }
-import ./ruler { Ruler }
 import ./rules/samples { attempt_at }
 
 with test_tabs

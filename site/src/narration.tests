@@ -1,11 +1,11 @@
 import random
 import test_tabs { css, open_tab }
+import ./layout/ruler { Ruler }
 import ./player { NoRuler, link, open_chapter, open_with_solution }
-import ./ruler { Ruler }
 import ./rules/conversation { exchanges_year_by_year, who_heard_whom }
+import ./rules/samples { attempt_at, two_random_puzzles }
 import ./rules/uncharted { uncharted }
 import ./signals { featured }
-import ./rules/samples { attempt_at, two_random_puzzles }
 
 test "the caption tells the story of the goals, a year at a time" with test_tabs {
   tab = open_tab("/?chapter=4")

@@ -1,9 +1,9 @@
 // What the page tests have in common.
 import json
 import test_tabs { BrowserTab, css, open_blank_tab }
-import ./chart { Layout }
+import ./layout/chart { Layout }
+import ./layout/ruler { Ruler }
 import ./place { Place }
-import ./ruler { Ruler }
 import ./rules/cast { Name }
 import ./rules/chapters { chapters }
 import ./rules/network { Link }

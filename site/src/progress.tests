@@ -1,9 +1,9 @@
 import json
 import test_tabs { css, open_blank_tab, open_tab }
+import ./layout/ruler { Ruler }
 import ./player {
   NoRuler, lengths, link, link_by_keyboard, number_in, open_chapter, solve_first_chapter,
 }
-import ./ruler { Ruler }
 import ./rules/samples { links_in_chapter }
 
 with test_tabs

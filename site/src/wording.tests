@@ -2,8 +2,8 @@ import ./rules/cast { Name }
 import ./rules/chapters { chapters }
 import ./rules/conversation { Pair }
 import ./rules/network { network_of }
-import ./rules/stars { star_at }
 import ./rules/samples { links_in_chapter }
+import ./rules/stars { star_at }
 
 fn first_outcome(chapter: Int, links: [(Name, Name)]) -> Outcome {
   puzzle = chapters[chapter - 1].puzzle

@@ -2,8 +2,8 @@ import random
 import ./chapters { chapters }
 import ./network { network_of }
 import ./relay { SmallSky, year_by_year }
-import ./stars { star_at }
 import ./samples { attempt_at, two_random_puzzles }
+import ./stars { star_at }
 
 const first_two = Pair { greeter: 0, hearer: 1 }
 

@@ -3,8 +3,8 @@ import ./conversation { Pair }
 import ./network { network_of }
 import ./puzzle { Wish }
 import ./relay { SmallSky, year_by_year }
-import ./stars { star_at }
 import ./samples { attempt_at, two_random_puzzles }
+import ./stars { star_at }
 
 const first_two = Goal { wish: :answered, pair: Pair { greeter: 0, hearer: 1 } }
 

@@ -7,8 +7,8 @@ import ../player {
 }
 import ../rules/chapters { chapters }
 import ../rules/samples { attempt_at }
-import ./boxes { boxes_in, in_the_way }
 import ../sizes { star_radius }
+import ./boxes { boxes_in, in_the_way }
 
 with test_tabs
 

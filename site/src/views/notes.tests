@@ -2,8 +2,8 @@
 import test_tabs { BoundingBox, css }
 import ../player { hold_star, notes, open_chapter, open_with_solution, point_at_star }
 import ../rules/chapters { chapters }
-import ./boxes { in_the_way, is_within }
 import ../sizes { star_radius }
+import ./boxes { in_the_way, is_within }
 
 with test_tabs
 
@@ -55,7 +55,7 @@ test "on the smallest maps, no note of a solution is in the way, whichever star 
   }
 }
 
-// The larger lettering of tags.tests has no room for every note here.
+// The larger lettering of layout/tag_boxes.tests has no room for every note here.
 test "on the narrowest phone, the notes fit among the most crowded links" {
   set_time_limit(120s)
   tab = open_chapter(10, [

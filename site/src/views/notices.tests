@@ -1,8 +1,8 @@
 // Any run of notices about drawing, compared with a plain model of those that should show.
 import random
 import test_tabs { css, open_tab, wait }
+import ../layout/ruler { Ruler }
 import ../player { NoRuler, link_by_keyboard }
-import ../ruler { Ruler }
 
 with test_tabs
 with Ruler = NoRuler {}

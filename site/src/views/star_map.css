@@ -108,7 +108,7 @@ line { vector-effect: non-scaling-stroke; stroke-linecap: round; }
   .years::before { content: "listens "; }
 }
 
-/* A tag holds a star's distance, or its note and its warning, and tags.stet finds it a place. */
+/* A tag holds a star's distance, or its note and its warning, and layout/tag_boxes.stet finds room for it. */
 .tag {
   bottom: 100%;
   display: grid;
@@ -128,7 +128,7 @@ line { vector-effect: non-scaling-stroke; stroke-linecap: round; }
 .note.good { border-color: var(--success); background: #10302b; }
 .note.lost { border-color: var(--destructive); background: #351a2c; }
 
-/* labels.stet keeps room for this size, which holds figures of up to 18 pixels. */
+/* A link's number. layout/link_numbers.stet keeps room for this size, which holds figures of up to 18 pixels. */
 .length {
   z-index: 3;
   translate: -50% -50%;

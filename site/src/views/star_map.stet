@@ -1,13 +1,13 @@
-// The map. Lines are SVG, and the stars and the links' lengths are buttons that lie on top.
+// The map. Lines are SVG, and the stars and the links' numbers are buttons that lie on top.
 import browser
 import page { Window }
-import ../chart { Chart, Point }
 import ../game { game }
 import ../gesture { gesture }
-import ../labels { Label, labels_for }
-import ../ruler { ruler }
+import ../layout/chart { Chart }
+import ../layout/link_numbers { LinkNumber, numbers_for }
+import ../layout/ruler { ruler }
+import ../layout/tag_boxes { shift_of, tag_boxes_for, tether_end }
 import ../rules/network { Link }
-import ../tags { tags_for, tether_end }
 import ../wording { link_words }
 import ./backdrop { Backdrop }
 import ./caption { Caption }
@@ -28,8 +28,8 @@ task follow_the_screen {
 pub view StarMap(game: game) {
   live measure = ruler()
   live measured = Chart { ..Chart.of(game.stars, @is_upright), layout: @measure.layout }
-  live numbers = labels_for(@measured, game.network.links)
-  live chart = Chart { ..@measured, tags: tags_for(@measured, @numbers) }
+  live numbers = numbers_for(@measured, game.network.links)
+  live chart = Chart { ..@measured, tag_boxes: tag_boxes_for(@measured, @numbers) }
   live hand = gesture(game, @chart)
 
   <section class="sky" aria-label="Star map">
@@ -64,9 +64,9 @@ pub view StarMap(game: game) {
               y2={end.y}
             />
           }
-          for link, label in @numbers key (link.a, link.b) {
-            foot = label.foot else continue
-            <line class="stem" x1={foot.x} y1={foot.y} x2={label.middle.x} y2={label.middle.y}/>
+          for link, number in @numbers key (link.a, link.b) {
+            foot = number.foot else continue
+            <line class="stem" x1={foot.x} y1={foot.y} x2={number.middle.x} y2={number.middle.y}/>
             <circle class="foot" cx={foot.x} cy={foot.y} r="4"/>
           }
           if game.hint.to_draw is some(link) and game.is_drawing {
@@ -79,7 +79,7 @@ pub view StarMap(game: game) {
           if game.outlook is some(outlook) {
             <Routes game={game} chart={@chart} numbers={@numbers} signals={outlook.routes}/>
           }
-          for at, tag in @chart.tags key at {
+          for at, tag in @chart.tag_boxes key at {
             (start, end) = (@chart.points[at], tether_end(@chart, at, tag) else continue)
             <line class="tether" x1={start.x} y1={start.y} x2={end.x} y2={end.y}/>
           }
@@ -90,7 +90,7 @@ pub view StarMap(game: game) {
         for at in 0..game.stars.size {
           <StarButton game={game} chart={@chart} hand={@hand} at={at}/>
         }
-        <Lengths game={game} chart={@chart} numbers={@numbers}/>
+        <LinkNumbers game={game} chart={@chart} numbers={@numbers}/>
       </div>
     </div>
     <Caption game={game} regarded={@hand.regarded}/>
@@ -137,16 +137,9 @@ view StarButton(game: game, chart: Chart, hand: gesture, at: Size) {
   </button>
 }
 
-// How far a tag is from its usual place, just above its star.
-fn shift_of(chart: Chart, at: Size) -> Point {
-  tag = chart.tags.get(at) else return Point { x: 0.0, y: 0.0 }
-  body = chart.footprints()[at].body
-  Point { x: tag.x + tag.width / 2.0 - body.x - body.width / 2.0, y: tag.y + tag.height - body.y }
-}
-
-view Lengths(game: game, chart: Chart, numbers: Map<Link, Label>) {
+view LinkNumbers(game: game, chart: Chart, numbers: Map<Link, LinkNumber>) {
   for link in game.network.links key (link.a, link.b) {
-    label = numbers.get(link) else panic("every link has a label")
+    number = numbers.get(link) else panic("every link has a number")
     years = game.network.delay(link.a, link.b)
     <button
       class="length plain"
@@ -155,8 +148,8 @@ view Lengths(game: game, chart: Chart, numbers: Map<Link, Label>) {
       aria-description={
         if game.at_stake == link { some("A new link would replace this one.") } else { none }
       }
-      style.left="{chart.percent_across(label.middle)}%"
-      style.top="{chart.percent_down(label.middle)}%"
+      style.left="{chart.percent_across(number.middle)}%"
+      style.top="{chart.percent_down(number.middle)}%"
       on.click={game.links.remove(link)}
     >
       "{years}"

@@ -1,11 +1,11 @@
 import test_tabs { BoundingBox, BrowserTab, css, open_tab }
-import ../chart { Point }
+import ../layout/chart { Point }
 import ../player { lengths, link, number_in, open_chapter, open_with_solution, window_sizes }
 import ../rules/cast { Name }
 import ../rules/chapters { chapters }
 import ../rules/uncharted { uncharted }
-import ./boxes { in_the_way }
 import ../sizes { narrowest_map, number_height, number_width, star_radius }
+import ./boxes { in_the_way }
 
 with test_tabs
 

@@ -1,12 +1,13 @@
 // The messages on the map, as they are in one year, or as a plan has them.
-import ../chart { Chart, Point }
 import ../game { game }
-import ../labels { Label, cross_along }
+import ../layout/chart { Chart, Point }
+import ../layout/crosses { cross_along }
+import ../layout/link_numbers { LinkNumber }
 import ../rules/flights { Flight }
 import ../rules/network { Link }
 import ../signals { Signal }
 
-pub view Traffic(game: game, chart: Chart, numbers: Map<Link, Label>, year: F64) {
+pub view Traffic(game: game, chart: Chart, numbers: Map<Link, LinkNumber>, year: F64) {
   for at, signal in game.story.chatter if not game.story.featured.has(signal) key at {
     progress = signal.flight.progress(year) else continue
     spot = along(chart, signal.flight, progress)
@@ -30,7 +31,7 @@ pub view Traffic(game: game, chart: Chart, numbers: Map<Link, Label>, year: F64)
   }
 }
 
-pub view Routes(game: game, chart: Chart, numbers: Map<Link, Label>, signals: [Signal]) {
+pub view Routes(game: game, chart: Chart, numbers: Map<Link, LinkNumber>, signals: [Signal]) {
   for at, signal in signals key at {
     <g class.answer={signal.is_answer()} style.color={game.stars[signal.speaker].name.color}>
       if signal.flight.fate == :heard {
@@ -50,7 +51,7 @@ view Comet(chart: Chart, flight: Flight, progress: F64) {
   <circle class="comet" cx={head.x} cy={head.y} r="5"/>
 }
 
-view Arrival(chart: Chart, numbers: Map<Link, Label>, flight: Flight, seconds_ago: F64) {
+view Arrival(chart: Chart, numbers: Map<Link, LinkNumber>, flight: Flight, seconds_ago: F64) {
   star = chart.points[flight.to]
 
   if flight.fate == :heard {
@@ -69,7 +70,7 @@ view Arrival(chart: Chart, numbers: Map<Link, Label>, flight: Flight, seconds_ag
   }
 }
 
-view Loss(chart: Chart, numbers: Map<Link, Label>, flight: Flight) {
+view Loss(chart: Chart, numbers: Map<Link, LinkNumber>, flight: Flight) {
   short = cross_along(chart, numbers, flight.from, flight.to)
   spot = along(chart, flight, short)
 

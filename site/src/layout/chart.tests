@@ -1,4 +1,4 @@
-import ./rules/chapters { chapters }
+import ../rules/chapters { chapters }
 
 test "every chapter is drawn to one scale, inside the map" {
   network = chapters[each(0..chapters.size)].puzzle.solution

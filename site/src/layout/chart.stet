@@ -1,6 +1,6 @@
 // Where things go on the map. The drawing has its own units, whatever its size on the screen.
 import page { Rect }
-import ./rules/stars { Star }
+import ../rules/stars { Star }
 
 pub data Point { x: F64, y: F64 }
 
@@ -29,14 +29,14 @@ fn is_on(pixel: Point, box: Rect) -> Bool {
     and box.y - lettering_edge <= pixel.y <= box.y + box.height + lettering_edge
 }
 
-// `points` has the place of each star. There's no layout until the map has been measured, and then
-// `tags` has the box of each star's distance or note, in pixels.
+// `points` has one for each star. There's no layout until the map has been measured, and then
+// `tag_boxes` has the box of each star's distance or note, in pixels.
 pub data Chart {
   width: F64,
   height: F64,
   points: List<Point>,
   layout: Layout? = none,
-  tags: Map<Size, Rect> = Map(),
+  tag_boxes: Map<Size, Rect> = Map(),
 }
 
 // The room round the outermost stars, for their names.
@@ -74,6 +74,10 @@ pub fn Chart.bounds(self) -> Rect {
 
 pub fn Chart.footprints(self) -> List<Footprint> { @layout?.stars else [] }
 
+pub fn Chart.boxes_of_stars(self) -> List<Rect> {
+  @footprints().flat_map(star => [star.body, star.name, star.years])
+}
+
 pub fn Chart.percent_across(self, point: Point) -> F64 { 100.0 * point.x / @width }
 
 pub fn Chart.percent_down(self, point: Point) -> F64 { 100.0 * point.y / @height }
@@ -85,7 +89,7 @@ const reach = 64.0
 pub fn Chart.star_near(self, point: Point) -> Size? {
   pixel = point.scaled(@scale())
   if @footprints().find_where(star => star.has_lettering_at(pixel)) is some(at) { return at }
-  for at, tag in @tags {
+  for at, tag in @tag_boxes {
     if is_on(pixel, tag) { return at }
   }
 

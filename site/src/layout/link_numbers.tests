@@ -1,16 +1,16 @@
 import random
+import ../rules/chapters { chapters }
+import ../rules/network { links_of }
+import ../rules/samples { every_link, two_random_puzzles }
+import ../rules/stars { Star, star_at }
+import ../rules/uncharted { uncharted }
+import ../sizes { crowded_widths, narrowest_map, number_height, number_width, star_radius }
 import ./chart { Footprint, Layout }
-import ./rules/chapters { chapters }
-import ./rules/network { links_of }
-import ./rules/stars { Star, star_at }
-import ./rules/uncharted { uncharted }
-import ./rules/samples { every_link, two_random_puzzles }
-import ./sizes { crowded_widths, narrowest_map, number_height, number_width, star_radius }
 
-test "two links that cross at their middles have their labels apart, and away from the crossing" {
+test "two links that cross at their middles have their numbers apart, and away from the crossing" {
   chart = Chart.of([star_at(0, 0), star_at(400, 400), star_at(400, 0), star_at(0, 400)], false)
   links = links_of([(0, 1), (2, 3)])
-  spots = labels_for(chart, links).values().map(label => label.middle)
+  spots = numbers_for(chart, links).values().map(number => number.middle)
   expect not box_at(spots[0]).overlaps(box_at(spots[1]))
   for at, spot in spots {
     expect line_of(chart, links[at]).distance_to(spot) < 0.01
@@ -38,7 +38,7 @@ pub fn laid_out(stars: [Star], is_upright: Bool, width: F64) -> Chart {
   Chart { ..chart, layout: Layout { width, stars: footprints } }
 }
 
-test "whatever is drawn, each label is in the clear, and on its link or tied to it" (seed: Int) {
+test "whatever is drawn, each number is in the clear, and on its link or tied to it" (seed: Int) {
   var rng = random.new(seed)
   puzzle = two_random_puzzles(edit rng)[rng.below(2)]
   is_upright = rng.chance(0.5)
@@ -50,13 +50,13 @@ test "whatever is drawn, each label is in the clear, and on its link or tied to 
   // The shortest links make the worst crowd.
   if rng.chance(0.5) { all.sort_by(link => puzzle.solution.delay(link.a, link.b)) }
   links = puzzle.with_links(all).links
-  labels = labels_for(chart, links)
-  expect labels == labels_for(chart, links.reversed())
+  numbers = numbers_for(chart, links)
+  expect numbers == numbers_for(chart, links.reversed())
 
   var taken = chart.footprints().flat_map(star => [star.body, star.name, star.years])
   for link in links {
-    label = labels.get(link) else panic("a link has no label")
-    spot = label.middle.scaled(width / chart.width)
+    number = numbers.get(link) else panic("a link has no number")
+    spot = number.middle.scaled(width / chart.width)
     box = Rect {
       x: spot.x - number_width / 2.0,
       y: spot.y - number_height / 2.0,
@@ -68,7 +68,7 @@ test "whatever is drawn, each label is in the clear, and on its link or tied to 
     expect 0.0 <= box.x <= width - box.width
     expect 0.0 <= box.y <= width * chart.height / chart.width - box.height
     taken.push(box)
-    if label.foot is some(foot) {
+    if number.foot is some(foot) {
       expect line_of(chart, link).distance_to(foot.scaled(width / chart.width)) < 0.01
     } else {
       expect line_of(chart, link).distance_to(spot) < number_height / 2.0

@@ -1,13 +1,13 @@
 import random
+import ../outlook { outlook_of }
+import ../rules/chapters { chapters }
+import ../rules/network { Network }
+import ../rules/plan { Leg, Plan, is_new_link, spoiled_by }
+import ../rules/puzzle { Goal, Puzzle }
+import ../rules/samples { attempt_at, two_random_puzzles }
+import ../sizes { crowded_widths, narrowest_map, number_height, number_width, star_radius }
 import ./chart { Footprint, Layout }
-import ./labels { labels_for, laid_out }
-import ./outlook { outlook_of }
-import ./rules/chapters { chapters }
-import ./rules/network { Network }
-import ./rules/plan { Leg, Plan, is_new_link, spoiled_by }
-import ./rules/puzzle { Goal, Puzzle }
-import ./rules/samples { attempt_at, two_random_puzzles }
-import ./sizes { crowded_widths, narrowest_map, number_height, number_width, star_radius }
+import ./link_numbers { laid_out, numbers_for }
 
 // The size of each star's tag, in lettering that's wider than most fonts make it.
 fn tag_sizes(goals: [Goal], plan: Plan, network: Network, chosen: Size?) -> List<Extent>? {
@@ -30,15 +30,15 @@ fn furthest_tag(puzzle: Puzzle, network: Network, is_upright: Bool, width: F64) 
 // from the middle of its star.
 fn furthest_of(all_sizes: [List<Extent>], network: Network, is_upright: Bool, width: F64) -> F64 {
   bare = laid_out(network.stars, is_upright, width)
-  labels = labels_for(bare, network.links)
-  numbers = labels.values()
+  numbers = numbers_for(bare, network.links)
+  covered = numbers.values()
     .map(it => box_round(it.middle.scaled(bare.scale()), number_width, number_height))
   var furthest = 0.0
   for sizes in all_sizes {
     stars = List.filled_by(sizes.size, at => Footprint { ..bare.footprints()[at], tag: sizes[at] })
-    tags = tags_for(Chart { ..bare, layout: Layout { width, stars } }, labels)
+    tags = tag_boxes_for(Chart { ..bare, layout: Layout { width, stars } }, numbers)
     expect tags.size == sizes.count(size => size.width > 0.0)
-    var taken = stars.flat_map(star => [star.body, star.name, star.years]) + numbers
+    var taken = stars.flat_map(star => [star.body, star.name, star.years]) + covered
     for at, tag in tags {
       expect (tag.width, tag.height) == (sizes[at].width, sizes[at].height)
       expect not taken.any(other => other.overlaps(tag))

@@ -1,14 +1,15 @@
 // Where each star's tag goes, which holds its distance, or its note and its warning. This works in
 // pixels.
 import page { Rect }
+import ../rules/network { Link }
 import ./chart { Chart, Extent, Point }
-import ./labels { Label, box_of, box_round, is_clear }
-import ./rules/network { Link }
+import ./link_numbers { LinkNumber, boxes_of_numbers }
+import ./pixels { box_round, is_clear }
 
 // A tag keeps this far from everything else.
 const padding = 1.0
 
-// Each search for a place goes this much further from the star than the last.
+// Each search for room goes this much further from the star than the last.
 const step = 3.0
 
 // The ways to lie against a star, the best first. Each is a side of it, and then how far the tag
@@ -21,37 +22,36 @@ const slides: List<F64> = [
 
 // A tag that the others crowd out gets to choose before them. A star has no box here if its tag is
 // empty, or if there's still no room for it.
-pub fn tags_for(chart: Chart, labels: Map<Link, Label>) -> Map<Size, Rect> {
+pub fn tag_boxes_for(chart: Chart, numbers: Map<Link, LinkNumber>) -> Map<Size, Rect> {
   stars = chart.footprints()
-  fixed = stars.flat_map(star => [star.body, star.name, star.years])
-    + labels.values().map(label => box_of(chart, label))
+  fixed = chart.boxes_of_stars() + boxes_of_numbers(chart, numbers)
   var early = List<Size>()
   var rest = List.filled_by(stars.size, at => Size(at)).filter(at => stars[at].tag.width > 0.0)
   loop {
-    var taken = copy fixed, tags = Map<Size, Rect>()
-    for at in reverse early { place(chart, [at], edit taken, edit tags) }
-    place(chart, rest, edit taken, edit tags)
-    crowded_out = rest.find_where(at => not tags.has(at)) else return tags
+    var taken = copy fixed, boxes = Map<Size, Rect>()
+    for at in reverse early { find_room(chart, [at], edit taken, edit boxes) }
+    find_room(chart, rest, edit taken, edit boxes)
+    crowded_out = rest.find_where(at => not boxes.has(at)) else return boxes
     early.push(rest.remove(crowded_out))
   }
 }
 
-// Each of these tags tries each place before any tries a worse one, so none takes the spot above
+// Each of these tags tries each spot before any tries a worse one, so none takes the one above
 // another's star.
-fn place(chart: Chart, waiting: [Size], edit taken: List<Rect>, edit tags: Map<Size, Rect>) {
+fn find_room(chart: Chart, waiting: [Size], edit taken: List<Rect>, edit boxes: Map<Size, Rect>) {
   stars = chart.footprints()
   var gap = 0.0
-  while not waiting.all(at => tags.has(at)) and gap < chart.bounds().width {
+  while not waiting.all(at => boxes.has(at)) and gap < chart.bounds().width {
     for slide in slides {
       for side in sides {
         for at in waiting {
-          if tags.has(at) { continue }
+          if boxes.has(at) { continue }
           star = stars[at]
           middle = beside(star.body, star.tag, side, slide, gap)
           room = box_round(middle, star.tag.width + padding, star.tag.height + padding)
           if not is_clear(room, taken, chart.bounds()) { continue }
           taken.push(room)
-          tags[at] = box_round(middle, star.tag.width, star.tag.height)
+          boxes[at] = box_round(middle, star.tag.width, star.tag.height)
         }
       }
     }
@@ -83,4 +83,11 @@ pub fn tether_end(chart: Chart, at: Size, tag: Rect) -> Point? {
   }
 
   end.scaled(1.0 / chart.scale())
+}
+
+// How far a tag is from its usual spot, just above its star.
+pub fn shift_of(chart: Chart, at: Size) -> Point {
+  tag = chart.tag_boxes.get(at) else return Point { x: 0.0, y: 0.0 }
+  body = chart.footprints()[at].body
+  Point { x: tag.x + tag.width / 2.0 - body.x - body.width / 2.0, y: tag.y + tag.height - body.y }
 }
