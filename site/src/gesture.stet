@@ -1,9 +1,10 @@
 // Turns what a pointer does on the map into presses on stars, and links dragged between them.
 import ./game { game }
 import ./layout/chart { Chart, Point }
+import ./layout/pixels { Pixel }
 
-// A pointer that went down on a star, at this place in the window.
-data Hold { star: Size, pointer_id: Int, start: Point }
+// A pointer that went down on a star, this far from the window's corner.
+data Hold { star: Size, pointer_id: Int, start: Pixel }
 
 // A press may wobble by this many pixels.
 const wobble = 8.0
@@ -93,4 +94,4 @@ pub helper gesture(game: game, chart: Chart) {
   }
 }
 
-fn in_window(event: PointerEvent) -> Point { Point { x: event.client_x, y: event.client_y } }
+fn in_window(event: PointerEvent) -> Pixel { Pixel { x: event.client_x, y: event.client_y } }

@@ -1,7 +1,9 @@
 // Where things go on the map. The drawing has its own units, whatever its size on the screen.
 import page { Rect }
 import ../rules/stars { Star }
+import ./pixels { Pixel }
 
+// This is in the drawing's units. A spot on the screen is a `Pixel`.
 pub data Point { x: F64, y: F64 }
 
 pub fn Point.distance_to(self, other: Point) -> F64 { (other.x - @x).hypot(other.y - @y) }
@@ -10,21 +12,19 @@ pub fn Point.toward(self, other: Point, fraction: F64) -> Point {
   Point { x: @x + (other.x - @x) * fraction, y: @y + (other.y - @y) * fraction }
 }
 
-pub fn Point.scaled(self, factor: F64) -> Point { Point { x: @x * factor, y: @y * factor } }
-
 // The map as it is on the screen, in pixels from its top left corner.
 pub data Layout { width: F64, stars: List<Footprint> }
 pub data Footprint { body: Rect, name: Rect, years: Rect, tag: Extent = Extent {} }
 pub data Extent { width: F64 = 0.0, height: F64 = 0.0 }
 
-// A point that's within this many pixels of a name or its years counts as on them.
+// A spot that's within this many pixels of a name or its years counts as on them.
 const lettering_edge = 3.0
 
-pub fn Footprint.has_lettering_at(self, pixel: Point) -> Bool {
+pub fn Footprint.has_lettering_at(self, pixel: Pixel) -> Bool {
   is_on(pixel, @name) or is_on(pixel, @years)
 }
 
-fn is_on(pixel: Point, box: Rect) -> Bool {
+fn is_on(pixel: Pixel, box: Rect) -> Bool {
   box.x - lettering_edge <= pixel.x <= box.x + box.width + lettering_edge
     and box.y - lettering_edge <= pixel.y <= box.y + box.height + lettering_edge
 }
@@ -39,7 +39,7 @@ pub data Chart {
   tag_boxes: Map<Size, Rect> = Map(),
 }
 
-// The room round the outermost stars, for their names.
+// The room round the outermost stars for their names, in the drawing's units.
 const margin = 72.0
 
 // Fits the stars to the map, at one scale both ways, so that a link looks as long as it is. An
@@ -68,6 +68,17 @@ fn middle_and_extent(values: [F64]) -> (F64, F64) {
 // The pixels in one of the drawing's units.
 pub fn Chart.scale(self) -> F64 { max(@layout?.width else @width, 1.0) / @width }
 
+pub fn Chart.to_pixel(self, point: Point) -> Pixel {
+  Pixel { x: point.x * @scale(), y: point.y * @scale() }
+}
+
+pub fn Chart.to_point(self, pixel: Pixel) -> Point {
+  units = 1.0 / @scale()
+  Point { x: pixel.x * units, y: pixel.y * units }
+}
+
+pub fn Chart.star_pixel(self, star: Size) -> Pixel { @to_pixel(@points[star]) }
+
 pub fn Chart.bounds(self) -> Rect {
   Rect { x: 0.0, y: 0.0, width: @width * @scale(), height: @height * @scale() }
 }
@@ -82,12 +93,12 @@ pub fn Chart.percent_across(self, point: Point) -> F64 { 100.0 * point.x / @widt
 
 pub fn Chart.percent_down(self, point: Point) -> F64 { 100.0 * point.y / @height }
 
-// A link that's dragged to within this distance of a star snaps to it.
+// A link that's dragged to within this many units of a star snaps to it.
 const reach = 64.0
 
 // A star's name, years and tag count as part of it, even where another star is nearer.
 pub fn Chart.star_near(self, point: Point) -> Size? {
-  pixel = point.scaled(@scale())
+  pixel = @to_pixel(point)
   if @footprints().find_where(star => star.has_lettering_at(pixel)) is some(at) { return at }
   for at, tag in @tag_boxes {
     if is_on(pixel, tag) { return at }

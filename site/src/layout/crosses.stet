@@ -13,7 +13,7 @@ const cross_size = 14.0
 // How far along a link to mark a loss, from 0 to 1. Where the cross would be hidden, it goes
 // further back, or else in between the star and its name.
 pub fn cross_along(chart: Chart, numbers: Map<Link, LinkNumber>, from: Size, to: Size) -> F64 {
-  (start, star) = (chart.points[from].scaled(chart.scale()), chart.points[to].scaled(chart.scale()))
+  (start, star) = (chart.star_pixel(from), chart.star_pixel(to))
   length = start.distance_to(star)
   covers = chart.footprints().flat_map(it => [it.name, it.years])
     + chart.tag_boxes.values()

@@ -2,9 +2,9 @@
 import page { Rect }
 import ../rules/network { Link }
 import ./chart { Chart, Footprint, Point }
-import ./pixels { box_round, is_clear }
+import ./pixels { Pixel, box_round, is_clear }
 
-// These are in the chart's units. If the number stands off its link, a stem joins it to `foot`.
+// If the number stands off its link, a stem joins it to `foot`.
 pub data LinkNumber { middle: Point, foot: Point? = none }
 
 // The size of `.length` in star_map.css, with a pixel to spare all round.
@@ -17,26 +17,26 @@ const leeway = 10.0
 // A number that's this far from every other link can't be taken for theirs.
 const enough_room = 30.0
 
-data Segment { start: Point, end: Point }
+data Segment { start: Pixel, end: Pixel }
 
 fn Segment.length(self) -> F64 { @start.distance_to(@end) }
 
-fn Segment.nearest_to(self, point: Point) -> Point {
-  along = (point.x - @start.x) * (@end.x - @start.x) + (point.y - @start.y) * (@end.y - @start.y)
+fn Segment.nearest_to(self, pixel: Pixel) -> Pixel {
+  along = (pixel.x - @start.x) * (@end.x - @start.x) + (pixel.y - @start.y) * (@end.y - @start.y)
   @start.toward(@end, (along / @length().powi(2)).clamp(0.0, 1.0))
 }
 
-fn Segment.distance_to(self, point: Point) -> F64 { @nearest_to(point).distance_to(point) }
+fn Segment.distance_to(self, pixel: Pixel) -> F64 { @nearest_to(pixel).distance_to(pixel) }
 
 // Spots on both sides of the line, at this distance from it, from its middle outward.
-fn Segment.spots(self, aside: F64) -> List<Point> {
+fn Segment.spots(self, aside: F64) -> List<Pixel> {
   (right, down) = ((@start.y - @end.y) * aside / @length(), (@end.x - @start.x) * aside / @length())
-  var spots = List<Point>()
+  var spots = List<Pixel>()
   for percent in 0..=40 by 2 {
     for along in [50 - percent, 50 + percent] {
       on_line = @start.toward(@end, F64(along) / 100.0)
       for side in [1.0, -1.0] {
-        spots.push(Point { x: on_line.x + side * right, y: on_line.y + side * down })
+        spots.push(Pixel { x: on_line.x + side * right, y: on_line.y + side * down })
       }
     }
   }
@@ -46,7 +46,6 @@ fn Segment.spots(self, aside: F64) -> List<Point> {
 
 // The shortest links have the least room, so they choose first, in whatever order they were drawn.
 pub fn numbers_for(chart: Chart, links: [Link]) -> Map<Link, LinkNumber> {
-  scale = chart.scale()
   map = chart.bounds()
   in_turn = links.sorted_by(link => (line_of(chart, link).length(), link.a, link.b))
   var taken = chart.boxes_of_stars()
@@ -57,8 +56,8 @@ pub fn numbers_for(chart: Chart, links: [Link]) -> Map<Link, LinkNumber> {
     spot = nearest_clear_spot(line, others, taken, map) else line.start.toward(line.end, 0.5)
     taken.push(box_at(spot))
     numbers[link] = LinkNumber {
-      middle: spot.scaled(1.0 / scale),
-      foot: foot_of_stem(line, spot, chart.footprints()).map(foot => foot.scaled(1.0 / scale)),
+      middle: chart.to_point(spot),
+      foot: foot_of_stem(line, spot, chart.footprints()).map(foot => chart.to_point(foot)),
     }
   }
 
@@ -66,14 +65,11 @@ pub fn numbers_for(chart: Chart, links: [Link]) -> Map<Link, LinkNumber> {
 }
 
 fn line_of(chart: Chart, link: Link) -> Segment {
-  Segment {
-    start: chart.points[link.a].scaled(chart.scale()),
-    end: chart.points[link.b].scaled(chart.scale()),
-  }
+  Segment { start: chart.star_pixel(link.a), end: chart.star_pixel(link.b) }
 }
 
 // Of the clear spots that are nearest the line, this picks the first with the most room.
-fn nearest_clear_spot(line: Segment, others: [Segment], taken: [Rect], map: Rect) -> Point? {
+fn nearest_clear_spot(line: Segment, others: [Segment], taken: [Rect], map: Rect) -> Pixel? {
   var aside = 0.0
   while aside < map.width {
     clear = line.spots(aside).filter(spot => is_clear(box_at(spot), taken, map))
@@ -85,18 +81,18 @@ fn nearest_clear_spot(line: Segment, others: [Segment], taken: [Rect], map: Rect
 }
 
 // A stem keeps its foot off the lettering, where it would read as a decimal point.
-fn foot_of_stem(line: Segment, spot: Point, stars: [Footprint]) -> Point? {
+fn foot_of_stem(line: Segment, spot: Pixel, stars: [Footprint]) -> Pixel? {
   if line.distance_to(spot) <= leeway { return none }
-  bare = line.spots(0.0).filter(point => not stars.any(star => star.has_lettering_at(point)))
-  bare.min_by(point => point.distance_to(spot)) else line.nearest_to(spot)
+  bare = line.spots(0.0).filter(pixel => not stars.any(star => star.has_lettering_at(pixel)))
+  bare.min_by(pixel => pixel.distance_to(spot)) else line.nearest_to(spot)
 }
 
-fn box_at(spot: Point) -> Rect { box_round(spot, box_width, box_height) }
+fn box_at(spot: Pixel) -> Rect { box_round(spot, box_width, box_height) }
 
 pub fn boxes_of_numbers(chart: Chart, numbers: Map<Link, LinkNumber>) -> List<Rect> {
-  numbers.values().map(number => box_at(number.middle.scaled(chart.scale())))
+  numbers.values().map(number => box_at(chart.to_pixel(number.middle)))
 }
 
-fn room_at(spot: Point, lines: [Segment]) -> F64 {
+fn room_at(spot: Pixel, lines: [Segment]) -> F64 {
   min(lines.map(line => line.distance_to(spot)).min() else enough_room, enough_room)
 }

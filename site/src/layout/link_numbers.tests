@@ -10,19 +10,24 @@ import ./chart { Footprint, Layout }
 test "two links that cross at their middles have their numbers apart, and away from the crossing" {
   chart = Chart.of([star_at(0, 0), star_at(400, 400), star_at(400, 0), star_at(0, 400)], false)
   links = links_of([(0, 1), (2, 3)])
-  spots = numbers_for(chart, links).values().map(number => number.middle)
+  spots = numbers_for(chart, links).values().map(number => chart.to_pixel(number.middle))
   expect not box_at(spots[0]).overlaps(box_at(spots[1]))
   for at, spot in spots {
     expect line_of(chart, links[at]).distance_to(spot) < 0.01
-    expect 30.0 <= spot.distance_to(Point { x: 500.0, y: 253.0 }) < 45.0
+    expect 30.0 <= spot.distance_to(Pixel { x: 500.0, y: 253.0 }) < 45.0
   }
+}
+
+// This is apart from the chart's own conversion, which it checks.
+fn on_screen(point: Point, chart: Chart, width: F64) -> Pixel {
+  Pixel { x: point.x * (width / chart.width), y: point.y * (width / chart.width) }
 }
 
 // A chart that's this many pixels wide, with lettering that's larger than most fonts make it.
 pub fn laid_out(stars: [Star], is_upright: Bool, width: F64) -> Chart {
   chart = Chart.of(stars, is_upright)
   footprints = chart.points.map(point => {
-    at = point.scaled(width / chart.width)
+    at = on_screen(point, chart, width)
     Footprint {
       body: Rect {
         x: at.x - star_radius,
@@ -56,7 +61,7 @@ test "whatever is drawn, each number is in the clear, and on its link or tied to
   var taken = chart.footprints().flat_map(star => [star.body, star.name, star.years])
   for link in links {
     number = numbers.get(link) else panic("a link has no number")
-    spot = number.middle.scaled(width / chart.width)
+    spot = on_screen(number.middle, chart, width)
     box = Rect {
       x: spot.x - number_width / 2.0,
       y: spot.y - number_height / 2.0,
@@ -69,7 +74,7 @@ test "whatever is drawn, each number is in the clear, and on its link or tied to
     expect 0.0 <= box.y <= width * chart.height / chart.width - box.height
     taken.push(box)
     if number.foot is some(foot) {
-      expect line_of(chart, link).distance_to(foot.scaled(width / chart.width)) < 0.01
+      expect line_of(chart, link).distance_to(on_screen(foot, chart, width)) < 0.01
     } else {
       expect line_of(chart, link).distance_to(spot) < number_height / 2.0
     }

@@ -4,7 +4,7 @@ import page { Rect }
 import ../rules/network { Link }
 import ./chart { Chart, Extent, Point }
 import ./link_numbers { LinkNumber, boxes_of_numbers }
-import ./pixels { box_round, is_clear }
+import ./pixels { Pixel, box_round, is_clear }
 
 // A tag keeps this far from everything else.
 const padding = 1.0
@@ -61,33 +61,32 @@ fn find_room(chart: Chart, waiting: [Size], edit taken: List<Rect>, edit boxes: 
 }
 
 // The middle of a tag that's on one side of a star.
-fn beside(body: Rect, tag: Extent, side: (F64, F64), slide: F64, gap: F64) -> Point {
+fn beside(body: Rect, tag: Extent, side: (F64, F64), slide: F64, gap: F64) -> Pixel {
   across = (body.width + tag.width) / 2.0 + padding + gap
   down = (body.height + tag.height) / 2.0 + padding + gap
-  Point {
+  Pixel {
     x: body.x + body.width / 2.0 + across * if side.0 == 0.0 { slide } else { side.0 },
     y: body.y + body.height / 2.0 + down * if side.1 == 0.0 { slide } else { side.1 },
   }
 }
 
-// Where a line from the star meets its tag, in the chart's units. A tag that sits squarely on top
-// of its star needs no line.
+// Where a line from the star meets its tag. One that sits squarely on top of its star needs none.
 pub fn tether_end(chart: Chart, at: Size, tag: Rect) -> Point? {
-  star = chart.points[at].scaled(chart.scale())
+  star = chart.star_pixel(at)
   is_centered = (tag.x + tag.width / 2.0 - star.x).abs() < 1.0
   is_on_top = (chart.footprints()[at].body.y - tag.y - tag.height).abs() < step
   if is_centered and is_on_top { return none }
-  end = Point {
+  end = Pixel {
     x: star.x.clamp(tag.x, tag.x + tag.width),
     y: star.y.clamp(tag.y, tag.y + tag.height),
   }
 
-  end.scaled(1.0 / chart.scale())
+  chart.to_point(end)
 }
 
 // How far a tag is from its usual spot, just above its star.
-pub fn shift_of(chart: Chart, at: Size) -> Point {
-  tag = chart.tag_boxes.get(at) else return Point { x: 0.0, y: 0.0 }
+pub fn shift_of(chart: Chart, at: Size) -> Pixel {
+  tag = chart.tag_boxes.get(at) else return Pixel { x: 0.0, y: 0.0 }
   body = chart.footprints()[at].body
-  Point { x: tag.x + tag.width / 2.0 - body.x - body.width / 2.0, y: tag.y + tag.height - body.y }
+  Pixel { x: tag.x + tag.width / 2.0 - body.x - body.width / 2.0, y: tag.y + tag.height - body.y }
 }

@@ -31,8 +31,8 @@ fn furthest_tag(puzzle: Puzzle, network: Network, is_upright: Bool, width: F64) 
 fn furthest_of(all_sizes: [List<Extent>], network: Network, is_upright: Bool, width: F64) -> F64 {
   bare = laid_out(network.stars, is_upright, width)
   numbers = numbers_for(bare, network.links)
-  covered = numbers.values()
-    .map(it => box_round(it.middle.scaled(bare.scale()), number_width, number_height))
+  covered =
+    numbers.values().map(it => box_round(bare.to_pixel(it.middle), number_width, number_height))
   var furthest = 0.0
   for sizes in all_sizes {
     stars = List.filled_by(sizes.size, at => Footprint { ..bare.footprints()[at], tag: sizes[at] })

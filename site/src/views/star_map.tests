@@ -1,5 +1,5 @@
 import test_tabs { BoundingBox, BrowserTab, css, open_tab }
-import ../layout/chart { Point }
+import ../layout/pixels { Pixel }
 import ../player { lengths, link, number_in, open_chapter, open_with_solution, window_sizes }
 import ../rules/cast { Name }
 import ../rules/chapters { chapters }
@@ -9,17 +9,17 @@ import ./boxes { in_the_way }
 
 with test_tabs
 
-fn middle_of(tab: BrowserTab, target: Str) -> Point { middle(tab.bounding_box(target)) }
+fn middle_of(tab: BrowserTab, target: Str) -> Pixel { middle(tab.bounding_box(target)) }
 
-fn middle(box: BoundingBox) -> Point {
-  Point { x: box.x + box.width / 2.0, y: box.y + box.height / 2.0 }
+fn middle(box: BoundingBox) -> Pixel {
+  Pixel { x: box.x + box.width / 2.0, y: box.y + box.height / 2.0 }
 }
 
 // Where a point of the drawing is on the screen, given the attributes that hold it.
-fn drawn_at(tab: BrowserTab, selector: Str, x: Str, y: Str) -> Point {
+fn drawn_at(tab: BrowserTab, selector: Str, x: Str, y: Str) -> Pixel {
   chart = tab.bounding_box(css(".chart"))
   scale = chart.width / if chart.width < chart.height { 560.0 } else { 1000.0 }
-  Point {
+  Pixel {
     x: chart.x + scale * number_in(tab, css(selector), x),
     y: chart.y + scale * number_in(tab, css(selector), y),
   }
@@ -119,7 +119,7 @@ test "on a phone, the last two chapters' numbers hide nothing, and each removes 
 }
 
 // This walks along the line, and so shares nothing with the code's own geometry.
-fn gap_to(point: Point, start: Point, end: Point) -> F64 {
+fn gap_to(point: Pixel, start: Pixel, end: Pixel) -> F64 {
   gaps = List.filled_by(1001, step => start.toward(end, F64(step) / 1000.0).distance_to(point))
   gaps.min() else panic("there's always a step")
 }
