@@ -2,24 +2,14 @@
 // those before it.
 import page { Window }
 import widgets/toasts
-
-const narrow_screen = "(max-width: 900px)"
+import ../screen
 
 // The newest toast comes first. The widget has no call that takes one away, but each has a button.
 const buttons_of_displaced = ".toast[data-kind=info] ~ .toast[data-kind=info] button"
 
 pub view Notices() {
-  var is_narrow = Window.matches_media(narrow_screen)
-
-  task follow_the_screen {
-    loop {
-      await Window.wait_for(["resize"])
-      @is_narrow = Window.matches_media(narrow_screen)
-    }
-  }
-
   task dismiss_the_displaced {
-    run while @is_narrow
+    run while screen.is_narrow
 
     loop {
       Window.click_match(buttons_of_displaced, 0)

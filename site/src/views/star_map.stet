@@ -1,6 +1,5 @@
 // The map. Lines are SVG, and the stars and the links' numbers are buttons that lie on top.
 import browser
-import page { Window }
 import ../game { game }
 import ../gesture { gesture }
 import ../layout/chart { Chart }
@@ -8,26 +7,15 @@ import ../layout/link_numbers { LinkNumber, numbers_for }
 import ../layout/ruler { ruler }
 import ../layout/tag_boxes { shift_of, tag_boxes_for, tether_end }
 import ../rules/network { Link }
+import ../screen
 import ../wording { link_words }
 import ./backdrop { Backdrop }
 import ./caption { Caption }
 import ./traffic { Routes, Traffic }
 
-// A phone has more room down than across.
-const upright_screen = "(max-width: 640px)"
-
-var is_upright = Window.matches_media(upright_screen)
-
-task follow_the_screen {
-  loop {
-    await Window.wait_for(["resize"])
-    @is_upright = Window.matches_media(upright_screen)
-  }
-}
-
 pub view StarMap(game: game) {
   live measure = ruler()
-  live measured = Chart { ..Chart.of(game.stars, @is_upright), layout: @measure.layout }
+  live measured = Chart { ..Chart.of(game.stars, screen.is_upright), layout: @measure.layout }
   live numbers = numbers_for(@measured, game.network.links)
   live chart = Chart { ..@measured, tag_boxes: tag_boxes_for(@measured, @numbers) }
   live hand = gesture(game, @chart)
