@@ -9,9 +9,9 @@ import ./planner { planner }
 import ./playback { playback }
 import ./progress
 import ./rules/network { Network }
-import ./rules/plan { is_new_link, spoiled_by }
 import ./rules/puzzle { Goal, Puzzle }
 import ./storyteller { storyteller }
+import ./tags { tags_of }
 
 pub helper game(place: Place, puzzle: Puzzle) {
   pub live stars = puzzle.solution.stars
@@ -49,15 +49,7 @@ pub helper game(place: Place, puzzle: Puzzle) {
     none
   }
 
-  // For each star, the goals that a link from the chosen one would break. Only a plan warns of
-  // them.
-  pub live spoils: List<List<Goal>> = List.filled_by(@stars.size, star => {
-    if @plan.shown is not none and @chosen is some(chosen) and is_new_link(@network, chosen, star) {
-      spoiled_by(@goals, @network, chosen, star)
-    } else {
-      []
-    }
-  })
+  pub live tags = tags_of(@goals, @network, @chosen, @outlook)
 
   // The first star that's pressed is chosen, and the second is linked to it.
   pub fn press_star(star: Size) {

@@ -1,5 +1,4 @@
-// Where each star's tag goes, which holds its distance, or its note and its warning. This works in
-// pixels.
+// Where each star's tag goes, in pixels. ../tags.stet has what it says.
 import page { Rect }
 import ../rules/network { Link }
 import ./chart { Chart, Extent, Point }

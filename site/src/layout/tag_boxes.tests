@@ -2,22 +2,21 @@ import random
 import ../outlook { outlook_of }
 import ../rules/chapters { chapters }
 import ../rules/network { Network }
-import ../rules/plan { Leg, Plan, is_new_link, spoiled_by }
+import ../rules/plan { Leg, Plan }
 import ../rules/puzzle { Goal, Puzzle }
 import ../rules/samples { attempt_at, two_random_puzzles }
 import ../sizes { crowded_widths, narrowest_map, number_height, number_width, star_radius }
+import ../tags { tags_of }
 import ./chart { Footprint, Layout }
 import ./link_numbers { laid_out, numbers_for }
 
 // The size of each star's tag, in lettering that's wider than most fonts make it.
 fn tag_sizes(goals: [Goal], plan: Plan, network: Network, chosen: Size?) -> List<Extent>? {
-  notes = (try outlook_of(plan, network, chosen)).notes
-  List.filled_by(notes.size, star => {
-    note = notes[star] else return Extent {}
-    spoils = chosen is some(from)
-      and is_new_link(network, from, star)
-      and not spoiled_by(goals, network, from, star).is_empty()
-    Extent { width: 10.0 + 6.5 * F64(note.text.size), height: if spoils { 32.0 } else { 17.0 } }
+  outlook = try outlook_of(plan, network, chosen)
+  tags_of(goals, network, chosen, outlook).map(found => {
+    tag = found else return Extent {}
+    height = if tag.spoils.is_empty() { 17.0 } else { 32.0 }
+    Extent { width: 10.0 + 6.5 * F64(tag.text.size), height }
   })
 }
 

@@ -2,11 +2,12 @@
 import ../game { game }
 import ../outlook { Outlook }
 import ../rules/plan { Plan }
+import ../rules/puzzle { Goal }
 import ../wording { goal_words, link_words, listed }
 
 // `regarded` has the stars that are pointed at or focused.
 pub view Caption(game: game, regarded: [Size]) {
-  live threat = regarded.first_where(star => not game.spoils[star].is_empty())
+  live threat = regarded.first_where(star => not spoiled_at(game, star).is_empty())
 
   <p class="caption" class.planning={game.plan.shown is not none} role="status">
     if game.plan.shown is some(plan) and game.outlook is some(outlook) {
@@ -62,6 +63,8 @@ fn plan_prompt(game: game, plan: Plan, outlook: Outlook, threat: Size?) -> Text 
 }
 
 fn warning_of(game: game, star: Size) -> Text {
-  goals = listed(game.spoils[star].map(goal => "“{goal_words(goal, game.stars)}”"))
+  goals = listed(spoiled_at(game, star).map(goal => "“{goal_words(goal, game.stars)}”"))
   "A link to {game.stars[star].name.title} would spoil {goals}."
 }
+
+fn spoiled_at(game: game, star: Size) -> List<Goal> { game.tags[star]?.spoils else [] }

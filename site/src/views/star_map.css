@@ -119,7 +119,7 @@ line { vector-effect: non-scaling-stroke; stroke-linecap: round; }
   line-height: 1.25;
 }
 
-/* A distance has its star's color, as it may have to stand between two stars. */
+/* Outside a plan, a distance has its star's color, as it may have to stand between two stars. */
 .distance { padding: 0 7px; border-radius: 1rem; background: #1c2142; box-shadow: inset 0 0 0 1px; line-height: 1.6; }
 
 .note, .spoils { padding: 0 4px; border-radius: 3px; }

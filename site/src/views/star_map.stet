@@ -87,7 +87,6 @@ pub view StarMap(game: game) {
 
 view StarButton(game: game, chart: Chart, hand: gesture, at: Size) {
   live star = game.stars[at]
-  live note = if game.outlook is some(outlook) { outlook.notes[at] } else { none }
   live shift = shift_of(chart, at)
 
   // When the ages are over, every star is lit again, to show the whole story.
@@ -115,10 +114,9 @@ view StarButton(game: game, chart: Chart, hand: gesture, at: Size) {
     <span id="about-{@star.name.name}">
       <span class="years">"{@star.dawn}–{@star.dusk}"</span>
       <span class="tag" style.--x="{@shift.x}px" style.--y="{@shift.y}px">
-        if @note is some(note) { <span class="note {note.tone.name}">{note.text}</span> }
-        if not game.spoils[at].is_empty() { <span class="spoils">"spoils"</span> }
-        if game.outlook is none and game.chosen is some(chosen) and chosen != at {
-          <span class="distance">{game.network.delay(chosen, at).with_noun("year")}</span>
+        if game.tags[at] is some(tag) {
+          <span class={tag.look.class}>{tag.text}</span>
+          if not tag.spoils.is_empty() { <span class="spoils">"spoils"</span> }
         }
       </span>
     </span>
