@@ -73,7 +73,7 @@ test "a sky isn't won if a secret is heard, though every other goal is met" {
   expect tab.count(css(".stop.solved")) == 0
 }
 
-test "picking out a goal changes neither the score nor the verdict" {
+test "picking a goal changes neither the score nor the verdict" {
   tab = open_chapter(1, [(:ember, :vesper)])
   tab.type("Year", "200")
   tab.click(css(".wish", text: each("Ember gets an answer from Vesper", "Ember is heard by Quill")))

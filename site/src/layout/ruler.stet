@@ -41,7 +41,7 @@ fn boxes_in(map: Element, selector: Str) -> List<Rect> {
 pub helper ruler() {
   pub var layout: Layout? = none
 
-  pub fn follow(map: Element) {
+  pub fn watch(map: Element) {
     @layout = Ruler.measure_map()
     if @layout is none { return }
     observer = ResizeObserver(_ => @layout = Ruler.measure_map())

@@ -123,7 +123,7 @@ test "the list says so if nobody heard anybody" {
   expect tab.is_visible("Nobody heard anybody.") and tab.is_visible("0 heard, 0 answered")
 }
 
-test "pressing an entry shows what was said, and picks out that conversation until a link changes" {
+test "pressing an entry shows what was said, and picks that conversation until a link changes" {
   tab = open_tab("/")
   solve_first_chapter(tab)
   expect tab.count(css(".journey")) == 3

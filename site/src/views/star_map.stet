@@ -30,7 +30,7 @@ pub view StarMap(game: game) {
         tabindex="-1"
         style.--units={@chart.width}
         style.--aspect={@chart.width / @chart.height}
-        on.mount={@measure.follow(element)}
+        on.mount={@measure.watch(element)}
         on.pointermove={@hand.move(event)}
         on.pointerup={@hand.release(event)}
         on.pointercancel={@hand.cancel(event)}
