@@ -1,4 +1,4 @@
-import test_tabs { css, open_blank_tab, open_tab }
+import test_tabs { css, open_blank_tab, open_tab, wait }
 import ./player { do_as_hinted, lengths, link, solve_first_chapter }
 
 with test_tabs
@@ -128,6 +128,21 @@ test "an address gives the sky that it always has, even one too large for a Java
   expect tab.is_visible("Sky 9223372036854775807") and tab.is_visible("4 links left")
   expect tab.texts(css(".star .name")) == ["Ember", "Marrow", "Nacre", "Quill", "Halcyon"]
   expect tab.texts(css(".years")) == ["0–200", "100–2400", "400–2400", "500–1200", "700–2000"]
+}
+
+test "the example in README.md wins its chapter" {
+  set_time_limit(120s)
+  tab = open_tab("/")
+  tab.click(css(".stop", text: "3"))
+  expect tab.texts(css(".wish")) == ["Lantern is heard by Nacre"] and tab.is_visible("2 links left")
+  link(tab, "Lantern", "Halcyon")
+  link(tab, "Halcyon", "Nacre")
+  expect lengths(tab) == ["823", "346"]
+  tab.set_frame_rate(4)
+  tab.click("Play the ages")
+  wait(10s)
+  expect tab.texts(css(".goal.met small")) == ["Heard in 1169, by way of Halcyon."]
+  expect tab.is_visible("Just in time.") and tab.is_visible("Nacre heard Lantern")
 }
 
 test "every chapter can be won in turn, and then an uncharted sky" {
